@@ -1,0 +1,52 @@
+// What a user says about a language, and what can be wrong with it.
+
+import unicode
+
+// Each list is a text with spaces between its entries, such as "a e i o u". Case doesn't matter.
+pub data Description {
+  vowels: Text,
+
+  // Runs of two or more letters that make one core, such as "ai" or "uai". Any other neighboring
+  // vowels are in different syllables. A pair with an accent, such as "ái", needs its own entry.
+  vowel_pairs: Text = "",
+
+  consonants: Text,
+
+  // Runs of two or more letters that make one consonant, such as "ch" or "qu".
+  letter_groups: Text = "",
+}
+
+// `field` names one of Description's fields, and `entry` is the part of it that's wrong.
+pub data DescriptionError { field: Text, entry: Text, mistake: Mistake }
+
+pub table Mistake     | message: Str {
+  empty               | "is empty, and a language needs at least one"
+  reserved_character  | "has a comma, but entries are separated by spaces"
+  not_one_letter      | "isn't a single letter"
+  only_one_letter     | "needs at least two letters"
+  vowel_and_consonant | "is listed both as a vowel and as a consonant"
+  unknown_letter      | "has a letter that isn't listed as a vowel or a consonant"
+  no_vowel            | "has no vowel"
+}
+
+DescriptionError is Shown {
+  fn text(self) -> Text { "{@field}: \"{@entry}\" {@mistake.message}" }
+}
+
+// One entry of a list. It knows its field, so that an error can say where it is.
+pub data Entry { field: Str, text: Str }
+
+pub fn Entry.error(self, mistake: Mistake) -> DescriptionError {
+  DescriptionError { field: @field, entry: @text, mistake }
+}
+
+pub fn entries(field: Str, list: Str) -> List<Entry> {
+  found = unicode.words(list).map(text => Entry { field, text })
+
+  // Otherwise "ch, ll" would quietly describe the group "ch,", and c and h would be divided.
+  if found.first_where(entry => entry.text.has(',')) is some(entry) {
+    fail entry.error(:reserved_character)
+  }
+
+  found
+}

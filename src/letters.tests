@@ -1,0 +1,12 @@
+test "a letter keeps its combining accent" {
+  expect of("ca\u{301}s").map(letter => letter.text) == ["c", "a\u{301}", "s"]
+}
+
+test "case and the way that an accent is typed don't change a key" {
+  expect key(of("CAFE\u{301}")) == "café"
+  expect key(of("ΟΔΌΣ")) == key(of("οδός"))
+  expect key(of("İ")) == "i" and key(of("I\u{307}")) == "i"
+  expect key(of("é")) != key(of("e"))
+}
+
+test "the letters spell the text" (text: Text) { expect spelled(of(text)) == text }

@@ -1,0 +1,94 @@
+// Reads letters as sounds, of which each is a consonant or a syllable's core.
+
+import ./description { Description, Entry, entries }
+import ./letters { Letter }
+
+pub table Kind | is_core: Bool {
+  vowel        | true
+  vowel_pair   | true
+  consonant    | false
+  unknown      | false
+}
+
+// One letter, vowel pair or letter group. `text` and `key` are as for a Letter.
+pub data Sound { text: Text, key: Text, kind: Kind }
+
+pub fn spelled(sounds: [Sound]) -> Text {
+  var text = ""
+  for sound in sounds { text.add(sound.text) }
+  text
+}
+
+// `longest` is the most letters that any one sound has.
+pub type Alphabet { kinds: Map<Text, Kind> = Map(), longest: Size = 1 }
+
+pub fn Alphabet.new(described: Description) -> Alphabet {
+  var alphabet = Alphabet {}
+  for entry in entries("vowels", described.vowels) { alphabet.add_letter(entry, :vowel) }
+  if alphabet.kinds.is_empty() { fail Entry { field: "vowels", text: "" }.error(:empty) }
+
+  for entry in entries("consonants", described.consonants) {
+    alphabet.add_letter(entry, :consonant)
+  }
+
+  for entry in entries("vowel_pairs", described.vowel_pairs) { alphabet.add_pair(entry) }
+  for entry in entries("letter_groups", described.letter_groups) { alphabet.add_group(entry) }
+  alphabet
+}
+
+fn Alphabet.add_letter(edit self, entry: Entry, kind: Kind) {
+  written = letters.of(entry.text)
+  if written.size != 1 { fail entry.error(:not_one_letter) }
+  @add(entry, written, kind)
+}
+
+// A pair may have consonants in it, as the Dutch "ij" does.
+fn Alphabet.add_pair(edit self, entry: Entry) {
+  written = letters.of(entry.text)
+  if written.size < 2 { fail entry.error(:only_one_letter) }
+  if not written.all(letter => @kinds.has(letter.key)) { fail entry.error(:unknown_letter) }
+  if not written.any(letter => @kinds.get(letter.key) == :vowel) { fail entry.error(:no_vowel) }
+  @add(entry, written, :vowel_pair)
+}
+
+// A group may have vowels in it, and letters that never stand alone, as "qu" does.
+fn Alphabet.add_group(edit self, entry: Entry) {
+  written = letters.of(entry.text)
+  if written.size < 2 { fail entry.error(:only_one_letter) }
+  @add(entry, written, :consonant)
+}
+
+fn Alphabet.add(edit self, entry: Entry, written: [Letter], kind: Kind) {
+  if @kinds.get_or_insert(letters.key(written), kind) != kind {
+    fail entry.error(:vowel_and_consonant)
+  }
+
+  @longest = max(@longest, written.size)
+}
+
+// Reads from the left, and each time takes the longest sound that fits.
+pub fn Alphabet.read(self, written: [Letter]) -> List<Sound> {
+  var sounds = List<Sound>(), rest = written
+  while not rest.is_empty() {
+    size = @first_sound_size(rest)
+    sounds.push(@sound(rest[..size]))
+    rest = rest[size..]
+  }
+
+  sounds
+}
+
+fn Alphabet.first_sound_size(self, written: [Letter]) -> Size {
+  var size: Size = 1, key = ""
+  for at, letter in written.first_items(@longest) {
+    key.add(letter.key)
+    if @kinds.has(key) { size = at + 1 }
+  }
+
+  size
+}
+
+fn Alphabet.sound(self, written: [Letter]) -> Sound {
+  key = letters.key(written)
+  Sound { text: letters.spelled(written), key, kind: @kinds.get(key) else :unknown }
+}

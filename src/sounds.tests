@@ -1,0 +1,48 @@
+import ./description { DescriptionError }
+
+const sample = Description {
+  vowels: "a e i u",
+  vowel_pairs: "ai ia iai ij",
+  consonants: "c h j s",
+  letter_groups: "ch sch qu",
+}
+
+fn texts(word: Str) -> List<Text> {
+  Alphabet(sample).read(letters.of(word)).map(sound => sound.text)
+}
+
+test "the longest pair or group is read, from the left" {
+  expect texts("Schiaich") == ["Sch", "iai", "ch"]
+  expect texts("aia") == ["ai", "a"]
+  expect texts("scijae") == ["s", "c", "ij", "a", "e"]
+}
+
+test "a group's vowel isn't a core, and a letter that's only in a group is unknown outside it" {
+  kinds = Alphabet(sample).read(letters.of("queqai")).map(sound => sound.kind)
+  expect kinds == [:consonant, :vowel, :unknown, :vowel_pair]
+}
+
+test "a mistake is reported with its field and entry" {
+  expect Alphabet(Description { ..sample, vowels: "a eiu" }) fails DescriptionError {
+    field: "vowels",
+    entry: "eiu",
+    mistake: :not_one_letter,
+  }
+}
+
+fn mistake_in(described: Description) -> description.Mistake? {
+  _ = Alphabet(described) catch e { return e.mistake }
+  none
+}
+
+test "mistakes in an alphabet" {
+  expect mistake_in(Description { ..sample, vowels: " " }) == :empty
+  expect mistake_in(Description { ..sample, consonants: "j A" }) == :vowel_and_consonant
+  expect mistake_in(Description { ..sample, letter_groups: "ai" }) == :vowel_and_consonant
+  expect mistake_in(Description { ..sample, letter_groups: "ch, qu" }) == :reserved_character
+  expect mistake_in(Description { ..sample, letter_groups: "c" }) == :only_one_letter
+  expect mistake_in(Description { ..sample, vowel_pairs: "a" }) == :only_one_letter
+  expect mistake_in(Description { ..sample, vowel_pairs: "ao" }) == :unknown_letter
+  expect mistake_in(Description { ..sample, vowel_pairs: "cj" }) == :no_vowel
+  expect mistake_in(Description { ..sample, vowels: "a e i u A" }) is none
+}
