@@ -14,6 +14,16 @@ pub data Description {
 
   // Runs of two or more letters that make one consonant, such as "ch" or "qu".
   letter_groups: Text = "",
+
+  // The clusters that may open a syllable, such as "pr bl chr". Single consonants and letter groups
+  // needn't be listed.
+  opening_clusters: Text = "",
+
+  // The consonants and letter groups that can't open a syllable alone, such as the Latin "x".
+  closing_only: Text = "",
+
+  // What may open a word but no later syllable, such as the "ps" of psicología and not of cápsula.
+  word_openings: Text = "",
 }
 
 // `field` names one of Description's fields, and `entry` is the part of it that's wrong.
@@ -27,6 +37,8 @@ pub table Mistake     | message: Str {
   vowel_and_consonant | "is listed both as a vowel and as a consonant"
   unknown_letter      | "has a letter that isn't listed as a vowel or a consonant"
   no_vowel            | "has no vowel"
+  has_vowel           | "has a vowel, and a cluster has only consonants"
+  not_one_consonant   | "isn't a single consonant or letter group"
 }
 
 DescriptionError is Shown {

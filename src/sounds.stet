@@ -66,6 +66,11 @@ fn Alphabet.add(edit self, entry: Entry, written: [Letter], kind: Kind) {
   @longest = max(@longest, written.size)
 }
 
+// The keys of all the consonants, including the letter groups.
+pub fn Alphabet.consonants(self) -> List<Text> {
+  @kinds.keys().filter(key => @kinds.get(key) == :consonant)
+}
+
 // Reads from the left, and each time takes the longest sound that fits.
 pub fn Alphabet.read(self, written: [Letter]) -> List<Sound> {
   var sounds = List<Sound>(), rest = written

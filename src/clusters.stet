@@ -1,0 +1,61 @@
+// Which runs of consonants a language permits, and where.
+
+import ./description { Description, Entry, entries }
+import ./letters
+import ./sounds { Alphabet, Sound }
+
+// The keys of a run of consonants. A letter group is one of them, so a cluster never splits it.
+pub type Cluster = List<Text>
+
+// `openings` has the single consonants too.
+pub type Clusters { pub readonly openings: List<Cluster>, word_openings: List<Cluster> }
+
+pub fn Clusters.new(described: Description, alphabet: Alphabet) -> Clusters {
+  var openings = read_clusters("opening_clusters", described.opening_clusters, alphabet)
+  closing_only = entries("closing_only", described.closing_only).map(entry => {
+    [consonant] = read_cluster(entry, alphabet) else fail entry.error(:not_one_consonant)
+    consonant
+  })
+
+  for consonant in alphabet.consonants() {
+    if not closing_only.has(consonant) { openings.push([consonant]) }
+  }
+
+  word_openings = read_clusters("word_openings", described.word_openings, alphabet)
+  Clusters { openings, word_openings }
+}
+
+fn read_clusters(field: Str, list: Str, alphabet: Alphabet) -> List<Cluster> {
+  entries(field, list).map(entry => read_cluster(entry, alphabet))
+}
+
+fn read_cluster(entry: Entry, alphabet: Alphabet) -> Cluster {
+  run = alphabet.read(letters.of(entry.text))
+  if run.any(sound => sound.kind == :unknown) { fail entry.error(:unknown_letter) }
+  if run.any(sound => sound.kind.is_core) { fail entry.error(:has_vowel) }
+  run.map(sound => sound.key)
+}
+
+// How many of the consonants at the end of `run` make the longest permitted opening.
+pub fn Clusters.longest_opening(self, run: [Sound]) -> Size {
+  var longest: Size = 0
+  for opening in @openings {
+    if longest < opening.size <= run.size and is_cluster(run[run.size - opening.size..], opening) {
+      longest = opening.size
+    }
+  }
+
+  longest
+}
+
+pub fn Clusters.may_open_word(self, run: [Sound]) -> Bool {
+  run.is_empty() or is_listed(run, @openings) or is_listed(run, @word_openings)
+}
+
+fn is_listed(run: [Sound], listed: [Cluster]) -> Bool {
+  listed.any(cluster => is_cluster(run, cluster))
+}
+
+fn is_cluster(run: [Sound], cluster: Cluster) -> Bool {
+  run.size == cluster.size and every at in 0..run.size { run[at].key == cluster[at] }
+}
