@@ -8,7 +8,11 @@ import ./sounds { Alphabet, Sound }
 pub type Cluster = List<Text>
 
 // `openings` has the single consonants too.
-pub type Clusters { pub readonly openings: List<Cluster>, word_openings: List<Cluster> }
+pub type Clusters {
+  pub readonly openings: List<Cluster>,
+  word_openings: List<Cluster>,
+  closings: List<Cluster>?,
+}
 
 pub fn Clusters.new(described: Description, alphabet: Alphabet) -> Clusters {
   var openings = read_clusters("opening_clusters", described.opening_clusters, alphabet)
@@ -22,7 +26,8 @@ pub fn Clusters.new(described: Description, alphabet: Alphabet) -> Clusters {
   }
 
   word_openings = read_clusters("word_openings", described.word_openings, alphabet)
-  Clusters { openings, word_openings }
+  closings = described.closings.map(list => read_clusters("closings", list, alphabet))
+  Clusters { openings, word_openings, closings }
 }
 
 fn read_clusters(field: Str, list: Str, alphabet: Alphabet) -> List<Cluster> {
@@ -50,6 +55,11 @@ pub fn Clusters.longest_opening(self, run: [Sound]) -> Size {
 
 pub fn Clusters.may_open_word(self, run: [Sound]) -> Bool {
   run.is_empty() or is_listed(run, @openings) or is_listed(run, @word_openings)
+}
+
+pub fn Clusters.may_close(self, run: [Sound]) -> Bool {
+  closings = @closings else return true
+  run.is_empty() or is_listed(run, closings)
 }
 
 fn is_listed(run: [Sound], listed: [Cluster]) -> Bool {

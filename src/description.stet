@@ -24,6 +24,10 @@ pub data Description {
 
   // What may open a word but no later syllable, such as the "ps" of psicología and not of cápsula.
   word_openings: Text = "",
+
+  // All that may close a syllable, including single consonants, such as "n s ns". It only decides
+  // what's reported, and never moves a boundary. If it's left out, any consonants may.
+  closings: Text? = none,
 }
 
 // `field` names one of Description's fields, and `entry` is the part of it that's wrong.

@@ -6,6 +6,8 @@ import ./sounds { Sound }
 // The sounds of one syllable.
 pub data Shape { opening: List<Sound>, core: Sound, closing: List<Sound> }
 
+pub fn Shape.sounds(self) -> List<Sound> { @opening + [@core] + @closing }
+
 // Makes a syllable of each core, so there are none if there's no core. The first takes all the
 // consonants before it and the last all those after it, whether or not the language permits them.
 pub fn share_out(run: [Sound], clusters: Clusters) -> List<Shape> {

@@ -1,0 +1,65 @@
+import syllables { Description, Language, Problem, Syllable }
+
+const sample = Description {
+  vowels: "a e i o u é",
+  vowel_pairs: "ai ie",
+  consonants: "b c l m n p r s t",
+  letter_groups: "ch ll",
+  opening_clusters: "bl pr tr",
+  word_openings: "ps",
+  closings: "l n p r s ns",
+}
+
+fn divided(word: Str, described: Description = sample) -> Text {
+  Language(described).divide(word).syllables.map(syllable => syllable.text()).join("-")
+}
+
+fn problems(word: Str, described: Description = sample) -> List<Problem> {
+  language = Language(described)
+  _ = language.divide(word) catch undivided { return undivided.problems }
+  []
+}
+
+test "a syllable has an opening, a core and a closing" {
+  expect Language(sample).divide("Trains").syllables
+    == [Syllable { opening: "Tr", core: "ai", closing: "ns" }]
+}
+
+test "consonants go to the later syllable where they can" {
+  expect divided("instrumento") == "ins-tru-men-to"
+  expect divided("CHIcharo") == "CHI-cha-ro"
+  expect divided("psicopsis") == "psi-cop-sis"
+  expect divided("ae\u{301}reo") == "a-e\u{301}-re-o"
+}
+
+test "every cluster that doesn't fit is reported, with its place" {
+  expect problems("Mbélstramp") == [
+    Problem { cluster: "Mb", at: 0, reason: :cannot_open },
+    Problem { cluster: "lstr", at: 4, reason: :cannot_divide },
+    Problem { cluster: "mp", at: 9, reason: :cannot_close },
+  ]
+}
+
+test "closings are only checked if they're listed" {
+  expect divided("alstramp", Description { ..sample, closings: none }) == "als-tramp"
+  expect problems("pan", Description { ..sample, closings: "" })
+    == [Problem { cluster: "n", at: 2, reason: :cannot_close }]
+}
+
+test "a word needs a core" {
+  expect problems("psst") == [Problem { cluster: "psst", at: 0, reason: :no_core }]
+  expect problems("") == [Problem { cluster: "", at: 0, reason: :no_core }]
+}
+
+test "an unknown letter is reported, and not the cluster that it seems to make" {
+  expect problems("müll2") == [
+    Problem { cluster: "ü", at: 1, reason: :unknown_letter },
+    Problem { cluster: "2", at: 5, reason: :unknown_letter },
+  ]
+}
+
+test "a report reads as a sentence" {
+  language = Language(sample)
+  message = { language.divide("mbamp").written } catch undivided { "{undivided}" }
+  expect message == `mbamp: "mb" can't open a word, and "mp" can't close a syllable`
+}
