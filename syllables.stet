@@ -1,4 +1,4 @@
-// Divides words into syllables, for languages whose spelling follows their sound.
+// Marks syllables and stress in words, for languages whose spelling follows their sound.
 
 pub module
 
@@ -7,8 +7,13 @@ import ./src/language
 import ./src/problems
 import ./src/words
 
+pub type Ordinal = description.Ordinal
+
 // Describing a language.
 pub type Description = description.Description
+pub type Weight = description.Weight
+pub type Place = description.Place
+pub type StressRule = description.StressRule
 pub type DescriptionError = description.DescriptionError
 pub type Mistake = description.Mistake
 pub type Language = language.Language

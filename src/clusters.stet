@@ -1,7 +1,6 @@
 // Which runs of consonants a language permits, and where.
 
 import ./description { Description, Entry, entries }
-import ./letters
 import ./sounds { Alphabet, Sound }
 
 // The keys of a run of consonants. A letter group is one of them, so a cluster never splits it.
@@ -35,8 +34,7 @@ fn read_clusters(field: Str, list: Str, alphabet: Alphabet) -> List<Cluster> {
 }
 
 fn read_cluster(entry: Entry, alphabet: Alphabet) -> Cluster {
-  run = alphabet.read(letters.of(entry.text))
-  if run.any(sound => sound.kind == :unknown) { fail entry.error(:unknown_letter) }
+  run = alphabet.read_entry(entry)
   if run.any(sound => sound.kind.is_core) { fail entry.error(:has_vowel) }
   run.map(sound => sound.key)
 }

@@ -1,3 +1,5 @@
+import ./letters
+
 const sample = Description {
   vowels: "a",
   consonants: "c h p r s t x",
@@ -5,6 +7,7 @@ const sample = Description {
   opening_clusters: "pr str hr",
   closing_only: "x",
   word_openings: "ps",
+  default_stress: :from_start(1),
 }
 
 fn clusters_of(described: Description) -> Clusters { Clusters(described, Alphabet(described)) }

@@ -6,6 +6,9 @@ import unicode
 pub data Description {
   vowels: Text,
 
+  // More vowels, which are long, such as "ā ē". They needn't be in `vowels` too.
+  long_vowels: Text = "",
+
   // Runs of two or more letters that make one core, such as "ai" or "uai". Any other neighboring
   // vowels are in different syllables. A pair with an accent, such as "ái", needs its own entry.
   vowel_pairs: Text = "",
@@ -28,7 +31,29 @@ pub data Description {
   // All that may close a syllable, including single consonants, such as "n s ns". It only decides
   // what's reported, and never moves a boundary. If it's left out, any consonants may.
   closings: Text? = none,
+
+  // A syllable is heavy if it has any of these.
+  heavy_with: List<Weight> = [:long_vowel, :vowel_pair, :closing],
+
+  // These are tried in order, and the first that applies places the stress.
+  stress_rules: List<StressRule> = [],
+
+  // Where the stress falls if no rule applies. A word that's too short takes the nearest syllable.
+  default_stress: Place,
 }
+
+pub type Weight = long_vowel | vowel_pair | closing
+
+// The first syllable is `:from_start(1)`, and the last but one is `:from_end(2)`.
+pub type Place = from_start(Ordinal) | from_end(Ordinal)
+pub type Ordinal = Int where it >= 1
+
+// A rule doesn't apply to a word that's too short to have its place.
+pub type StressRule =
+  | if_heavy(Place)                        // That syllable, if it's heavy.
+  | if_word_ends_in(endings: Text, Place)  // That syllable, after any of these, such as "a as an".
+  | first_heavy                            // The first heavy syllable, if there is one.
+  | last_heavy                             // The last heavy syllable, if there is one.
 
 // `field` names one of Description's fields, and `entry` is the part of it that's wrong.
 pub data DescriptionError { field: Text, entry: Text, mistake: Mistake }

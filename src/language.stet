@@ -6,14 +6,19 @@ import ./letters
 import ./problems { Undivided }
 import ./shapes
 import ./sounds { Alphabet }
+import ./stress { Stress }
 import ./words { Word }
 
 // A description that has been checked. Make it once, and use it for any number of words.
-pub type Language { alphabet: Alphabet, clusters: Clusters }
+pub type Language { alphabet: Alphabet, clusters: Clusters, stress: Stress }
 
 pub fn Language.new(described: Description) -> Language fails DescriptionError {
   alphabet = Alphabet(described)
-  Language { alphabet, clusters: Clusters(described, alphabet) }
+  Language {
+    alphabet,
+    clusters: Clusters(described, alphabet),
+    stress: Stress(described, alphabet),
+  }
 }
 
 // Divides one word, or fails with all that the description can't account for in it.
@@ -22,5 +27,5 @@ pub fn Language.divide(self, written: Str) -> Word fails Undivided {
   shared = shapes.share_out(run, @clusters)
   found = problems.find(run, shared, @clusters, 0)
   if not found.is_empty() { fail Undivided { written, problems: found } }
-  Word(written, shared)
+  Word(written, shared, @stress)
 }

@@ -9,6 +9,7 @@ fn shared_out(word: Str) -> Text {
     vowel_pairs: "ai",
     consonants: "n r s t",
     opening_clusters: "tr",
+    default_stress: :from_start(1),
   }
 
   alphabet = Alphabet(described)

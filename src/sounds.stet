@@ -11,7 +11,7 @@ pub table Kind | is_core: Bool {
 }
 
 // One letter, vowel pair or letter group. `text` and `key` are as for a Letter.
-pub data Sound { text: Text, key: Text, kind: Kind }
+pub data Sound { text: Text, key: Text, kind: Kind, is_long: Bool }
 
 pub fn spelled(sounds: [Sound]) -> Text {
   var text = ""
@@ -20,11 +20,16 @@ pub fn spelled(sounds: [Sound]) -> Text {
 }
 
 // `longest` is the most letters that any one sound has.
-pub type Alphabet { kinds: Map<Text, Kind> = Map(), longest: Size = 1 }
+pub type Alphabet { kinds: Map<Text, Kind> = Map(), longest: Size = 1, long: Set<Text> = Set() }
 
 pub fn Alphabet.new(described: Description) -> Alphabet {
   var alphabet = Alphabet {}
   for entry in entries("vowels", described.vowels) { alphabet.add_letter(entry, :vowel) }
+  for entry in entries("long_vowels", described.long_vowels) {
+    alphabet.add_letter(entry, :vowel)
+    alphabet.long.add(key_of(entry))
+  }
+
   if alphabet.kinds.is_empty() { fail Entry { field: "vowels", text: "" }.error(:empty) }
 
   for entry in entries("consonants", described.consonants) {
@@ -35,6 +40,8 @@ pub fn Alphabet.new(described: Description) -> Alphabet {
   for entry in entries("letter_groups", described.letter_groups) { alphabet.add_group(entry) }
   alphabet
 }
+
+fn key_of(entry: Entry) -> Text { letters.key(letters.of(entry.text)) }
 
 fn Alphabet.add_letter(edit self, entry: Entry, kind: Kind) {
   written = letters.of(entry.text)
@@ -83,6 +90,13 @@ pub fn Alphabet.read(self, written: [Letter]) -> List<Sound> {
   sounds
 }
 
+// Reads an entry of the description, in which an unknown letter is a mistake.
+pub fn Alphabet.read_entry(self, entry: Entry) -> List<Sound> {
+  run = @read(letters.of(entry.text))
+  if run.any(sound => sound.kind == :unknown) { fail entry.error(:unknown_letter) }
+  run
+}
+
 fn Alphabet.first_sound_size(self, written: [Letter]) -> Size {
   var size: Size = 1, key = ""
   for at, letter in written.first_items(@longest) {
@@ -95,5 +109,10 @@ fn Alphabet.first_sound_size(self, written: [Letter]) -> Size {
 
 fn Alphabet.sound(self, written: [Letter]) -> Sound {
   key = letters.key(written)
-  Sound { text: letters.spelled(written), key, kind: @kinds.get(key) else :unknown }
+  Sound {
+    text: letters.spelled(written),
+    key,
+    kind: @kinds.get(key) else :unknown,
+    is_long: written.any(letter => @long.has(letter.key)),
+  }
 }

@@ -5,6 +5,7 @@ const sample = Description {
   vowel_pairs: "ai ia iai ij",
   consonants: "c h j s",
   letter_groups: "ch sch qu",
+  default_stress: :from_start(1),
 }
 
 fn texts(word: Str) -> List<Text> {

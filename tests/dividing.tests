@@ -8,6 +8,7 @@ const sample = Description {
   opening_clusters: "bl pr tr",
   word_openings: "ps",
   closings: "l n p r s ns",
+  default_stress: :from_start(1),
 }
 
 fn divided(word: Str, described: Description = sample) -> Text {
@@ -22,7 +23,7 @@ fn problems(word: Str, described: Description = sample) -> List<Problem> {
 
 test "a syllable has an opening, a core and a closing" {
   expect Language(sample).divide("Trains").syllables
-    == [Syllable { opening: "Tr", core: "ai", closing: "ns" }]
+    == [Syllable { opening: "Tr", core: "ai", closing: "ns", is_heavy: true, is_stressed: true }]
 }
 
 test "consonants go to the later syllable where they can" {
