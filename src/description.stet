@@ -9,6 +9,10 @@ pub data Description {
   // More vowels, which are long, such as "ā ē". They needn't be in `vowels` too.
   long_vowels: Text = "",
 
+  // More vowels, which carry a written stress accent, such as "á é". They override the stress
+  // rules.
+  accented_vowels: Text = "",
+
   // Runs of two or more letters that make one core, such as "ai" or "uai". Any other neighboring
   // vowels are in different syllables. A pair with an accent, such as "ái", needs its own entry.
   vowel_pairs: Text = "",
@@ -68,6 +72,7 @@ pub table Mistake     | message: Str {
   no_vowel            | "has no vowel"
   has_vowel           | "has a vowel, and a cluster has only consonants"
   not_one_consonant   | "isn't a single consonant or letter group"
+  hides_accent        | "has an accented vowel, whose stress a consonant couldn't take"
 }
 
 DescriptionError is Shown {

@@ -11,7 +11,7 @@ pub table Kind | is_core: Bool {
 }
 
 // One letter, vowel pair or letter group. `text` and `key` are as for a Letter.
-pub data Sound { text: Text, key: Text, kind: Kind, is_long: Bool }
+pub data Sound { text: Text, key: Text, kind: Kind, is_long: Bool, is_accented: Bool }
 
 pub fn spelled(sounds: [Sound]) -> Text {
   var text = ""
@@ -20,7 +20,12 @@ pub fn spelled(sounds: [Sound]) -> Text {
 }
 
 // `longest` is the most letters that any one sound has.
-pub type Alphabet { kinds: Map<Text, Kind> = Map(), longest: Size = 1, long: Set<Text> = Set() }
+pub type Alphabet {
+  kinds: Map<Text, Kind> = Map(),
+  longest: Size = 1,
+  long: Set<Text> = Set(),
+  accented: Set<Text> = Set(),
+}
 
 pub fn Alphabet.new(described: Description) -> Alphabet {
   var alphabet = Alphabet {}
@@ -28,6 +33,11 @@ pub fn Alphabet.new(described: Description) -> Alphabet {
   for entry in entries("long_vowels", described.long_vowels) {
     alphabet.add_letter(entry, :vowel)
     alphabet.long.add(key_of(entry))
+  }
+
+  for entry in entries("accented_vowels", described.accented_vowels) {
+    alphabet.add_letter(entry, :vowel)
+    alphabet.accented.add(key_of(entry))
   }
 
   if alphabet.kinds.is_empty() { fail Entry { field: "vowels", text: "" }.error(:empty) }
@@ -62,6 +72,7 @@ fn Alphabet.add_pair(edit self, entry: Entry) {
 fn Alphabet.add_group(edit self, entry: Entry) {
   written = letters.of(entry.text)
   if written.size < 2 { fail entry.error(:only_one_letter) }
+  if written.any(letter => @accented.has(letter.key)) { fail entry.error(:hides_accent) }
   @add(entry, written, :consonant)
 }
 
@@ -114,5 +125,6 @@ fn Alphabet.sound(self, written: [Letter]) -> Sound {
     key,
     kind: @kinds.get(key) else :unknown,
     is_long: written.any(letter => @long.has(letter.key)),
+    is_accented: written.any(letter => @accented.has(letter.key)),
   }
 }

@@ -45,5 +45,6 @@ test "mistakes in an alphabet" {
   expect mistake_in(Description { ..sample, vowel_pairs: "a" }) == :only_one_letter
   expect mistake_in(Description { ..sample, vowel_pairs: "ao" }) == :unknown_letter
   expect mistake_in(Description { ..sample, vowel_pairs: "cj" }) == :no_vowel
+  expect mistake_in(Description { ..sample, accented_vowels: "u" }) == :hides_accent
   expect mistake_in(Description { ..sample, vowels: "a e i u A" }) is none
 }

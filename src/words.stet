@@ -4,15 +4,24 @@ import ./shapes { Shape }
 import ./sounds { spelled }
 import ./stress { Stress }
 
-// The three texts are as they were written. Only `core` is never empty.
-pub data Syllable { opening: Text, core: Text, closing: Text, is_heavy: Bool, is_stressed: Bool }
+// The three texts are as they were written. Only `core` is never empty. `is_accented` says that the
+// core has a written stress accent.
+pub data Syllable {
+  opening: Text,
+  core: Text,
+  closing: Text,
+  is_heavy: Bool,
+  is_accented: Bool,
+  is_stressed: Bool,
+}
 
 pub fn Syllable.text(self) -> Text { @opening + @core + @closing }
 
 pub type Word { pub readonly written: Text, pub readonly syllables: List<Syllable> }
 
 internal fn Word.new(written: Str, shapes: [Shape], stress: Stress) -> Word {
-  stressed = stress.by_rules(shapes)
+  has_accent = shapes.any(shape => shape.core.is_accented)
+  by_rules = stress.by_rules(shapes)
   var syllables = List<Syllable>()
   for at, shape in shapes {
     syllables.push(Syllable {
@@ -20,7 +29,8 @@ internal fn Word.new(written: Str, shapes: [Shape], stress: Stress) -> Word {
       core: shape.core.text,
       closing: spelled(shape.closing),
       is_heavy: stress.is_heavy(shape),
-      is_stressed: at == stressed,
+      is_accented: shape.core.is_accented,
+      is_stressed: if has_accent { shape.core.is_accented } else { at == by_rules },
     })
   }
 

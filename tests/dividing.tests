@@ -22,8 +22,16 @@ fn problems(word: Str, described: Description = sample) -> List<Problem> {
 }
 
 test "a syllable has an opening, a core and a closing" {
-  expect Language(sample).divide("Trains").syllables
-    == [Syllable { opening: "Tr", core: "ai", closing: "ns", is_heavy: true, is_stressed: true }]
+  expect Language(sample).divide("Trains").syllables == [
+    Syllable {
+      opening: "Tr",
+      core: "ai",
+      closing: "ns",
+      is_heavy: true,
+      is_accented: false,
+      is_stressed: true,
+    },
+  ]
 }
 
 test "consonants go to the later syllable where they can" {

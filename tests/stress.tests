@@ -4,7 +4,8 @@ import unicode
 const sample = Description {
   vowels: "a i u",
   long_vowels: "ā ī",
-  vowel_pairs: "ai āu",
+  accented_vowels: "á í",
+  vowel_pairs: "ai āu ái",
   consonants: "k n r s t",
   opening_clusters: "tr",
   default_stress: :from_start(1),
@@ -74,6 +75,19 @@ test "the first or last heavy syllable may be anywhere" {
   expect stressed(with_rules([:first_heavy]), "katānatāka") == "ka-TĀ-na-tā-ka"
   expect stressed(with_rules([:last_heavy]), "katānatāka") == "ka-tā-na-TĀ-ka"
   expect stressed(with_rules([each(:first_heavy, :last_heavy)]), "katana") == "KA-ta-na"
+}
+
+test "a written accent overrides every rule" {
+  described =
+    with_rules([each(:last_heavy, :if_heavy(:from_end(1)), :if_word_ends_in("s", :from_end(1)))])
+  expect stressed(described, "katánās") == "ka-TÁ-nās"
+  expect stressed(described, "KATÁINĀS") == "ka-TÁI-nās"
+  expect stressed(described, "kata\u{301}nās") == "ka-TA\u{301}-nās"
+  expect stressed(described, "kaínās") == "ka-Í-nās"
+}
+
+test "each of two written accents is stressed" {
+  expect stressed(sample, "katánarí") == "ka-TÁ-na-RÍ"
 }
 
 test "an ending that no word could have is a mistake" {
