@@ -4,6 +4,7 @@ pub module
 
 import ./src/description
 import ./src/language
+import ./src/marks
 import ./src/problems
 import ./src/words
 
@@ -24,3 +25,7 @@ pub type Syllable = words.Syllable
 pub type Undivided = problems.Undivided
 pub type Problem = problems.Problem
 pub type Reason = problems.Reason
+
+// Showing it.
+pub type Marks = marks.Marks
+pub type MarkInText = marks.MarkInText

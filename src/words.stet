@@ -1,5 +1,6 @@
 // A divided word, as callers see it.
 
+import ./marks { MarkInText, Marks }
 import ./shapes { Shape }
 import ./sounds { spelled }
 import ./stress { Stress }
@@ -35,4 +36,17 @@ internal fn Word.new(written: Str, shapes: [Shape], stress: Stress) -> Word {
   }
 
   Word { written, syllables }
+}
+
+pub fn Word.marked(self, marks: Marks = Marks {}) -> Text fails MarkInText {
+  var marked = ""
+  for at, syllable in @syllables {
+    text = syllable.text()
+    marks.require_absent(text)
+    if at > 0 { marked.push_char(marks.boundary) }
+    if syllable.is_stressed { marked.push_char(marks.stress) }
+    marked.add(text)
+  }
+
+  marked
 }
