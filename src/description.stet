@@ -2,6 +2,9 @@
 
 import unicode
 
+// Fixes a boundary, in a word or in a description.
+pub const bar: u8 = '|'
+
 // Each list is a text with spaces between its entries, such as "a e i o u". Case doesn't matter.
 pub data Description {
   vowels: Text,
@@ -36,6 +39,9 @@ pub data Description {
   // what's reported, and never moves a boundary. If it's left out, any consonants may.
   closings: Text? = none,
 
+  // The beginnings of words, with a bar at each boundary that's fixed, such as "sub|ray des|h".
+  fixed_boundaries: Text = "",
+
   // A syllable is heavy if it has any of these.
   heavy_with: List<Weight> = [:long_vowel, :vowel_pair, :closing],
 
@@ -64,7 +70,8 @@ pub data DescriptionError { field: Text, entry: Text, mistake: Mistake }
 
 pub table Mistake     | message: Str {
   empty               | "is empty, and a language needs at least one"
-  reserved_character  | "has a comma, but entries are separated by spaces"
+  has_comma           | "has a comma, but entries are separated by spaces"
+  has_bar             | "has a bar, which only fixes a boundary"
   not_one_letter      | "isn't a single letter"
   only_one_letter     | "needs at least two letters"
   vowel_and_consonant | "is listed both as a vowel and as a consonant"
@@ -73,6 +80,8 @@ pub table Mistake     | message: Str {
   has_vowel           | "has a vowel, and a cluster has only consonants"
   not_one_consonant   | "isn't a single consonant or letter group"
   hides_accent        | "has an accented vowel, whose stress a consonant couldn't take"
+  no_boundary         | "needs a bar, with a letter before each one"
+  two_ways            | "divides the same letters as an earlier entry, but differently"
 }
 
 DescriptionError is Shown {
@@ -86,12 +95,13 @@ pub fn Entry.error(self, mistake: Mistake) -> DescriptionError {
   DescriptionError { field: @field, entry: @text, mistake }
 }
 
-pub fn entries(field: Str, list: Str) -> List<Entry> {
+pub fn entries(field: Str, list: Str, allows_bars: Bool = false) -> List<Entry> {
   found = unicode.words(list).map(text => Entry { field, text })
 
-  // Otherwise "ch, ll" would quietly describe the group "ch,", and c and h would be divided.
-  if found.first_where(entry => entry.text.has(',')) is some(entry) {
-    fail entry.error(:reserved_character)
+  for entry in found {
+    // Otherwise "ch, ll" would quietly describe the group "ch,", and c and h would be divided.
+    if entry.text.has(',') { fail entry.error(:has_comma) }
+    if entry.text.has(bar) and not allows_bars { fail entry.error(:has_bar) }
   }
 
   found

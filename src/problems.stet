@@ -7,7 +7,7 @@ import ./sounds { Sound, spelled }
 pub table Reason | message: Str {
   unknown_letter | "isn't a letter of the language"
   no_core        | "has no vowel"
-  cannot_open    | "can't open a word"
+  cannot_open    | "can't open a syllable"
   cannot_divide  | "can't be shared between two syllables"
   cannot_close   | "can't close a syllable"
 }

@@ -40,7 +40,8 @@ test "mistakes in an alphabet" {
   expect mistake_in(Description { ..sample, vowels: " " }) == :empty
   expect mistake_in(Description { ..sample, consonants: "j A" }) == :vowel_and_consonant
   expect mistake_in(Description { ..sample, letter_groups: "ai" }) == :vowel_and_consonant
-  expect mistake_in(Description { ..sample, letter_groups: "ch, qu" }) == :reserved_character
+  expect mistake_in(Description { ..sample, letter_groups: "ch, qu" }) == :has_comma
+  expect mistake_in(Description { ..sample, letter_groups: "c|h" }) == :has_bar
   expect mistake_in(Description { ..sample, letter_groups: "c" }) == :only_one_letter
   expect mistake_in(Description { ..sample, vowel_pairs: "a" }) == :only_one_letter
   expect mistake_in(Description { ..sample, vowel_pairs: "ao" }) == :unknown_letter

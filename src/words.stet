@@ -18,6 +18,7 @@ pub data Syllable {
 
 pub fn Syllable.text(self) -> Text { @opening + @core + @closing }
 
+// `written` has any bars that were typed in the word, and the syllables don't.
 pub type Word { pub readonly written: Text, pub readonly syllables: List<Syllable> }
 
 internal fn Word.new(written: Str, shapes: [Shape], stress: Stress) -> Word {

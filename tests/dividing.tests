@@ -70,5 +70,5 @@ test "an unknown letter is reported, and not the cluster that it seems to make" 
 test "a report reads as a sentence" {
   language = Language(sample)
   message = { language.divide("mbamp").written } catch undivided { "{undivided}" }
-  expect message == `mbamp: "mb" can't open a word, and "mp" can't close a syllable`
+  expect message == `mbamp: "mb" can't open a syllable, and "mp" can't close a syllable`
 }

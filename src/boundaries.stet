@@ -1,0 +1,68 @@
+// Cuts a word at the boundaries that the user has fixed. Each part is then divided on its own, so
+// no cluster, letter group or vowel pair can reach across one.
+
+import ./description { Description, Entry, bar, entries }
+import ./letters { Letter }
+import ./sounds { Alphabet }
+
+// Some letters of a word, which start `at` bytes into it.
+pub data Part { letters: List<Letter>, at: Size }
+
+// `cuts` maps the key of a word's beginning to the number of letters before each of its bars, from
+// the bar before. `longest` is the most letters that any of those beginnings has.
+pub type Boundaries { cuts: Map<Text, List<Size>> = Map(), longest: Size = 0 }
+
+pub fn Boundaries.new(described: Description, alphabet: Alphabet) -> Boundaries {
+  var boundaries = Boundaries {}
+  for entry in entries("fixed_boundaries", described.fixed_boundaries, allows_bars: true) {
+    boundaries.add(entry, alphabet)
+  }
+
+  boundaries
+}
+
+fn Boundaries.add(edit self, entry: Entry, alphabet: Alphabet) {
+  pieces = entry.text.split(bar).map(piece => letters.of(piece))
+  sizes: List<Size> = pieces[..pieces.size - 1].map(piece => piece.size)
+  if sizes.is_empty() or sizes.has(0) { fail entry.error(:no_boundary) }
+  if pieces.any(piece => alphabet.read(piece).any(sound => sound.kind == :unknown)) {
+    fail entry.error(:unknown_letter)
+  }
+
+  beginning = pieces.flat_map(piece => piece)
+  if @cuts.get_or_insert(letters.key(beginning), sizes) != sizes { fail entry.error(:two_ways) }
+  @longest = max(@longest, beginning.size)
+}
+
+// Leaves out the bars, and any part that would be empty.
+pub fn Boundaries.parts(self, written: Str) -> List<Part> {
+  var parts = List<Part>(), at = 0
+  for piece in written.split(bar) {
+    all = letters.of(piece)
+    var rest = all[..]
+
+    // Only the letters before the first typed bar are looked up, so a typed bar has the last word.
+    sizes = if parts.is_empty() { @described_cuts(all) } else { [] }
+    for size in sizes {
+      parts.push(Part { letters: rest[..size], at })
+      at += rest[..size].sum(letter => letter.text.size)
+      rest = rest[size..]
+    }
+
+    if not rest.is_empty() { parts.push(Part { letters: rest, at }) }
+    at += rest.sum(letter => letter.text.size) + 1
+  }
+
+  parts
+}
+
+// The longest beginning that fits wins, so that "su|blim" can be an exception to "sub|l".
+fn Boundaries.described_cuts(self, word: [Letter]) -> List<Size> {
+  var sizes = List<Size>(), key = ""
+  for letter in word.first_items(@longest) {
+    key.add(letter.key)
+    if @cuts.get(key) is some(found) { sizes = found }
+  }
+
+  sizes
+}

@@ -1,0 +1,75 @@
+import syllables { Description, DescriptionError, Language, Mistake, Problem, Undivided }
+
+const sample = Description {
+  vowels: "a e i o u",
+  accented_vowels: "í",
+  vowel_pairs: "ai ia",
+  consonants: "b c d h l m n p r s",
+  letter_groups: "ch",
+  opening_clusters: "bl br",
+  word_openings: "ps",
+  stress_rules: [:if_heavy(:from_end(2))],
+  default_stress: :from_end(3),
+}
+
+fn marked(word: Str, fixed_boundaries: Str = "") -> Text {
+  Language(Description { ..sample, fixed_boundaries }).divide(word).marked()
+}
+
+test "a bar divides a cluster, a letter group or a vowel pair" {
+  expect marked("abra") == "ˈa·bra" and marked("ab|ra") == "ˈab·ra"
+  expect marked("acha") == "ˈa·cha" and marked("ac|ha") == "ˈac·ha"
+  expect marked("siade") == "ˈsia·de" and marked("si|ade") == "ˈsi·a·de"
+}
+
+test "a fixed boundary changes a syllable's weight, and so the stress" {
+  expect marked("colubra") == "ˈco·lu·bra"
+  expect marked("colub|ra") == "co·ˈlub·ra"
+}
+
+test "what may open a word may follow a fixed boundary" {
+  expect marked("para|psico") == "pa·ˈra·psi·co"
+}
+
+test "a bar that adds nothing is ignored" { expect marked(each("|a|bra", "a||bra|")) == "ˈa·bra" }
+
+test "a boundary that leaves a cluster unexplained is reported, and not moved" {
+  expect marked("í|mba|s") fails Undivided {
+    written: "í|mba|s",
+    problems: [
+      Problem { cluster: "mb", at: 3, reason: :cannot_open },
+      Problem { cluster: "s", at: 7, reason: :no_core },
+    ],
+  }
+
+  expect marked("|") fails Undivided { problems: [Problem { reason: :no_core, .. }], .. }
+  expect marked("Ínmba", "ín|m") fails Undivided { problems: [Problem { at: 3, .. }], .. }
+}
+
+test "a description fixes boundaries in the words that begin with its entry" {
+  expect marked("Sublunar", "sub|l") == "ˈSub·lu·nar"
+  expect marked("insublune", "sub|l") == "in·ˈsu·blu·ne"
+  expect marked("desabrir", "des|ab|r") == "des·ˈab·rir"
+  expect marked("desa", "des|") == "ˈdes·a" and marked("des", "des|") == "ˈdes"
+}
+
+test "the longest entry wins, in whichever order they're listed" {
+  expect marked("sublime", each("sub|l su|blim", "su|blim sub|l")) == "ˈsu·bli·me"
+}
+
+test "a typed bar overrides an entry only if it's inside it" {
+  expect marked("su|blunar", "sub|l") == "ˈsu·blu·nar"
+  expect marked("sublun|ar", "sub|l") == "sub·ˈlun·ar"
+}
+
+fn mistake_in(fixed_boundaries: Str) -> Mistake? {
+  _ = Language(Description { ..sample, fixed_boundaries }) catch e { return e.mistake }
+  none
+}
+
+test "mistakes in fixed boundaries" {
+  expect mistake_in(each("sub", "|sub", "sub||l")) == :no_boundary
+  expect mistake_in("sub|x") == :unknown_letter
+  expect mistake_in("sub|l SU|BL") == :two_ways
+  expect mistake_in("sub|l SUB|L") is none
+}
