@@ -22,6 +22,10 @@ pub data Description {
 
   consonants: Text,
 
+  // More consonants, which are a syllable's core when no other core is next to them, such as the
+  // Spanish "y" or the Czech "r l".
+  syllabic_consonants: Text = "",
+
   // Runs of two or more letters that make one consonant, such as "ch" or "qu".
   letter_groups: Text = "",
 

@@ -28,7 +28,7 @@ pub fn Language.new(described: Description) -> Language fails DescriptionError {
 pub fn Language.divide(self, written: Str) -> Word fails Undivided {
   var word = List<Shape>(), found = List<Problem>()
   for part in @boundaries.parts(written) {
-    run = @alphabet.read(part.letters)
+    run = @alphabet.read_spoken(part.letters)
     shared = shapes.share_out(run, @clusters)
     found.append(problems.find(run, shared, @clusters, part.at))
     word.append(shared)

@@ -6,6 +6,7 @@ import ./letters { Letter }
 pub table Kind | is_core: Bool {
   vowel        | true
   vowel_pair   | true
+  syllabic     | true
   consonant    | false
   unknown      | false
 }
@@ -25,6 +26,7 @@ pub type Alphabet {
   longest: Size = 1,
   long: Set<Text> = Set(),
   accented: Set<Text> = Set(),
+  syllabic: Set<Text> = Set(),
 }
 
 pub fn Alphabet.new(described: Description) -> Alphabet {
@@ -44,6 +46,11 @@ pub fn Alphabet.new(described: Description) -> Alphabet {
 
   for entry in entries("consonants", described.consonants) {
     alphabet.add_letter(entry, :consonant)
+  }
+
+  for entry in entries("syllabic_consonants", described.syllabic_consonants) {
+    alphabet.add_letter(entry, :consonant)
+    alphabet.syllabic.add(key_of(entry))
   }
 
   for entry in entries("vowel_pairs", described.vowel_pairs) { alphabet.add_pair(entry) }
@@ -96,6 +103,20 @@ pub fn Alphabet.read(self, written: [Letter]) -> List<Sound> {
     size = @first_sound_size(rest)
     sounds.push(@sound(rest[..size]))
     rest = rest[size..]
+  }
+
+  sounds
+}
+
+// Reads letters that are spoken, and so need cores, as a cluster in the description doesn't.
+pub fn Alphabet.read_spoken(self, written: [Letter]) -> List<Sound> {
+  var sounds = @read(written)
+  for at in 0..sounds.size {
+    follows_core = at > 0 and sounds[at - 1].kind.is_core
+    precedes_core = at + 1 < sounds.size and sounds[at + 1].kind.is_core
+    if not follows_core and not precedes_core and @syllabic.has(sounds[at].key) {
+      sounds[at].kind = :syllabic
+    }
   }
 
   sounds

@@ -41,6 +41,22 @@ test "consonants go to the later syllable where they can" {
   expect divided("ae\u{301}reo") == "a-e\u{301}-re-o"
 }
 
+test "a syllabic consonant is a core only when no core is next to it" {
+  czech = Description {
+    vowels: "a e u ý",
+    consonants: "b k m t v",
+    syllabic_consonants: "r l",
+    opening_clusters: "br tr",
+    default_stress: :from_start(1),
+  }
+
+  expect divided("vlk", czech) == "vlk"
+  expect divided("Vltava", czech) == "Vl-ta-va"
+  expect divided("bratr", czech) == "bra-tr"
+  expect divided("karta", czech) == "kar-ta"
+  expect divided("umrlk", czech) == "u-mrlk"
+}
+
 test "every cluster that doesn't fit is reported, with its place" {
   expect problems("Mbélstramp") == [
     Problem { cluster: "Mb", at: 0, reason: :cannot_open },
