@@ -5,6 +5,7 @@ pub module
 import ./src/description
 import ./src/language
 import ./src/marks
+import ./src/passages
 import ./src/problems
 import ./src/words
 
@@ -22,10 +23,12 @@ pub type Language = language.Language
 // What comes back.
 pub type Word = words.Word
 pub type Syllable = words.Syllable
+pub type Piece = passages.Piece
 pub type Undivided = problems.Undivided
 pub type Problem = problems.Problem
 pub type Reason = problems.Reason
 
 // Showing it.
 pub type Marks = marks.Marks
+pub type Report = passages.Report
 pub type MarkInText = marks.MarkInText

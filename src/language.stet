@@ -4,6 +4,8 @@
 import ./boundaries { Boundaries }
 import ./clusters { Clusters }
 import ./description { Description, DescriptionError }
+import ./marks { MarkInText, Marks }
+import ./passages { Piece, Report }
 import ./problems { Problem, Undivided }
 import ./shapes { Shape }
 import ./sounds { Alphabet }
@@ -42,3 +44,22 @@ pub fn Language.divide(self, written: Str) -> Word fails Undivided {
   if not found.is_empty() { fail Undivided { written, problems: found } }
   Word(written, word, @stress)
 }
+
+// Divides each word of a text, and keeps what's between them.
+pub fn Language.divide_text(self, text: Str) -> List<Piece> { passages.divide(self, text) }
+
+// Marks each word of a text, or fails at the first that can't be divided.
+pub fn Language.mark(self, text: Str, marks: Marks = Marks {}) -> Text
+    fails Undivided | MarkInText {
+  report = @mark_and_report(text, marks)
+  if report.undivided.first() is some(word) { fail word }
+  report.marked
+}
+
+// Marks the words of a text that can be divided, and lists the others.
+pub fn Language.mark_and_report(self, text: Str, marks: Marks = Marks {}) -> Report
+    fails MarkInText {
+  passages.mark(self, text, marks)
+}
+
+internal fn Language.uses_letter(self, key: Str) -> Bool { @alphabet.uses_letter(key) }

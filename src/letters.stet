@@ -17,7 +17,7 @@ pub fn of(text: Str) -> List<Letter> {
   letters
 }
 
-fn key_of(letter: Str) -> Text {
+pub fn key_of(letter: Str) -> Text {
   if letter.bytes.is_ascii() { return letter.lower_ascii() }
 
   // Folding alone would keep the Turkish İ apart from i, and lowering alone ς from σ.

@@ -20,10 +20,12 @@ pub fn spelled(sounds: [Sound]) -> Text {
   text
 }
 
-// `longest` is the most letters that any one sound has.
+// `longest` is the most letters that any one sound has. The sets hold letters' keys, and `letters`
+// has those of all the sounds.
 pub type Alphabet {
   kinds: Map<Text, Kind> = Map(),
   longest: Size = 1,
+  letters: Set<Text> = Set(),
   long: Set<Text> = Set(),
   accented: Set<Text> = Set(),
   syllabic: Set<Text> = Set(),
@@ -88,8 +90,11 @@ fn Alphabet.add(edit self, entry: Entry, written: [Letter], kind: Kind) {
     fail entry.error(:vowel_and_consonant)
   }
 
+  for letter in written { @letters.add(letter.key) }
   @longest = max(@longest, written.size)
 }
+
+pub fn Alphabet.uses_letter(self, key: Str) -> Bool { @letters.has(key) }
 
 // The keys of all the consonants, including the letter groups.
 pub fn Alphabet.consonants(self) -> List<Text> {

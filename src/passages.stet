@@ -1,0 +1,88 @@
+// Finds the words in running text, such as a lyric, and divides each of them.
+
+import unicode
+import ./description { bar }
+import ./language { Language }
+import ./letters
+import ./marks { MarkInText, Marks }
+import ./problems { Undivided }
+import ./words { Word }
+
+// A gap is all that lies between two words, such as spaces, punctuation and digits.
+pub type Piece = word(Word) | undivided(Undivided) | gap(Text)
+
+pub fn Piece.written(self) -> Str {
+  match self {
+    :word(word) => word.written
+    :undivided(undivided) => undivided.written
+    :gap(text) => text
+  }
+}
+
+// The words that are listed in `undivided` are left in `marked` as they were written.
+pub data Report { marked: Text, undivided: List<Undivided> }
+
+// Cuts a text into pieces, which spell it when they're put together again.
+pub fn divide(language: Language, text: Str) -> List<Piece> {
+  var pieces = List<Piece>(), rest = text
+  while not rest.is_empty() {
+    gap = gap_size(language, rest)
+    size = if gap > 0 { gap } else { word_size(language, rest) }
+    pieces.push(if gap > 0 { :gap(rest[..size]) } else { word_piece(language, rest[..size]) })
+    rest = rest[size..]
+  }
+
+  pieces
+}
+
+pub fn mark(language: Language, text: Str, marks: Marks) -> Report fails MarkInText {
+  marks.require_absent(text)
+
+  var marked = "", undivided = List<Undivided>()
+  for piece in divide(language, text) {
+    marked.add(if piece is :word(word) { word.marked(marks) } else { piece.written() })
+    if piece is :undivided(word) { undivided.push(word) }
+  }
+
+  Report { marked, undivided }
+}
+
+fn word_piece(language: Language, written: Str) -> Piece {
+  :word(language.divide(written) catch undivided { return :undivided(undivided) })
+}
+
+fn gap_size(language: Language, text: Str) -> Size {
+  var size = 0
+  for grapheme in unicode.graphemes(text) {
+    if is_letter(language, grapheme) { break }
+    size += grapheme.size
+  }
+
+  size
+}
+
+// A word ends with its last letter, so a joiner only counts if a letter comes after it.
+fn word_size(language: Language, text: Str) -> Size {
+  var size = 0, seen = 0
+  for grapheme in unicode.graphemes(text) {
+    seen += grapheme.size
+    if is_letter(language, grapheme) {
+      size = seen
+    } else if not grapheme.chars.all(is_joiner) {
+      break
+    }
+  }
+
+  size
+}
+
+// Any script's letters count, so that a foreign one is reported, and doesn't cut its word in two.
+fn is_letter(language: Language, grapheme: Str) -> Bool {
+  grapheme.chars.any(unicode.is_letter) or language.uses_letter(letters.key_of(grapheme))
+}
+
+// These don't end a word, or each half would quietly get a stress of its own. A soft hyphen is one
+// of the invisible ones, but a zero-width space is meant to separate words.
+fn is_joiner(c: Char) -> Bool {
+  c == Char(bar) or c is '\'' | '’' or (unicode.is_default_ignorable(c) and c != '\u{200b}')
+}
