@@ -31,7 +31,10 @@ test "what may open a word may follow a fixed boundary" {
   expect marked("para|psico") == "pa·ˈra·psi·co"
 }
 
-test "a bar that adds nothing is ignored" { expect marked(each("|a|bra", "a||bra|")) == "ˈa·bra" }
+test "a bar that adds nothing is ignored" {
+  expect marked(each("|a|bra", "a||bra|")) == "ˈa·bra"
+  expect marked("|sublunar", "sub|l") == "ˈsub·lu·nar"
+}
 
 test "a boundary that leaves a cluster unexplained is reported, and not moved" {
   expect marked("í|mba|s") fails Undivided {
