@@ -1,0 +1,42 @@
+// Descriptions of two languages, to use as they are or to copy.
+
+pub module
+
+import ./syllables { Description }
+
+// Spelling doesn't settle everything: "uí" is one core, as in cuídate, so construía needs a bar.
+pub const spanish: Description = Description {
+  vowels: "a e i o u ü",
+  accented_vowels: "á é í ó ú",
+  vowel_pairs: """
+    ai au ei eu oi ou ia ie io iu ua ue ui uo üe üi
+    ái áu éi éu ói iá ié ió iú uá ué uí uó üé üí
+    iai iau iei ioi uai uau uei iái iéi uái uéi üéi
+    uia uie uio uiá uié uió uiái uiéi
+    """,
+  consonants: "b c d f g h j k l m n ñ p q r s t v w x z",
+  syllabic_consonants: "y",
+  letter_groups: "ch ll rr qu",
+  opening_clusters: "bl br cl cr dr fl fr gl gr kl kr pl pr tr",
+  word_openings: "gn mn pn ps pt tl",
+  closings: "b c ch d f g h j k l m n p r s t x y z bs ck cs ds ls ms nc ngs ns ps rs st ts",
+  fixed_boundaries: "ab|rog sub|lin sub|lun sub|ray sub|rog",
+  stress_rules: [:if_word_ends_in("a e i o u an en in on un as es is os us", :from_end(2))],
+  default_stress: :from_end(1),
+}
+
+// For text that has its macrons, and writes j and v for the consonants. It reads every other u as
+// a vowel, apart from the one in qu, so it gives lingua three syllables.
+pub const latin: Description = Description {
+  vowels: "a e i o u y ë",
+  long_vowels: "ā ē ī ō ū ȳ",
+  vowel_pairs: "ae au oe",
+  consonants: "b c d f g h j k l m n p r s t v x z",
+  letter_groups: "ch ph rh th qu",
+  opening_clusters: "bl br chl chr cl cr dr fl fr gl gr phl phr pl pr thr tr",
+  closing_only: "x z",
+  word_openings: "gn mn ps pt sc sch scr sm sp sph spl spr squ st str x z",
+  fixed_boundaries: "ab|l ab|r ob|l ob|r sub|l sub|r",
+  stress_rules: [:if_heavy(:from_end(2))],
+  default_stress: :from_end(3),
+}

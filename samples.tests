@@ -1,0 +1,34 @@
+// The expected answers are the ones that dictionaries and school grammars give.
+
+import ./syllables { Language, Marks }
+
+fn expect_marked(described: Description, words: Str) {
+  language = Language(described)
+  for marked in words.words() { expect language.mark(Marks {}.remove(marked)) == marked }
+}
+
+test "Spanish clusters and letter groups" {
+  expect_marked(spanish, "ins·tru·ˈmen·to ˈpe·rro ca·ˈba·llo mu·ˈcha·cho at·ˈle·ta ˈist·mo")
+  expect_marked(
+    spanish,
+    "psi·co·lo·ˈgí·a ˈcáp·su·la des·ha·ˈcer abs·ˈtrac·to sub·ra·ˈyar su·ˈbli·me",
+  )
+}
+
+test "Spanish diphthongs, triphthongs and hiatus" {
+  expect_marked(spanish, "ciu·ˈdad pa·ˈís po·ˈe·ta a·ˈé·re·o mur·ˈcié·la·go pin·ˈgüi·no ˈbú·ho")
+  expect_marked(spanish, "a·ve·ri·ˈguáis si·ˈguien·te ˈguí·a ˈquie·ro ve·ˈí·ais ˈcuí·da·te")
+}
+
+test "Spanish y" {
+  expect_marked(spanish, "ˈy ˈrey ˈre·yes U·ru·ˈguay ˈbuey ˈcón·yu·ge")
+}
+
+test "Spanish stress" {
+  expect_marked(spanish, "e·ˈxa·men e·ˈxá·me·nes can·ˈción can·ˈcio·nes re·ˈloj ˈár·bol ro·ˈbots")
+}
+
+test "Latin stress follows the weight of the last syllable but one" {
+  expect_marked(latin, "a·ˈmī·cus ˈdo·mi·nus pu·ˈel·la ma·ˈgis·ter ˈte·ne·brae ˈa·qua ˈrēx")
+  expect_marked(latin, "phi·lo·ˈso·phi·a the·ˈsau·rus con·ˈnex·us ˈre·li·quus ab·ˈrum·pō ˈXan·thus")
+}
