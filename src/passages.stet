@@ -26,10 +26,9 @@ pub data Report { marked: Text, undivided: List<Undivided> }
 pub fn divide(language: Language, text: Str) -> List<Piece> {
   var pieces = List<Piece>(), rest = text
   while not rest.is_empty() {
-    gap = gap_size(language, rest)
-    size = if gap > 0 { gap } else { word_size(language, rest) }
-    pieces.push(if gap > 0 { :gap(rest[..size]) } else { word_piece(language, rest[..size]) })
-    rest = rest[size..]
+    piece = first_piece(language, rest)
+    rest = rest[piece.written().size..]
+    pieces.push(piece)
   }
 
   pieces
@@ -38,8 +37,11 @@ pub fn divide(language: Language, text: Str) -> List<Piece> {
 pub fn mark(language: Language, text: Str, marks: Marks) -> Report fails MarkInText {
   marks.require_absent(text)
 
-  var marked = "", undivided = List<Undivided>()
-  for piece in divide(language, text) {
+  // This takes a piece at a time, since a list of them all is some fifty times the text's size.
+  var marked = "", undivided = List<Undivided>(), rest = text
+  while not rest.is_empty() {
+    piece = first_piece(language, rest)
+    rest = rest[piece.written().size..]
     marked.add(if piece is :word(word) { word.marked(marks) } else { piece.written() })
     if piece is :undivided(word) { undivided.push(word) }
   }
@@ -47,7 +49,11 @@ pub fn mark(language: Language, text: Str, marks: Marks) -> Report fails MarkInT
   Report { marked, undivided }
 }
 
-fn word_piece(language: Language, written: Str) -> Piece {
+fn first_piece(language: Language, text: Str) -> Piece {
+  gap = gap_size(language, text)
+  if gap > 0 { return :gap(text[..gap]) }
+
+  written = text[..word_size(language, text)]
   :word(language.divide(written) catch undivided { return :undivided(undivided) })
 }
 

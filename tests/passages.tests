@@ -45,3 +45,10 @@ test "a text that has a mark anywhere can only be marked with others" {
 test "the pieces spell the text" (text: Text) {
   expect Language(sample).divide_text(text).map(piece => Text(piece.written())).join("") == text
 }
+
+test "a long text, a long word and a long cluster" {
+  language = Language(sample)
+  expect language.mark("sobre ".repeat(20_000)) == "ˈso·bre ".repeat(20_000)
+  expect language.divide("bra".repeat(20_000)).syllables.size == 20_000
+  expect language.mark("a{"b".repeat(50_000)}ra") == "ˈa{"b".repeat(49_999)}·bra"
+}
