@@ -39,8 +39,18 @@ fn read_cluster(entry: Entry, alphabet: Alphabet) -> Cluster {
   run.map(sound => sound.key)
 }
 
+// Whether a syllable inside a word may open with `run`.
+pub spec fn Clusters.may_open(self, run: [Sound]) -> Bool { run.size == 0 or lists(@openings, run) }
+
+spec fn lists(listed: [Cluster], run: [Sound]) -> Bool {
+  any cluster in listed { cluster == run.map(sound => sound.key) }
+}
+
 // How many of the consonants at the end of `run` make the longest permitted opening.
 pub fn Clusters.longest_opening(self, run: [Sound]) -> Size {
+  claim result <= run.size and @may_open(run[run.size - result..])
+  claim every start in 0..run.size - result { not @may_open(run[start..]) }
+
   var longest: Size = 0
   for opening in @openings {
     if longest < opening.size <= run.size and is_cluster(run[run.size - opening.size..], opening) {
@@ -65,5 +75,7 @@ fn is_listed(run: [Sound], listed: [Cluster]) -> Bool {
 }
 
 fn is_cluster(run: [Sound], cluster: Cluster) -> Bool {
+  claim result == (cluster == run.map(sound => sound.key))
+
   run.size == cluster.size and every at in 0..run.size { run[at].key == cluster[at] }
 }

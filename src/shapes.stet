@@ -4,15 +4,57 @@ import ./clusters { Clusters }
 import ./sounds { Sound }
 
 // The sounds of one syllable.
-pub data Shape { opening: List<Sound>, core: Sound, closing: List<Sound> }
+pub type Shape {
+  pub readonly opening: List<Sound>,
+  pub readonly core: Sound,
+  pub readonly closing: List<Sound>,
+}
+  // Every syllable has exactly one core.
+  claim @core.kind.is_core
+  claim every sound in @opening { not sound.kind.is_core }
+  claim every sound in @closing { not sound.kind.is_core }
+
+pub spec fn sounds_of(shapes: [Shape]) -> [Sound] {
+  shapes.flat_map(shape => shape.opening + [shape.core] + shape.closing)
+}
+
+// Whether `opening` is permitted, and couldn't have taken any more from the `closing` before it.
+pub spec fn is_longest_opening(closing: [Sound], opening: [Sound], clusters: Clusters) -> Bool {
+  clusters.may_open(opening)
+    and every start in 0..closing.size { not clusters.may_open(closing[start..] + opening) }
+}
 
 pub fn Shape.sounds(self) -> List<Sound> { @opening + [@core] + @closing }
 
 // Makes a syllable of each core, so there are none if there's no core. The first takes all the
 // consonants before it and the last all those after it, whether or not the language permits them.
 pub fn share_out(run: [Sound], clusters: Clusters) -> List<Shape> {
+  claim (result.size == 0) == every sound in run { not sound.kind.is_core }
+  claim result.size == 0 or sounds_of(result) == run
+  claim every at in 1..result.size {
+    is_longest_opening(result[at - 1].closing, result[at].opening, clusters)
+  }
+
   var shapes = List<Shape>(), start = 0, core = next_core(run, 0)
   while core < run.size {
+    invariant start <= core <= run.size and sounds_of(shapes) == run[..start]
+    invariant every at in start..core { not run[at].kind.is_core }
+    invariant if core < run.size {
+      run[core].kind.is_core
+    } else {
+      shapes.size == 0 or start == run.size
+    }
+
+    invariant (shapes.size == 0) == (start == 0)
+    invariant shapes.size == 0 or any sound in run { sound.kind.is_core }
+    invariant every at in 1..shapes.size {
+      is_longest_opening(shapes[at - 1].closing, shapes[at].opening, clusters)
+    }
+
+    invariant if shapes.size > 0 and core < run.size {
+      is_longest_opening(shapes[shapes.size - 1].closing, run[start..core], clusters)
+    }
+
     next = next_core(run, core + 1)
     end = if next == run.size { next } else { next - clusters.longest_opening(run[core + 1..next]) }
     shapes.push(Shape { opening: run[start..core], core: run[core], closing: run[core + 1..end] })
@@ -25,6 +67,10 @@ pub fn share_out(run: [Sound], clusters: Clusters) -> List<Shape> {
 
 // Returns the run's size if it has no more cores.
 fn next_core(run: [Sound], from: Size) -> Size {
+  require from <= run.size
+  claim from <= result <= run.size and (result == run.size or run[result].kind.is_core)
+  claim every at in from..result { not run[at].kind.is_core }
+
   for at in from..run.size {
     if run[at].kind.is_core { return at }
   }
