@@ -62,10 +62,14 @@ pub fn Clusters.longest_opening(self, run: [Sound]) -> Size {
 }
 
 pub fn Clusters.may_open_word(self, run: [Sound]) -> Bool {
+  claim result == (@may_open(run) or lists(@word_openings, run))
+
   run.is_empty() or is_listed(run, @openings) or is_listed(run, @word_openings)
 }
 
 pub fn Clusters.may_close(self, run: [Sound]) -> Bool {
+  claim result == if @closings is some(listed) { run.size == 0 or lists(listed, run) } else { true }
+
   closings = @closings else return true
   run.is_empty() or is_listed(run, closings)
 }

@@ -30,6 +30,13 @@ Undivided is Shown {
 
 // `shapes` are the syllables of `run`, which starts `start` bytes into its word.
 pub fn find(run: [Sound], shapes: [Shape], clusters: Clusters, start: Size) -> List<Problem> {
+  // Nothing that doesn't fit goes unreported, and nothing that fits is refused.
+  claim (result.size == 0)
+    == (shapes.size > 0
+      and clusters.may_open_word(shapes[0].opening)
+      and (every shape in shapes { clusters.may_close(shape.closing) })
+      and every sound in run { sound.kind != :unknown })
+
   // An unknown letter may be a vowel, so it's too soon to say what the clusters are.
   if run.any(sound => sound.kind == :unknown) { return unknown_letters(run, start) }
   if shapes.is_empty() {

@@ -39,6 +39,7 @@ pub fn Stress.is_heavy(self, shape: Shape) -> Bool {
 // The index of the syllable that the language's rules stress.
 pub fn Stress.by_rules(self, word: [Shape]) -> Size {
   require not word.is_empty()
+  claim result < word.size
 
   for rule in @rules {
     if @choice(rule, word) is some(at) { return at }
@@ -49,6 +50,8 @@ pub fn Stress.by_rules(self, word: [Shape]) -> Size {
 
 // Returns none if the rule doesn't apply to the word.
 fn Stress.choice(self, rule: Rule, word: [Shape]) -> Size? {
+  claim if result is some(at) { at < word.size }
+
   match rule {
     :if_heavy(place) => {
       at = try index_of(place, word.size)

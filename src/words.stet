@@ -20,12 +20,37 @@ pub fn Syllable.text(self) -> Text { @opening + @core + @closing }
 
 // `written` has any bars that were typed in the word, and the syllables don't.
 pub type Word { pub readonly written: Text, pub readonly syllables: List<Syllable> }
+  // A written accent overrides the rules, and a word without one has exactly one stress.
+  claim if @syllables.any(syllable => syllable.is_accented) {
+    every syllable in @syllables { syllable.is_stressed == syllable.is_accented }
+  } else {
+    @syllables.count(syllable => syllable.is_stressed) == 1
+  }
 
 internal fn Word.new(written: Str, shapes: [Shape], stress: Stress) -> Word {
+  require not shapes.is_empty()
+  claim result.syllables.size == shapes.size
+  claim every at, syllable in result.syllables {
+    syllable.is_accented == shapes[at].core.is_accented
+  }
+
+  claim if not shapes.any(shape => shape.core.is_accented) {
+    result.syllables[stress.by_rules(shapes)].is_stressed
+  }
+
   has_accent = shapes.any(shape => shape.core.is_accented)
   by_rules = stress.by_rules(shapes)
   var syllables = List<Syllable>()
   for at, shape in shapes {
+    invariant syllables.size == at
+    invariant every i, syllable in syllables {
+      syllable.is_accented == shapes[i].core.is_accented
+        and syllable.is_stressed == if has_accent { syllable.is_accented } else { i == by_rules }
+    }
+
+    invariant has_accent
+      or syllables.count(syllable => syllable.is_stressed) == if at > by_rules { 1 } else { 0 }
+
     syllables.push(Syllable {
       opening: spelled(shape.opening),
       core: shape.core.text,
