@@ -34,16 +34,44 @@ fn Boundaries.add(edit self, entry: Entry, alphabet: Alphabet) {
   @longest = max(@longest, beginning.size)
 }
 
+pub spec fn bytes_of(parts: [Part]) -> [u8] {
+  parts.flat_map(part => letters.bytes_of(part.letters))
+}
+
+pub spec fn without_bars(written: [u8]) -> [u8] { written.filter(byte => byte != bar) }
+
+proof fn splitting_drops_the_bars(written: [u8]) {
+  claim written.parts(bar).flat_map(piece => piece) == without_bars(written)
+  decreases written.size
+
+  at = written.find_where(byte => byte == bar) else {
+    parts_join(written, bar, [])
+    return
+  }
+
+  prove written == written[..at] + [bar] + written[at + 1..]
+  parts_join(written[..at], bar, written[at + 1..])
+  splitting_drops_the_bars(written[at + 1..])
+}
+
 // Leaves out the bars, and any part that would be empty.
 pub fn Boundaries.parts(self, written: Str) -> List<Part> {
+  claim bytes_of(result) == without_bars(written)
+
+  proof splitting_drops_the_bars(written)
   var parts = List<Part>(), at = 0
   for piece in written.split(bar) {
+    invariant bytes_of(parts) + _rest.remaining().flat_map(left => left) == without_bars(written)
+
+    spec before = bytes_of(parts)
     all = letters.of(piece)
     var rest = all[..]
 
     // Only the letters before the first typed bar are looked up, so a typed bar has the last word.
     sizes = if parts.is_empty() { @described_cuts(all) } else { [] }
     for size in sizes {
+      invariant bytes_of(parts) + letters.bytes_of(rest) == before + piece.bytes
+
       parts.push(Part { letters: rest[..size], at })
       at += rest[..size].sum(letter => letter.text.size)
       rest = rest[size..]

@@ -7,7 +7,7 @@ import ./description { Description, DescriptionError }
 import ./marks { MarkInText, Marks }
 import ./passages { Piece, Report }
 import ./problems { Problem, Undivided }
-import ./shapes { Shape }
+import ./shapes { Shape, sounds_of }
 import ./sounds { Alphabet }
 import ./stress { Stress }
 import ./words { Word }
@@ -28,8 +28,13 @@ pub fn Language.new(described: Description) -> Language fails DescriptionError {
 // Divides one word, or fails with all that the description can't account for in it. A bar in the
 // word fixes a boundary, as in "sub|rayar".
 pub fn Language.divide(self, written: Str) -> Word fails Undivided {
+  claim if succeeds { result.written == written }
+
+  parts = @boundaries.parts(written)
   var word = List<Shape>(), found = List<Problem>()
-  for part in @boundaries.parts(written) {
+  for at, part in parts {
+    invariant found.size > 0 or sounds.bytes_of(sounds_of(word)) == boundaries.bytes_of(parts[..at])
+
     run = @alphabet.read_spoken(part.letters)
     shared = shapes.share_out(run, @clusters)
     found.append(problems.find(run, shared, @clusters, part.at))

@@ -6,9 +6,15 @@ import unicode
 // accent was typed as a part of it or as a second character.
 pub data Letter { text: Text, key: Text }
 
+pub spec fn bytes_of(letters: [Letter]) -> [u8] { letters.flat_map(letter => letter.text.bytes) }
+
 pub fn of(text: Str) -> List<Letter> {
+  claim bytes_of(result) == text.bytes
+
   var letters = List<Letter>(), rest = text
   while not rest.is_empty() {
+    invariant bytes_of(letters) + rest.bytes == text.bytes
+
     size = unicode.graphemes(rest).first()?.size else panic("any text begins with a grapheme")
     letters.push(Letter { text: rest[..size], key: key_of(rest[..size]) })
     rest = rest[size..]
@@ -28,6 +34,8 @@ pub fn key_of(letter: Str) -> Text {
 pub fn key(letters: [Letter]) -> Text { letters.map(letter => letter.key).join("") }
 
 pub fn spelled(letters: [Letter]) -> Text {
+  claim result.bytes == bytes_of(letters)
+
   var text = ""
   for letter in letters { text.add(letter.text) }
   text

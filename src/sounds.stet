@@ -14,7 +14,11 @@ pub table Kind | is_core: Bool {
 // One letter, vowel pair or letter group. `text` and `key` are as for a Letter.
 pub data Sound { text: Text, key: Text, kind: Kind, is_long: Bool, is_accented: Bool }
 
+pub spec fn bytes_of(sounds: [Sound]) -> [u8] { sounds.flat_map(sound => sound.text.bytes) }
+
 pub fn spelled(sounds: [Sound]) -> Text {
+  claim result.bytes == bytes_of(sounds)
+
   var text = ""
   for sound in sounds { text.add(sound.text) }
   text
@@ -103,8 +107,12 @@ pub fn Alphabet.consonants(self) -> List<Text> {
 
 // Reads from the left, and each time takes the longest sound that fits.
 pub fn Alphabet.read(self, written: [Letter]) -> List<Sound> {
+  claim bytes_of(result) == letters.bytes_of(written)
+
   var sounds = List<Sound>(), rest = written
   while not rest.is_empty() {
+    invariant bytes_of(sounds) + letters.bytes_of(rest) == letters.bytes_of(written)
+
     size = @first_sound_size(rest)
     sounds.push(@sound(rest[..size]))
     rest = rest[size..]
@@ -115,8 +123,12 @@ pub fn Alphabet.read(self, written: [Letter]) -> List<Sound> {
 
 // Reads letters that are spoken, and so need cores, as a cluster in the description doesn't.
 pub fn Alphabet.read_spoken(self, written: [Letter]) -> List<Sound> {
+  claim bytes_of(result) == letters.bytes_of(written)
+
   var sounds = @read(written)
   for at in 0..sounds.size {
+    invariant bytes_of(sounds) == letters.bytes_of(written)
+
     follows_core = at > 0 and sounds[at - 1].kind.is_core
     precedes_core = at + 1 < sounds.size and sounds[at + 1].kind.is_core
     if not follows_core and not precedes_core and @syllabic.has(sounds[at].key) {

@@ -1,7 +1,8 @@
 // A divided word, as callers see it.
 
+import ./boundaries { without_bars }
 import ./marks { MarkInText, Marks }
-import ./shapes { Shape }
+import ./shapes { Shape, sounds_of }
 import ./sounds { spelled }
 import ./stress { Stress }
 
@@ -18,8 +19,17 @@ pub data Syllable {
 
 pub fn Syllable.text(self) -> Text { @opening + @core + @closing }
 
+pub spec fn bytes_of(syllables: [Syllable]) -> [u8] {
+  syllables.flat_map(
+    syllable => syllable.opening.bytes + syllable.core.bytes + syllable.closing.bytes
+  )
+}
+
 // `written` has any bars that were typed in the word, and the syllables don't.
 pub type Word { pub readonly written: Text, pub readonly syllables: List<Syllable> }
+  // The syllables spell the word.
+  claim bytes_of(@syllables) == without_bars(@written)
+
   // A written accent overrides the rules, and a word without one has exactly one stress.
   claim if @syllables.any(syllable => syllable.is_accented) {
     every syllable in @syllables { syllable.is_stressed == syllable.is_accented }
@@ -29,7 +39,8 @@ pub type Word { pub readonly written: Text, pub readonly syllables: List<Syllabl
 
 internal fn Word.new(written: Str, shapes: [Shape], stress: Stress) -> Word {
   require not shapes.is_empty()
-  claim result.syllables.size == shapes.size
+  proved require sounds.bytes_of(sounds_of(shapes)) == without_bars(written)
+  claim result.written == written and result.syllables.size == shapes.size
   claim every at, syllable in result.syllables {
     syllable.is_accented == shapes[at].core.is_accented
   }
@@ -43,6 +54,7 @@ internal fn Word.new(written: Str, shapes: [Shape], stress: Stress) -> Word {
   var syllables = List<Syllable>()
   for at, shape in shapes {
     invariant syllables.size == at
+    invariant bytes_of(syllables) == sounds.bytes_of(sounds_of(shapes[..at]))
     invariant every i, syllable in syllables {
       syllable.is_accented == shapes[i].core.is_accented
         and syllable.is_stressed == if has_accent { syllable.is_accented } else { i == by_rules }
