@@ -29,6 +29,7 @@ pub fn Language.new(described: Description) -> Language fails DescriptionError {
 // word fixes a boundary, as in "sub|rayar".
 pub fn Language.divide(self, written: Str) -> Word fails Undivided {
   claim if succeeds { result.written == written }
+  claim if fails Undivided(undivided) { undivided.written == written }
 
   parts = @boundaries.parts(written)
   var word = List<Shape>(), found = List<Problem>()

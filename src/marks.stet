@@ -10,8 +10,15 @@ MarkInText is Shown {
   fn text(self) -> Text { "the text already has the mark {@mark}, so choose another" }
 }
 
+// The characters of a text that aren't marks.
+pub spec fn Marks.unmarked(self, text: [u8]) -> [Int] {
+  utf8_chars(text).filter(c => c != Int(@boundary) and c != Int(@stress))
+}
+
 // Gives back the text that was marked.
 pub fn Marks.remove(self, marked: Str) -> Text {
+  claim utf8_chars(result) == @unmarked(marked)
+
   var text = ""
   for c in marked.chars {
     if c != @boundary and c != @stress { text.push_char(c) }
@@ -21,6 +28,8 @@ pub fn Marks.remove(self, marked: Str) -> Text {
 }
 
 internal fn Marks.require_absent(self, text: Str) fails MarkInText {
+  claim succeeds == (@unmarked(text) == utf8_chars(text))
+
   for c in text.chars {
     if c == @boundary or c == @stress { fail MarkInText { mark: c } }
   }

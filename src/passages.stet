@@ -24,8 +24,12 @@ pub data Report { marked: Text, undivided: List<Undivided> }
 
 // Cuts a text into pieces, which spell it when they're put together again.
 pub fn divide(language: Language, text: Str) -> List<Piece> {
+  claim result.flat_map(piece => piece.written().bytes) == text.bytes
+
   var pieces = List<Piece>(), rest = text
   while not rest.is_empty() {
+    invariant pieces.flat_map(done => done.written().bytes) + rest.bytes == text.bytes
+
     piece = first_piece(language, rest)
     rest = rest[piece.written().size..]
     pieces.push(piece)
@@ -35,14 +39,24 @@ pub fn divide(language: Language, text: Str) -> List<Piece> {
 }
 
 pub fn mark(language: Language, text: Str, marks: Marks) -> Report fails MarkInText {
+  claim if succeeds and not text.has(bar) { marks.unmarked(result.marked) == utf8_chars(text) }
+
   marks.require_absent(text)
 
   // This takes a piece at a time, since a list of them all is some fifty times the text's size.
   var marked = "", undivided = List<Undivided>(), rest = text
   while not rest.is_empty() {
+    invariant marks.unmarked(rest) == utf8_chars(rest)
+    invariant text.has(bar) or not rest.has(bar)
+    invariant text.has(bar) or marks.unmarked(marked) + utf8_chars(rest) == utf8_chars(text)
+
     piece = first_piece(language, rest)
+    proof utf8_chars_cut(rest, piece.written().size)
     rest = rest[piece.written().size..]
-    marked.add(if piece is :word(word) { word.marked(marks) } else { piece.written() })
+    shown = if piece is :word(word) { word.marked(marks) } else { piece.written() }
+    prove text.has(bar) or marks.unmarked(shown) == utf8_chars(piece.written())
+    proof utf8_chars_join(marked, shown)
+    marked.add(shown)
     if piece is :undivided(word) { undivided.push(word) }
   }
 
@@ -50,6 +64,8 @@ pub fn mark(language: Language, text: Str, marks: Marks) -> Report fails MarkInT
 }
 
 fn first_piece(language: Language, text: Str) -> Piece {
+  claim result.written().size <= text.size and result.written() == text[..result.written().size]
+
   gap = gap_size(language, text)
   if gap > 0 { return :gap(text[..gap]) }
 

@@ -77,12 +77,33 @@ internal fn Word.new(written: Str, shapes: [Shape], stress: Stress) -> Word {
 }
 
 pub fn Word.marked(self, marks: Marks = Marks {}) -> Text fails MarkInText {
+  claim if succeeds {
+    is_utf8(without_bars(@written)) and marks.unmarked(result) == utf8_chars(without_bars(@written))
+  }
+
   var marked = ""
   for at, syllable in @syllables {
+    invariant is_utf8(bytes_of(@syllables[..at]))
+    invariant marks.unmarked(marked) == utf8_chars(bytes_of(@syllables[..at]))
+
     text = syllable.text()
     marks.require_absent(text)
+    spec before = marked
     if at > 0 { marked.push_char(marks.boundary) }
+    prove marks.unmarked(marked) == marks.unmarked(before) by {
+      utf8_push(before, Int(marks.boundary))
+    }
+
+    spec between = marked
     if syllable.is_stressed { marked.push_char(marks.stress) }
+    prove marks.unmarked(marked) == marks.unmarked(before) by {
+      utf8_push(between, Int(marks.stress))
+    }
+
+    proof utf8_chars_join(marked, text)
+    proof utf8_chars_join(bytes_of(@syllables[..at]), text)
+    proof utf8_join(bytes_of(@syllables[..at]), text)
+    prove bytes_of(@syllables[..at + 1]) == bytes_of(@syllables[..at]) + text.bytes
     marked.add(text)
   }
 
