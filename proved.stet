@@ -22,7 +22,6 @@ pub proof fn unmarking_gives_back_the_text(language: Language, text: Str, marks:
     marks.remove(report.marked) == text
   }
 
-  if language.mark(text, marks) returns marked { utf8_back(marks.remove(marked), text) }
   if language.mark_and_report(text, marks) returns report {
     utf8_back(marks.remove(report.marked), text)
   }

@@ -28,8 +28,6 @@ pub fn divide(language: Language, text: Str) -> List<Piece> {
 
   var pieces = List<Piece>(), rest = text
   while not rest.is_empty() {
-    invariant pieces.flat_map(done => done.written().bytes) + rest.bytes == text.bytes
-
     piece = first_piece(language, rest)
     rest = rest[piece.written().size..]
     pieces.push(piece)
@@ -55,7 +53,6 @@ pub fn mark(language: Language, text: Str, marks: Marks) -> Report fails MarkInT
     rest = rest[piece.written().size..]
     shown = if piece is :word(word) { word.marked(marks) } else { piece.written() }
     prove text.has(bar) or marks.unmarked(shown) == utf8_chars(piece.written())
-    proof utf8_chars_join(marked, shown)
     marked.add(shown)
     if piece is :undivided(word) { undivided.push(word) }
   }

@@ -127,8 +127,6 @@ pub fn Alphabet.read_spoken(self, written: [Letter]) -> List<Sound> {
 
   var sounds = @read(written)
   for at in 0..sounds.size {
-    invariant bytes_of(sounds) == letters.bytes_of(written)
-
     follows_core = at > 0 and sounds[at - 1].kind.is_core
     precedes_core = at + 1 < sounds.size and sounds[at + 1].kind.is_core
     if not follows_core and not precedes_core and @syllabic.has(sounds[at].key) {

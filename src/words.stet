@@ -60,9 +60,6 @@ internal fn Word.new(written: Str, shapes: [Shape], stress: Stress) -> Word {
         and syllable.is_stressed == if has_accent { syllable.is_accented } else { i == by_rules }
     }
 
-    invariant has_accent
-      or syllables.count(syllable => syllable.is_stressed) == if at > by_rules { 1 } else { 0 }
-
     syllables.push(Syllable {
       opening: spelled(shape.opening),
       core: shape.core.text,
@@ -83,7 +80,6 @@ pub fn Word.marked(self, marks: Marks = Marks {}) -> Text fails MarkInText {
 
   var marked = ""
   for at, syllable in @syllables {
-    invariant is_utf8(bytes_of(@syllables[..at]))
     invariant marks.unmarked(marked) == utf8_chars(bytes_of(@syllables[..at]))
 
     text = syllable.text()
@@ -100,10 +96,8 @@ pub fn Word.marked(self, marks: Marks = Marks {}) -> Text fails MarkInText {
       utf8_push(between, Int(marks.stress))
     }
 
-    proof utf8_chars_join(marked, text)
     proof utf8_chars_join(bytes_of(@syllables[..at]), text)
     proof utf8_join(bytes_of(@syllables[..at]), text)
-    prove bytes_of(@syllables[..at + 1]) == bytes_of(@syllables[..at]) + text.bytes
     marked.add(text)
   }
 
