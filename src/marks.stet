@@ -34,3 +34,13 @@ internal fn Marks.require_absent(self, text: Str) fails MarkInText {
     if c == @boundary or c == @stress { fail MarkInText { mark: c } }
   }
 }
+
+internal fn Marks.add_before_syllable(self, edit marked: Text, is_first: Bool, is_stressed: Bool) {
+  claim @unmarked(marked) == @unmarked(old marked)
+
+  proof utf8_push(marked, Int(@boundary))
+  if not is_first { marked.push_char(@boundary) }
+
+  proof utf8_push(marked, Int(@stress))
+  if is_stressed { marked.push_char(@stress) }
+}

@@ -84,18 +84,7 @@ pub fn Word.marked(self, marks: Marks = Marks {}) -> Text fails MarkInText {
 
     text = syllable.text()
     marks.require_absent(text)
-    spec before = marked
-    if at > 0 { marked.push_char(marks.boundary) }
-    prove marks.unmarked(marked) == marks.unmarked(before) by {
-      utf8_push(before, Int(marks.boundary))
-    }
-
-    spec between = marked
-    if syllable.is_stressed { marked.push_char(marks.stress) }
-    prove marks.unmarked(marked) == marks.unmarked(before) by {
-      utf8_push(between, Int(marks.stress))
-    }
-
+    marks.add_before_syllable(edit marked, at == 0, syllable.is_stressed)
     proof utf8_chars_join(bytes_of(@syllables[..at]), text)
     proof utf8_join(bytes_of(@syllables[..at]), text)
     marked.add(text)
