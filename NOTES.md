@@ -18,3 +18,21 @@
 5. A written accent always gets the stress. A word without one has exactly one stressed syllable,
    which my rules choose.
 6. A cluster that my description can't account for is reported, and never guessed at.
+
+## Other rules that a user would notice
+- A word of one syllable is stressed, even one such as "el" that's weak in speech.
+- A stress rule is passed over if the word is too short to have its place. The default place moves
+  to the nearest syllable instead.
+- A rule's ending is matched by letters, so "a" doesn't match "á", and "h" does match "ch".
+- `closings` only decides what's reported. It never moves a boundary.
+- A fixed boundary may split a letter group or a vowel pair. It doesn't excuse a cluster: if it
+  leaves a part with no core, or an opening or a closing that isn't permitted, the word is reported.
+- Of the description's fixed boundaries, only the longest entry that a word begins with applies. A
+  bar that's typed inside those letters stops that entry from matching.
+- A bar at either end of a word, or beside another, fixes nothing. In a text, a bar that isn't
+  between letters is kept, as punctuation.
+- Where there's an unknown letter, it's reported, and the clusters of that part of the word aren't.
+- In a text, a word is a run of letters of any script, and of any signs that the description uses.
+  A hyphen or a digit ends it. An apostrophe or an invisible character between letters doesn't, so
+  it's reported unless it's described. A zero-width space does end a word.
+- An entry of a description can't have a comma in it, and a letter group can't have an accented vowel.
