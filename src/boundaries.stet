@@ -8,9 +8,9 @@ import ./sounds { Alphabet }
 // Some letters of a word, which start `at` bytes into it.
 pub data Part { letters: List<Letter>, at: Size }
 
-// `cuts` maps the key of a word's beginning to the number of letters before each of its bars, from
-// the bar before. `longest` is the most letters that any of those beginnings has.
-pub type Boundaries { cuts: Map<Text, List<Size>> = Map(), longest: Size = 0 }
+// `cuts` maps the keys of a word's first letters to the number of letters before each of its bars,
+// from the bar before. `longest` is the most letters that any entry has.
+pub type Boundaries { cuts: Map<List<Text>, List<Size>> = Map(), longest: Size = 0 }
 
 pub fn Boundaries.new(described: Description, alphabet: Alphabet) -> Boundaries {
   var boundaries = Boundaries {}
@@ -29,8 +29,8 @@ fn Boundaries.add(edit self, entry: Entry, alphabet: Alphabet) {
     fail entry.error(:unknown_letter)
   }
 
-  beginning = pieces.flat_map(piece => piece)
-  if @cuts.get_or_insert(letters.key(beginning), sizes) != sizes { fail entry.error(:two_ways) }
+  beginning = pieces.flat_map(piece => piece.map(letter => letter.key))
+  if @cuts.get_or_insert(beginning, sizes) != sizes { fail entry.error(:two_ways) }
   @longest = max(@longest, beginning.size)
 }
 
@@ -86,10 +86,10 @@ pub fn Boundaries.parts(self, written: Str) -> List<Part> {
 
 // The longest beginning that fits wins, so that "su|blim" can be an exception to "sub|l".
 fn Boundaries.described_cuts(self, word: [Letter]) -> List<Size> {
-  var sizes = List<Size>(), key = ""
+  var sizes = List<Size>(), keys = List<Text>()
   for letter in word.first_items(@longest) {
-    key.add(letter.key)
-    if @cuts.get(key) is some(found) { sizes = found }
+    keys.push(letter.key)
+    if @cuts.get(keys) is some(found) { sizes = found }
   }
 
   sizes

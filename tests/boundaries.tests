@@ -76,3 +76,16 @@ test "mistakes in fixed boundaries" {
   expect mistake_in("sub|l SU|BL") == :two_ways
   expect mistake_in("sub|l SUB|L") is none
 }
+
+test "an entry doesn't match a word whose characters make up different letters" {
+  described = Description {
+    ..sample,
+    consonants: "b c h l p r s \u{301}",
+    fixed_boundaries: "b|\u{301}|",
+  }
+
+  expect Language(described).divide("b\u{301}") fails Undivided {
+    problems: [Problem { reason: :unknown_letter, .. }],
+    ..,
+  }
+}
