@@ -20,6 +20,10 @@ test "Spanish diphthongs, triphthongs and hiatus" {
   expect_marked(spanish, "a·ve·ri·ˈguáis si·ˈguien·te ˈguí·a ˈquie·ro ve·ˈí·ais ˈcuí·da·te")
 }
 
+test "a Spanish accent may be on any letter of a core" {
+  expect_marked(spanish, "ˈnáu·ti·co tam·ˈbién si·ˈguió")
+}
+
 test "Spanish y" {
   expect_marked(spanish, "ˈy ˈrey ˈre·yes U·ru·ˈguay ˈbuey ˈcón·yu·ge")
 }

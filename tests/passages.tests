@@ -1,4 +1,5 @@
 import syllables { Description, Language, MarkInText, Marks, Undivided }
+import unicode
 
 const sample = Description {
   vowels: "a e i o u",
@@ -25,10 +26,57 @@ test "a word that can't be divided is left as it was, and the rest are marked" {
   expect Language(sample).mark("la mbira, niño") fails Undivided { written: "mbira", .. }
 }
 
+test "every word that can't be divided is listed, each time that it's used" {
+  words = List.filled_by(1_000, at => "mb{"a".repeat(at % 7)}")
+  report = Language(sample).mark_and_report(words.join(" la "))
+  expect report.undivided.map(word => word.written) == words
+}
+
+fn chars_with(property: Str) -> List<Char> {
+  ranges = unicode.property_ranges(property) else panic("Unicode has no such property")
+  var chars = List<Char>()
+  for range in ranges.chunks(2) {
+    for code in range[0]..=range[1] {
+      if Char.of(u32(code)) is some(c) { chars.push(c) }
+    }
+  }
+
+  chars
+}
+
+fn pieces_of(language: Language, text: Str) -> List<Text> {
+  language.divide_text(text).map(piece => Text(piece.written()))
+}
+
+test "no letter of any script cuts a word in two" {
+  language = Language(sample)
+  for run in chars_with("Letter").chunks(100) {
+    word = "sa{run.map(c => "{c}").join("")}ma"
+    expect language.mark_and_report(word, Marks { stress: '*' }).undivided
+        .map(found => found.written)
+      == [word]
+  }
+}
+
+test "no invisible character cuts a word in two, apart from a zero-width space" {
+  language = Language(sample)
+  for c in chars_with("Default_Ignorable_Code_Point").filter(c => c != '\u{200b}') {
+    expect language.mark_and_report("sa{c}ma").undivided.map(word => word.written) == ["sa{c}ma"]
+  }
+}
+
+test "a space, a digit or any punctuation but an apostrophe ends a word" {
+  language = Language(sample)
+  for c in chars_with(each("White_Space", "Decimal_Number", "Punctuation")) {
+    if c is '\'' | '’' { continue }
+    expect pieces_of(language, "sa{c}ma") == ["sa", "{c}", "ma"]
+  }
+}
+
 test "an apostrophe or a soft hyphen doesn't cut a word in two" {
   word = each("sa'ma", "sa’ma", "sa\u{ad}ma")
   expect Language(sample).mark("{word}.") fails Undivided { problems: [_], .. }
-  expect Language(sample).divide_text("{word}.").map(piece => Text(piece.written())) == [word, "."]
+  expect pieces_of(Language(sample), "{word}.") == [word, "."]
   expect Language(sample).mark("sa\u{200b}ma") == "ˈsa\u{200b}ˈma"
 }
 
@@ -43,7 +91,7 @@ test "a text that has a mark anywhere can only be marked with others" {
 }
 
 test "the pieces spell the text" (text: Text) {
-  expect Language(sample).divide_text(text).map(piece => Text(piece.written())).join("") == text
+  expect pieces_of(Language(sample), text).join("") == text
 }
 
 test "a long text, a long word and a long cluster" {

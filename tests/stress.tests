@@ -37,6 +37,12 @@ test "a language chooses what's heavy" {
   expect weights(Description { ..sample, heavy_with: [:closing] }, "kātaitāutan") == "LLLH"
 }
 
+test "a long vowel makes a syllable heavy wherever it is in the core" {
+  core = each("āi", "aī", "āia", "aīa", "aiā", "aiaī")
+  described = Description { ..sample, vowel_pairs: "{core} aia", heavy_with: [:long_vowel] }
+  expect weights(described, "t{core}taia") == "HL"
+}
+
 test "the default place is counted from either end, or is the nearest that the word has" {
   third_last = Description { ..sample, default_stress: :from_end(3) }
   expect stressed(third_last, "katanaru") == "ka-TA-na-ru"
@@ -84,6 +90,11 @@ test "a written accent overrides every rule" {
   expect stressed(described, "KATÁINĀS") == "ka-TÁI-nās"
   expect stressed(described, "kata\u{301}nās") == "ka-TA\u{301}-nās"
   expect stressed(described, "kaínās") == "ka-Í-nās"
+}
+
+test "a written accent is stressed wherever it is in the core" {
+  core = each("ÁI", "AÍ", "ÁIA", "AÍA", "AIÁ", "AIAÍ")
+  expect stressed(Description { ..sample, vowel_pairs: core }, "kat{core}") == "ka-T{core}"
 }
 
 test "each of two written accents is stressed" {
