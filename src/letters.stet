@@ -26,8 +26,19 @@ pub fn of(text: Str) -> List<Letter> {
 pub fn key_of(letter: Str) -> Text {
   if letter.bytes.is_ascii() { return letter.lower_ascii() }
 
+  var caseless = ""
+  for c in unicode.nfc(letter).chars { caseless.push_char(without_case(c)) }
+  unicode.nfc(caseless)
+}
+
+const iota_subscript: Char = '\u{345}'
+
+fn without_case(c: Char) -> Char {
+  // This accent would fold to the letter ι, and give its vowel the key of a pair.
+  if c == iota_subscript { return c }
+
   // Folding alone would keep the Turkish İ apart from i, and lowering alone ς from σ.
-  unicode.nfc(unicode.fold_simple(unicode.lower_simple(unicode.nfc(letter))))
+  unicode.fold_char(unicode.lower_char(c))
 }
 
 // The key that a run of letters is looked up by.

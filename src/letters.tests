@@ -9,4 +9,14 @@ test "case and the way that an accent is typed don't change a key" {
   expect key(of("é")) != key(of("e"))
 }
 
+test "no accent becomes a letter of its own in a key" {
+  marks = unicode.category_ranges("M") else panic("Unicode has marks")
+  for range in marks.chunks(2) {
+    for code in range[0]..=range[1] {
+      text = "ᾱ{Char.of(u32(code)) else panic("a mark is a character")}"
+      expect of(key(of(text))).size == of(text).size
+    }
+  }
+}
+
 test "the letters spell the text" (text: Text) { expect spelled(of(text)) == text }

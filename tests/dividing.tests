@@ -83,6 +83,23 @@ test "an unknown letter is reported, and not the cluster that it seems to make" 
   ]
 }
 
+test "a Greek vowel with an iota under it isn't taken for a vowel pair" {
+  greek = Description {
+    vowels: "ᾱ ι ο",
+    accented_vowels: "ᾱ\u{301}",
+    vowel_pairs: "ᾱι ᾱ\u{301}ι",
+    consonants: "δ",
+    default_stress: :from_end(1),
+  }
+
+  expect problems("ᾱ\u{301}\u{345}δο", greek)
+    == [Problem { cluster: "ᾱ\u{301}\u{345}", at: 0, reason: :unknown_letter }]
+
+  with_iota = Language(Description { ..greek, accented_vowels: "ᾱ\u{301} ᾱ\u{301}\u{345} ᾴ" })
+  vowel = each("ᾱ\u{301}\u{345}", "Ᾱ\u{345}\u{301}", "ᾴ", "Ά\u{345}")
+  expect with_iota.mark("{vowel}δο") == "ˈ{vowel}·δο"
+}
+
 test "a report reads as a sentence" {
   language = Language(sample)
   message = { language.divide("mbamp").written } catch undivided { "{undivided}" }
