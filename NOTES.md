@@ -35,4 +35,6 @@
 - In a text, a word is a run of letters of any script, and of any signs that the description uses.
   A hyphen or a digit ends it. An apostrophe or an invisible character between letters doesn't, so
   it's reported unless it's described. A zero-width space does end a word.
+- In a text, a separately typed accent that follows a bar, an apostrophe or an invisible character
+  stays in its word, even at the end, and is reported as an unknown letter.
 - An entry of a description can't have a comma in it, and a letter group can't have an accented vowel.

@@ -80,12 +80,12 @@ fn gap_size(language: Language, text: Str) -> Size {
   size
 }
 
-// A word ends with its last letter, so a joiner only counts if a letter comes after it.
+// A word ends with its last letter or accent, so a joiner only counts if one comes after it.
 fn word_size(language: Language, text: Str) -> Size {
   var size = 0, seen = 0
   for grapheme in unicode.graphemes(text) {
     seen += grapheme.size
-    if is_letter(language, grapheme) {
+    if is_letter(language, grapheme) or is_stray_accent(grapheme) {
       size = seen
     } else if not grapheme.chars.all(is_joiner) {
       break
@@ -98,6 +98,15 @@ fn word_size(language: Language, text: Str) -> Size {
 // Any script's letters count, so that a foreign one is reported, and doesn't cut its word in two.
 fn is_letter(language: Language, grapheme: Str) -> Bool {
   grapheme.chars.any(unicode.is_letter) or language.uses_letter(letters.key_of(grapheme))
+}
+
+// An accent that a joiner has parted from its letter. It stays in the word, so that it's reported.
+fn is_stray_accent(grapheme: Str) -> Bool {
+  grapheme.chars.all(c => is_joiner(c) or is_combining(c)) and not grapheme.chars.all(is_joiner)
+}
+
+fn is_combining(c: Char) -> Bool {
+  unicode.category(c) is :nonspacing_mark | :spacing_mark | :enclosing_mark
 }
 
 // These don't end a word, or each half would quietly get a stress of its own. A soft hyphen is one

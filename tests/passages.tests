@@ -80,6 +80,12 @@ test "an apostrophe or a soft hyphen doesn't cut a word in two" {
   expect Language(sample).mark("sa\u{200b}ma") == "ˈsa\u{200b}ˈma"
 }
 
+test "an accent that's parted from its letter is reported, and neither cuts its word nor is lost" {
+  word = "sa{each("|", "'", "\u{ad}")}\u{301}{each("", "bana")}"
+  expect pieces_of(Language(sample), "{word} \u{301}") == [word, " \u{301}"]
+  expect Language(sample).mark(word) fails Undivided { .. }
+}
+
 test "a sign that the description uses is a letter" {
   described = Description { ..sample, consonants: "b c l m n r s 7", letter_groups: "c'" }
   expect Language(described).mark("7ac'a mac'") == "ˈ7a·c'a ˈmac'"
