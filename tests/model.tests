@@ -1,218 +1,206 @@
-// Compares the package with a slow, plain reading of the spec, on made-up languages. The model
-// works on plain strings, and calls nothing of the package's.
+// A slow, plain reading of the spec, for agreement.tests to compare the package with. It calls
+// nothing of the package's, and reads a description whose letters are single, small characters.
 
-import syllables { Description, Language, Marks, Place, StressRule }
+import syllables { Description, Place, Problem, Reason, StressRule, Syllable }
 
-// There are few letters, so that a word often has the clusters and pairs that its language lists.
-table Vowel | text: Str {
-  a         | "a"
-  i         | "i"
-  long      | "ā"
-  accented  | "á"
+// A letter as its description has it, and as it was typed, `at` bytes into its word.
+pub data Typed { plain: Char, text: Text, at: Size }
+
+pub fn text_of(letters: [Typed]) -> Text { letters.map(letter => letter.text).join("") }
+fn plain_of(letters: [Typed]) -> Text { letters.map(letter => "{letter.plain}").join("") }
+
+data Sound { letters: List<Typed>, is_core: Bool }
+data Shape { opening: List<Sound>, core: Sound, closing: List<Sound> }
+
+fn letters_of(run: [Sound]) -> List<Typed> { run.flat_map(sound => sound.letters) }
+fn lists(list: Str, letters: [Typed]) -> Bool { list.words().has(plain_of(letters)) }
+
+fn is_vowel(described: Description, letters: [Typed]) -> Bool {
+  lists(described.vowels, letters)
+    or lists(described.long_vowels, letters)
+    or lists(described.accented_vowels, letters)
+    or lists(described.vowel_pairs, letters)
 }
 
-table Consonant | text: Str {
-  h             | "h"
-  r             | "r"
-  s             | "s"
+fn is_consonant(described: Description, letters: [Typed]) -> Bool {
+  lists(described.consonants, letters)
+    or lists(described.syllabic_consonants, letters)
+    or lists(described.letter_groups, letters)
 }
 
-type Sign = vowel(Vowel) | consonant(Consonant) | cluster(Consonant, Consonant) | bar
-type Nth = Int where 1 <= it <= 3
-data Spot { nth: Nth, is_from_end: Bool }
-type Rule = if_heavy(Spot) | if_ends_in(Consonant, Spot) | first_heavy | last_heavy
-
-data Made {
-  pairs: List<(Vowel, Vowel)>,
-  has_sh: Bool,
-  doubles: List<(Consonant, Consonant)>,
-  triples: List<(Consonant, Consonant, Consonant)>,
-  closing_only: Consonant?,
-  only_one_may_close: Bool,
-  rules: List<Rule>,
-  default: Spot,
+fn is_known(described: Description, letters: [Typed]) -> Bool {
+  is_vowel(described, letters) or is_consonant(described, letters)
 }
 
-fn Made.pair_texts(self) -> List<Text> { @pairs.map(pair => pair.0.text + pair.1.text) }
+// Types the bars of the longest described beginning into the word, and cuts it at every bar.
+fn parts(described: Description, word: [Typed]) -> List<List<Typed>> {
+  var letters = copy word
+  while letters.first()?.plain == '|' { letters.remove(0) }
+  longest = described.fixed_boundaries.words()
+    .filter(entry => plain_of(letters).starts_with(entry.replace("|", "")))
+    .map(entry => entry.char_list())
+    .sorted_by(entry => entry.count(c => c != '|'))
 
-fn Made.singles(self) -> List<Text> {
-  if @has_sh { ["h", "r", "s", "sh"] } else { ["h", "r", "s"] }
-}
-
-fn Made.clusters(self) -> List<Text> {
-  @doubles.map(((a, b)) => a.text + b.text) + @triples.map(((a, b, c)) => a.text + b.text + c.text)
-}
-
-fn Spot.place(self) -> Place {
-  if @is_from_end { :from_end(@nth) } else { :from_start(@nth) }
-}
-
-fn Rule.described(self) -> StressRule {
-  match self {
-    :if_heavy(spot) => :if_heavy(spot.place())
-    :if_ends_in(consonant, spot) => :if_word_ends_in(consonant.text, spot.place())
-    :first_heavy => :first_heavy
-    :last_heavy => :last_heavy
+  for at, c in longest.last() else [] {
+    if c == '|' { letters.insert(at, Typed { plain: '|', text: "", at: 0 }) }
   }
+
+  letters
+    .split_where(letter => letter.plain == '|')
+    .filter(part => part.size > 0)
+    .map(part => copy part)
 }
 
-fn Made.described(self) -> Description {
-  Description {
-    vowels: "a i",
-    long_vowels: "ā",
-    accented_vowels: "á",
-    vowel_pairs: @pair_texts().join(" "),
-    consonants: "h r s",
-    letter_groups: if @has_sh { "sh" } else { "" },
-    opening_clusters: @clusters().join(" "),
-    closing_only: @closing_only?.text else "",
-    closings: if @only_one_may_close { @singles().join(" ") } else { none },
-    stress_rules: @rules.map(rule => rule.described()),
-    default_stress: @default.place(),
+fn sounds(described: Description, part: [Typed]) -> List<Sound> {
+  runs = "{described.vowel_pairs} {described.letter_groups}"
+  longest = runs.words().map(entry => entry.char_count()).max() else 1
+  var run = List<Sound>(), rest = part
+  while not rest.is_empty() {
+    var size = min(longest, rest.size)
+    while size > 1 and not is_known(described, rest[..size]) { size -= 1 }
+    run.push(Sound { letters: rest[..size], is_core: is_vowel(described, rest[..size]) })
+    rest = rest[size..]
   }
-}
 
-fn Sign.text(self) -> Text {
-  match self {
-    :vowel(vowel) => vowel.text
-    :consonant(consonant) => consonant.text
-    :cluster(a, b) => a.text + b.text
-    :bar => "|"
-  }
-}
-
-// The model.
-
-data Plain { text: Text, is_heavy: Bool }
-
-fn is_core(sound: Str) -> Bool { Vowel.all.any(vowel => sound.contains(vowel.text)) }
-
-fn Made.sounds(self, part: Str) -> List<Text> {
-  var sounds = List<Text>()
-  for c in part.chars {
-    joined = "{sounds.last() else "-"}{c}"
-    if @pair_texts().has(joined) or @singles().has(joined) {
-      sounds[sounds.size - 1] = joined
-    } else {
-      sounds.push("{c}")
+  for at in 0..run.size {
+    is_near_core = run[max(at - 1, 0)..min(at + 2, run.size)].any(sound => sound.is_core)
+    if lists(described.syllabic_consonants, run[at].letters) and not is_near_core {
+      run[at].is_core = true
     }
   }
 
-  sounds
+  run
 }
 
-fn Made.may_open(self, run: [Text]) -> Bool {
-  text = run.join("")
-  text == "" or @clusters().has(text) or (run.size == 1 and @closing_only?.text != text)
+fn may_open(described: Description, run: [Sound]) -> Bool {
+  run.is_empty()
+    or lists(described.opening_clusters, letters_of(run))
+    or (run.size == 1 and not lists(described.closing_only, letters_of(run)))
 }
 
-// A syllable starts at the first place, after the core before it, from which it may open.
-fn Made.syllables(self, part: Str) -> List<Plain>? {
-  sounds = @sounds(part)
+fn may_close(described: Description, run: [Sound]) -> Bool {
+  closings = described.closings else return true
+  run.is_empty() or lists(closings, letters_of(run))
+}
+
+// A later syllable starts at the first place, after the core before it, from which it may open.
+fn shapes(described: Description, run: [Sound]) -> List<Shape> {
   var cores = List<Int>(), starts = List<Int>()
-  for at, sound in sounds {
-    if not is_core(sound) { continue }
+  for at, sound in run {
+    if not sound.is_core { continue }
     var start = (cores.last() else -1) + 1
-    while not @may_open(sounds[start..at]) { start += 1 }
+    while start > 0 and not may_open(described, run[start..at]) { start += 1 }
     cores.push(at)
     starts.push(start)
   }
 
-  if starts.first() != 0 { return none }
-  var found = List<Plain>()
-  for n, core in cores {
-    end = starts.get(n + 1) else sounds.size
-    if @only_one_may_close and end - core > 2 { return none }
-    is_heavy = end - core > 1 or sounds[core] == "ā" or sounds[core].char_count() == 2
-    found.push(Plain { text: sounds[starts[n]..end].join(""), is_heavy })
+  starts.push(run.size)
+  List.filled_by(cores.size, n => Shape {
+    opening: run[starts[n]..cores[n]],
+    core: run[cores[n]],
+    closing: run[cores[n] + 1..starts[n + 1]],
+  })
+}
+
+fn problem(run: [Sound], reason: Reason) -> Problem {
+  Problem { cluster: text_of(letters_of(run)), at: run[0].letters[0].at, reason }
+}
+
+fn problems_in_part(described: Description, run: [Sound]) -> List<Problem> {
+  unknown = run.filter(sound => not is_known(described, sound.letters))
+  if not unknown.is_empty() {
+    return unknown.map(sound => problem([sound], :unknown_letter))
+  }
+
+  shared = shapes(described, run)
+  first = shared.first() else return [problem(run, :no_core)]
+  var found = List<Problem>()
+  if not may_open(described, first.opening)
+      and not lists(described.word_openings, letters_of(first.opening)) {
+    found.push(problem(first.opening, :cannot_open))
+  }
+
+  for at, shape in shared {
+    if may_close(described, shape.closing) { continue }
+    if shared.get(at + 1) is some(next) {
+      found.push(problem(shape.closing + next.opening, :cannot_divide))
+    } else {
+      found.push(problem(shape.closing, :cannot_close))
+    }
   }
 
   found
 }
 
-fn Spot.index(self, count: Int) -> Int {
-  if @is_from_end { count - @nth } else { @nth - 1 }
+pub fn problems(described: Description, word: [Typed]) -> List<Problem> {
+  all = parts(described, word)
+  if all.is_empty() {
+    return [Problem { cluster: text_of(word), at: 0, reason: :no_core }]
+  }
+
+  all.flat_map(part => problems_in_part(described, sounds(described, part)))
 }
 
-fn Rule.stresses(self, word: [Plain], at: Int) -> Bool {
-  match self {
-    :if_heavy(spot) => at == spot.index(word.size) and word[at].is_heavy
-    :if_ends_in(consonant, spot) => {
-      at == spot.index(word.size) and word[word.size - 1].text.ends_with(consonant.text)
+fn Sound.has_one_of(self, list: Str) -> Bool { @letters.any(letter => lists(list, [letter])) }
+
+fn is_heavy(described: Description, shape: Shape) -> Bool {
+  weights = described.heavy_with
+  (weights.has(:long_vowel) and shape.core.has_one_of(described.long_vowels))
+    or (weights.has(:vowel_pair) and shape.core.letters.size > 1)
+    or (weights.has(:closing) and shape.closing.size > 0)
+}
+
+fn index(place: Place, count: Int) -> Int {
+  match place {
+    :from_start(nth) => nth - 1
+    :from_end(nth) => count - nth
+  }
+}
+
+// `heavy` says which of the word's syllables are.
+fn stresses(rule: StressRule, word: [Typed], heavy: [Bool], at: Int) -> Bool {
+  match rule {
+    :if_heavy(place) => at == index(place, heavy.size) and heavy[at]
+    :if_word_ends_in(endings, place) => {
+      plain = plain_of(word).replace("|", "")
+      at == index(place, heavy.size) and endings.words().any(ending => plain.ends_with(ending))
     }
-    :first_heavy => word[at].is_heavy and word[..at].all(other => not other.is_heavy)
-    :last_heavy => word[at].is_heavy and word[at + 1..].all(other => not other.is_heavy)
+    :first_heavy => heavy[at] and not heavy[..at].has(true)
+    :last_heavy => heavy[at] and not heavy[at + 1..].has(true)
   }
 }
 
-fn Made.stressed(self, word: [Plain]) -> Int {
-  for rule in @rules {
-    for at in 0..word.size {
-      if rule.stresses(word, at) { return at }
+fn stressed_by_rules(described: Description, word: [Typed], heavy: [Bool]) -> Int {
+  for rule in described.stress_rules {
+    for at in 0..heavy.size {
+      if stresses(rule, word, heavy, at) { return at }
     }
   }
 
-  @default.index(word.size).clamp(0, word.size - 1)
+  index(described.default_stress, heavy.size).clamp(0, heavy.size - 1)
 }
 
-// Returns none for a word that has to be reported.
-fn Made.marked(self, written: Str) -> Text? {
-  var word = List<Plain>()
-  for part in written.split('|') {
-    if part != "" { word.append(try @syllables(part)) }
+// Divides a word that has no problems.
+pub fn divide(described: Description, word: [Typed]) -> List<Syllable> {
+  var found = parts(described, word)
+    .flat_map(part => shapes(described, sounds(described, part)))
+    .map(shape => Syllable {
+      opening: text_of(letters_of(shape.opening)),
+      core: text_of(shape.core.letters),
+      closing: text_of(letters_of(shape.closing)),
+      is_heavy: is_heavy(described, shape),
+      is_accented: shape.core.has_one_of(described.accented_vowels),
+      is_stressed: shape.core.has_one_of(described.accented_vowels),
+    })
+
+  if not word.any(letter => lists(described.accented_vowels, [letter])) {
+    at = stressed_by_rules(described, word, found.map(syllable => syllable.is_heavy))
+    found[at].is_stressed = true
   }
 
-  if word.is_empty() { return none }
-  var texts = List<Text>()
-  for at, syllable in word {
-    is_stressed = if written.contains("á") {
-      syllable.text.contains("á")
-    } else {
-      at == @stressed(word)
-    }
-
-    texts.push(if is_stressed { "ˈ{syllable.text}" } else { syllable.text })
-  }
-
-  texts.join("·")
+  found
 }
 
-fn expect_agreement(made: Made, language: Language, written: Str) {
-  word = language.divide(written) catch undivided {
-    expect made.marked(written) is none
-    for problem in undivided.problems { expect written[problem.at..].starts_with(problem.cluster) }
-    return
-  }
-
-  expect word.marked() == made.marked(written)
-  expect Marks {}.remove(word.marked()) == written.replace("|", "")
-}
-
-test "any word in any language agrees with the model" (made: Made, signs: List<Sign>) {
-  language = Language(made.described())
-  written = signs.map(sign => sign.text()).join("")
-  expect_agreement(made, language, written)
-
-  // Most long words are reported, so this tries one that's more likely to be divided too.
-  expect_agreement(made, language, "a{written.replace("|", "i|i")}a")
-}
-
-test "every word of up to five letters agrees with the model" {
-  made = Made {
-    pairs: [(:a, :i), (:i, :accented)],
-    has_sh: true,
-    doubles: [(:h, :r)],
-    triples: [(:s, :r, :r), (:s, :h, :r)],
-    closing_only: :h,
-    only_one_may_close: each(false, true),
-    rules: [:if_heavy(Spot { nth: 2, is_from_end: true })],
-    default: Spot { nth: 3, is_from_end: true },
-  }
-
-  language = Language(made.described())
-  var words: List<Text> = [""]
-  for _ in 0..5 {
-    words = words.flat_map(word => "aiáhrs|".char_list().map(c => "{word}{c}"))
-    for word in words { expect_agreement(made, language, word) }
-  }
+pub fn marked(word: [Syllable]) -> Text {
+  word.map(s => "{if s.is_stressed { "ˈ" } else { "" }}{s.opening}{s.core}{s.closing}").join("·")
 }
