@@ -1,0 +1,168 @@
+// Made-up languages, and words to try in them.
+
+import random { Rng }
+import syllables { Description, Place, StressRule, Weight }
+import unicode
+import ./model { Typed }
+
+// There are few letters, so that a word often has the clusters and pairs that its language lists.
+pub table Vowel | text: Str {
+  a             | "a"
+  i             | "i"
+  long          | "ā"
+  accented      | "á"
+}
+
+pub table Consonant | text: Str {
+  h                 | "h"
+  r                 | "r"
+  s                 | "s"
+}
+
+pub type Sign = vowel(Vowel) | consonant(Consonant) | cluster(Consonant, Consonant) | bar
+pub type Nth = Int where 1 <= it <= 3
+pub data Spot { nth: Nth, is_from_end: Bool }
+pub type Rule = if_heavy(Spot) | if_ends_in(Vowel?, Consonant?, Spot) | first_heavy | last_heavy
+
+// A described beginning is some of these, with a bar after each, and then perhaps one more letter.
+pub data Prefix { vowel: Vowel, consonant: Consonant? }
+pub data Beginning { first: Prefix, second: Prefix?, next: Consonant? }
+
+pub data Made {
+  pairs: List<(Vowel, Vowel)>,
+  long_cores: List<(Vowel, Vowel, Vowel)> = [],
+  mixed_pair: (Vowel, Consonant)? = none,
+  syllabic: Consonant? = none,
+  has_sh: Bool,
+  doubles: List<(Consonant, Consonant)>,
+  triples: List<(Consonant, Consonant, Consonant)>,
+  word_openings: List<(Consonant, Consonant?)> = [],
+  closing_only: Consonant?,
+  only_one_may_close: Bool,
+  beginnings: List<Beginning> = [],
+  weighs: [Bool; 3] = [true; 3],  // One for each Weight.
+  rules: List<Rule>,
+  default: Spot,
+}
+
+fn Spot.place(self) -> Place {
+  if @is_from_end { :from_end(@nth) } else { :from_start(@nth) }
+}
+
+fn Rule.described(self) -> StressRule {
+  match self {
+    :if_heavy(spot) => :if_heavy(spot.place())
+    :if_ends_in(vowel, consonant, spot) => {
+      :if_word_ends_in("{vowel?.text else ""}{consonant?.text else ""}", spot.place())
+    }
+    :first_heavy => :first_heavy
+    :last_heavy => :last_heavy
+  }
+}
+
+fn Prefix.text(self) -> Text { "{@vowel.text}{@consonant?.text else ""}|" }
+
+fn Made.vowel_pairs(self) -> List<Text> {
+  @pairs.map(((x, y)) => x.text + y.text)
+    + @long_cores.map(((x, y, z)) => x.text + y.text + z.text)
+    + [@mixed_pair.map(((x, y)) => x.text + y.text) else ""]
+}
+
+fn Made.clusters(self) -> List<Text> {
+  @doubles.map(((a, b)) => a.text + b.text) + @triples.map(((a, b, c)) => a.text + b.text + c.text)
+}
+
+// A description may divide the same letters in only one way.
+fn Made.fixed_boundaries(self) -> List<Text> {
+  var by_letters = Map<Text, Text>()
+  for beginning in @beginnings {
+    entry =
+      beginning.first.text() + (beginning.second?.text() else "") + (beginning.next?.text else "")
+    by_letters[entry.replace("|", "")] = entry
+  }
+
+  by_letters.values()
+}
+
+pub fn Made.described(self) -> Description {
+  groups = if @has_sh { "sh" } else { "" }
+  Description {
+    vowels: "a i",
+    long_vowels: "ā",
+    accented_vowels: "á",
+    vowel_pairs: @vowel_pairs().join(" "),
+    consonants: "h r s",
+    syllabic_consonants: @syllabic?.text else "",
+    letter_groups: groups,
+    opening_clusters: @clusters().join(" "),
+    closing_only: @closing_only?.text else "",
+    word_openings: @word_openings.map(((a, b)) => a.text + (b?.text else "")).join(" "),
+    closings: if @only_one_may_close { "h r s {groups}" } else { none },
+    fixed_boundaries: @fixed_boundaries().join(" "),
+    heavy_with: Weight.all.filter(weight => @weighs[Int(weight)]),
+    stress_rules: @rules.map(rule => rule.described()),
+    default_stress: @default.place(),
+  }
+}
+
+pub fn Sign.text(self) -> Text {
+  match self {
+    :vowel(vowel) => vowel.text
+    :consonant(consonant) => consonant.text
+    :cluster(a, b) => a.text + b.text
+    :bar => "|"
+  }
+}
+
+fn one_of(edit rng: Rng, list: Str) -> Text {
+  rng.choice(list.words().map(entry => Text(entry))) else ""
+}
+
+// Strings together a description's own entries, so that most words use several, and many fit.
+pub fn word(edit rng: Rng, described: Description) -> Text {
+  var plain = ""
+  if rng.chance(0.3) {
+    plain = one_of(edit rng, described.fixed_boundaries).replace("|", "")
+  }
+
+  if rng.chance(0.2) { plain.add(one_of(edit rng, described.word_openings)) }
+  for _ in 0..rng.between(1, 4) {
+    for (chance, list) in [
+      (0.2, described.opening_clusters[..]),
+      (0.4, described.vowels[..]),
+      (0.4, described.vowel_pairs[..]),
+      (0.2, described.long_vowels[..]),
+      (0.05, described.accented_vowels[..]),
+      (0.5, described.consonants[..]),
+      (0.2, described.syllabic_consonants[..]),
+      (0.2, described.letter_groups[..]),
+      (0.15, "|"),
+      (0.03, "ж"),
+    ] {
+      if rng.chance(chance) { plain.add(one_of(edit rng, list)) }
+    }
+  }
+
+  plain
+}
+
+fn typed_by(plain: Str, type_letter: fn(Text) -> Text) -> List<Typed> {
+  var letters = List<Typed>(), at = 0
+  for c in plain.chars {
+    text = type_letter("{c}")
+    letters.push(Typed { plain: c, text, at })
+    at += text.size
+  }
+
+  letters
+}
+
+pub fn typed_plainly(plain: Str) -> List<Typed> { typed_by(plain, letter => letter) }
+
+// Types some letters as capitals, and some accents separately.
+pub fn typed_anyhow(edit rng: Rng, plain: Str) -> List<Typed> {
+  typed_by(plain, letter => {
+    cased = if rng.chance(0.3) { unicode.upper(letter) } else { letter }
+    if rng.chance(0.3) { unicode.nfd(cased) } else { cased }
+  })
+}
