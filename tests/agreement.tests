@@ -1,7 +1,7 @@
 // Compares the package with the model.
 
 import random
-import syllables { Description, Language, Marks, Undivided }
+import syllables { Description, Language, Marks, Report, Undivided }
 import ../samples
 import ./made_up { Made, Sign, Spot, typed_anyhow, typed_plainly }
 import ./model { Typed }
@@ -66,4 +66,45 @@ test "every word of up to five letters agrees with the model" {
       expect_agreement(made.described(), language, typed_plainly(word))
     }
   }
+}
+
+fn expect_text_to_agree(described: Description, letters: [Typed]) {
+  language = Language(described)
+  text = model.text_of(letters)
+  stretches = model.stretches(letters)
+  pieces = language.divide_text(text)
+  expect pieces.map(piece => Text(piece.written()))
+    == stretches.map(stretch => model.text_of(stretch.letters))
+
+  var report = Report { marked: "", undivided: [] }
+  for at, stretch in stretches {
+    written = model.text_of(stretch.letters)
+    problems = model.problems(described, stretch.letters)
+    if not stretch.is_word {
+      expect pieces[at] is :gap(_)
+      report.marked.add(written)
+    } else if problems.is_empty() {
+      divided = model.divide(described, stretch.letters)
+      expect pieces[at] is :word(word) and word.syllables == divided
+      report.marked.add(model.marked(divided))
+    } else {
+      expect pieces[at] == :undivided(Undivided { written, problems })
+      report.marked.add(written)
+      report.undivided.push(Undivided { written, problems })
+    }
+  }
+
+  expect language.mark_and_report(text) == report
+  marked = language.mark(text) catch Undivided(first) {
+    expect report.undivided.first() == first
+    return
+  }
+
+  expect report == Report { marked, undivided: [] }
+}
+
+test "running text in any language agrees with the model" (made: Made, seed: Int) {
+  var rng = random.new(seed)
+  plain = made_up.passage(edit rng, made.described())
+  expect_text_to_agree(made.described(), typed_anyhow(edit rng, plain))
 }

@@ -146,6 +146,18 @@ pub fn word(edit rng: Rng, described: Description) -> Text {
   plain
 }
 
+// Words, with any separators and joiners around them.
+pub fn passage(edit rng: Rng, described: Description) -> Text {
+  signs = "   {model.separators}{model.joiners}".char_list()
+  var plain = ""
+  for _ in 0..rng.below(30) {
+    if rng.chance(0.5) { plain.add(word(edit rng, described)) }
+    if rng.chance(0.9) { plain.push_char(signs[rng.below(signs.size)]) }
+  }
+
+  plain
+}
+
 fn typed_by(plain: Str, type_letter: fn(Text) -> Text) -> List<Typed> {
   var letters = List<Typed>(), at = 0
   for c in plain.chars {

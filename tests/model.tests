@@ -204,3 +204,31 @@ pub fn divide(described: Description, word: [Typed]) -> List<Syllable> {
 pub fn marked(word: [Syllable]) -> Text {
   word.map(s => "{if s.is_stressed { "ˈ" } else { "" }}{s.opening}{s.core}{s.closing}").join("·")
 }
+
+// The made-up texts have just these signs, and letters.
+pub const separators = " -,7\u{200b}"
+pub const joiners = "|'’\u{ad}\u{2060}"
+
+// A word, or all that lies between two.
+pub data Stretch { is_word: Bool, letters: List<Typed> }
+
+fn begins_with_letter(signs: [Typed]) -> Bool {
+  first = signs.first_where(sign => not joiners.contains(sign.text)) else return false
+  not separators.contains(first.text)
+}
+
+// A sign is in a word if, passing over joiners, it has a letter each way. It may be both itself.
+pub fn stretches(text: [Typed]) -> List<Stretch> {
+  var found = List<Stretch>(), start = 0
+  for at, sign in text {
+    is_word = begins_with_letter(text[..at + 1].reversed()) and begins_with_letter(text[at..])
+    if found.last()?.is_word != is_word {
+      found.push(Stretch { is_word, letters: [] })
+      start = sign.at
+    }
+
+    found[found.size - 1].letters.push(Typed { ..sign, at: sign.at - start })
+  }
+
+  found
+}
