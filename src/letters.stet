@@ -41,8 +41,8 @@ fn without_case(c: Char) -> Char {
   unicode.fold_char(unicode.lower_char(c))
 }
 
-// The key that a run of letters is looked up by.
-pub fn key(letters: [Letter]) -> Text { letters.map(letter => letter.key).join("") }
+pub fn keys(letters: [Letter]) -> List<Text> { letters.map(letter => letter.key) }
+pub fn key(letters: [Letter]) -> Text { keys(letters).join("") }
 
 pub fn spelled(letters: [Letter]) -> Text {
   claim result.bytes == bytes_of(letters)

@@ -24,8 +24,6 @@ pub spec fn is_longest_opening(closing: [Sound], opening: [Sound], clusters: Clu
     and every start in 0..closing.size { not clusters.may_open(closing[start..] + opening) }
 }
 
-pub fn Shape.sounds(self) -> List<Sound> { @opening + [@core] + @closing }
-
 // Makes a syllable of each core, so there are none if there's no core. The first takes all the
 // consonants before it and the last all those after it, whether or not the language permits them.
 pub fn share_out(run: [Sound], clusters: Clusters) -> List<Shape> {

@@ -24,10 +24,10 @@ pub fn spelled(sounds: [Sound]) -> Text {
   text
 }
 
-// `longest` is the most letters that any one sound has. The sets hold letters' keys, and `letters`
-// has those of all the sounds.
+// `kinds` finds a sound by its letters' keys, and `longest` is the most letters that any one has.
+// The sets hold letters' keys, and `letters` has those of all the sounds.
 pub type Alphabet {
-  kinds: Map<Text, Kind> = Map(),
+  kinds: Map<List<Text>, Kind> = Map(),
   longest: Size = 1,
   letters: Set<Text> = Set(),
   long: Set<Text> = Set(),
@@ -76,8 +76,8 @@ fn Alphabet.add_letter(edit self, entry: Entry, kind: Kind) {
 fn Alphabet.add_pair(edit self, entry: Entry) {
   written = letters.of(entry.text)
   if written.size < 2 { fail entry.error(:only_one_letter) }
-  if not written.all(letter => @kinds.has(letter.key)) { fail entry.error(:unknown_letter) }
-  if not written.any(letter => @kinds.get(letter.key) == :vowel) { fail entry.error(:no_vowel) }
+  if not written.all(letter => @kinds.has([letter.key])) { fail entry.error(:unknown_letter) }
+  if not written.any(letter => @kinds.get([letter.key]) == :vowel) { fail entry.error(:no_vowel) }
   @add(entry, written, :vowel_pair)
 }
 
@@ -90,7 +90,7 @@ fn Alphabet.add_group(edit self, entry: Entry) {
 }
 
 fn Alphabet.add(edit self, entry: Entry, written: [Letter], kind: Kind) {
-  if @kinds.get_or_insert(letters.key(written), kind) != kind {
+  if @kinds.get_or_insert(letters.keys(written), kind) != kind {
     fail entry.error(:vowel_and_consonant)
   }
 
@@ -102,20 +102,21 @@ pub fn Alphabet.uses_letter(self, key: Str) -> Bool { @letters.has(key) }
 
 // The keys of all the consonants, including the letter groups.
 pub fn Alphabet.consonants(self) -> List<Text> {
-  @kinds.keys().filter(key => @kinds.get(key) == :consonant)
+  @kinds.filter_map((keys, kind) => if kind == :consonant { keys.join("") } else { none })
 }
 
 // Reads from the left, and each time takes the longest sound that fits.
 pub fn Alphabet.read(self, written: [Letter]) -> List<Sound> {
   claim bytes_of(result) == letters.bytes_of(written)
 
-  var sounds = List<Sound>(), rest = written
-  while not rest.is_empty() {
-    invariant bytes_of(sounds) + letters.bytes_of(rest) == letters.bytes_of(written)
+  keys = letters.keys(written)
+  var sounds = List<Sound>(), start = 0
+  while start < written.size {
+    invariant start <= written.size and bytes_of(sounds) == letters.bytes_of(written[..start])
 
-    size = @first_sound_size(rest)
-    sounds.push(@sound(rest[..size]))
-    rest = rest[size..]
+    end = start + @first_sound_size(keys[start..])
+    sounds.push(@sound(written[start..end], keys[start..end]))
+    start = end
   }
 
   sounds
@@ -144,23 +145,20 @@ pub fn Alphabet.read_entry(self, entry: Entry) -> List<Sound> {
   run
 }
 
-fn Alphabet.first_sound_size(self, written: [Letter]) -> Size {
-  var size: Size = 1, key = ""
-  for at, letter in written.first_items(@longest) {
-    key.add(letter.key)
-    if @kinds.has(key) { size = at + 1 }
+fn Alphabet.first_sound_size(self, keys: [Text]) -> Size {
+  for size in reverse 2..=min(@longest, keys.size) {
+    if @kinds.has(keys[..size]) { return size }
   }
 
-  size
+  1
 }
 
-fn Alphabet.sound(self, written: [Letter]) -> Sound {
-  key = letters.key(written)
+fn Alphabet.sound(self, written: [Letter], keys: [Text]) -> Sound {
   Sound {
     text: letters.spelled(written),
-    key,
-    kind: @kinds.get(key) else :unknown,
-    is_long: written.any(letter => @long.has(letter.key)),
-    is_accented: written.any(letter => @accented.has(letter.key)),
+    key: keys.join(""),
+    kind: @kinds.get(keys) else :unknown,
+    is_long: keys.any(key => @long.has(key)),
+    is_accented: keys.any(key => @accented.has(key)),
   }
 }

@@ -28,6 +28,17 @@ fn read_rule(rule: StressRule, alphabet: Alphabet) -> Rule {
 
 fn key_of(run: [Sound]) -> Text { run.map(sound => sound.key).join("") }
 
+fn key_of_word(word: [Shape]) -> Text {
+  var key = ""
+  for shape in word {
+    for sound in shape.opening { key.add(sound.key) }
+    key.add(shape.core.key)
+    for sound in shape.closing { key.add(sound.key) }
+  }
+
+  key
+}
+
 pub fn Stress.is_heavy(self, shape: Shape) -> Bool {
   @heavy_with.any(weight => match weight {
     :long_vowel => shape.core.is_long
@@ -58,7 +69,7 @@ fn Stress.choice(self, rule: Rule, word: [Shape]) -> Size? {
       if @is_heavy(word[at]) { at } else { none }
     }
     :if_word_ends_in(endings, place) => {
-      key = key_of(word.flat_map(shape => shape.sounds()))
+      key = key_of_word(word)
       if endings.any(ending => key.ends_with(ending)) { index_of(place, word.size) } else { none }
     }
     :first_heavy => word.find_where(shape => @is_heavy(shape))
