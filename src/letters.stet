@@ -42,7 +42,6 @@ fn without_case(c: Char) -> Char {
 }
 
 pub fn keys(letters: [Letter]) -> List<Text> { letters.map(letter => letter.key) }
-pub fn key(letters: [Letter]) -> Text { keys(letters).join("") }
 
 pub fn spelled(letters: [Letter]) -> Text {
   claim result.bytes == bytes_of(letters)

@@ -1,3 +1,5 @@
+fn key(letters: [Letter]) -> Text { keys(letters).join("") }
+
 test "a letter keeps its combining accent" {
   expect of("ca\u{301}s").map(letter => letter.text) == ["c", "a\u{301}", "s"]
 }

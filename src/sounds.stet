@@ -12,8 +12,16 @@ pub table Kind | is_core: Bool {
 }
 
 // One letter, vowel pair or letter group. `text` and `key` are as for a Letter.
-pub data Sound { text: Text, key: Text, kind: Kind, is_long: Bool, is_accented: Bool }
+pub data Sound {
+  text: Text,
+  key: Text,
+  kind: Kind,
+  is_long: Bool,
+  is_accented: Bool,
+  letters: ProofOnly<List<Letter>>,
+}
 
+pub spec fn letters_of(sounds: [Sound]) -> [Letter] { sounds.flat_map(sound => sound.letters) }
 pub spec fn bytes_of(sounds: [Sound]) -> [u8] { sounds.flat_map(sound => sound.text.bytes) }
 
 pub fn spelled(sounds: [Sound]) -> Text {
@@ -34,28 +42,52 @@ pub type Alphabet {
   accented: Set<Text> = Set(),
   syllabic: Set<Text> = Set(),
 }
+  claim every keys, _ in @kinds { keys.size <= @longest }
+
+  // No consonant or letter group hides an accent.
+  claim every key in @accented { @kinds.get([key]) == :vowel }
+  claim every keys, kind in @kinds {
+    kind != :consonant or every key in keys { not @accented.has(key) }
+  }
+
+pub spec fn Alphabet.is_accented(self, letter: Letter) -> Bool { @accented.has(letter.key) }
+
+spec fn Alphabet.kind_of(self, written: [Letter]) -> Kind {
+  @kinds.get(written.map(letter => letter.key)) else :unknown
+}
+
+// Whether all that a sound says of itself is true of the letters that it was read from.
+pub spec fn Alphabet.describes(self, sound: Sound) -> Bool {
+  sound.text.bytes == letters.bytes_of(sound.letters)
+    and sound.key.bytes == sound.letters.map(letter => letter.key).join("")
+    and (sound.kind == @kind_of(sound.letters)
+      or (sound.kind == :syllabic and @syllabic.has(sound.key)))
+    and sound.is_long == (any letter in sound.letters { @long.has(letter.key) })
+    and sound.is_accented == (any letter in sound.letters { @is_accented(letter) })
+    and not (sound.is_accented and sound.kind == :consonant)
+}
 
 pub fn Alphabet.new(described: Description) -> Alphabet {
   var alphabet = Alphabet {}
-  for entry in entries("vowels", described.vowels) { alphabet.add_letter(entry, :vowel) }
+  for entry in entries("vowels", described.vowels) { alphabet.add(entry, [key_of(entry)], :vowel) }
   for entry in entries("long_vowels", described.long_vowels) {
-    alphabet.add_letter(entry, :vowel)
+    alphabet.add(entry, [key_of(entry)], :vowel)
     alphabet.long.add(key_of(entry))
   }
 
   for entry in entries("accented_vowels", described.accented_vowels) {
-    alphabet.add_letter(entry, :vowel)
+    alphabet.add(entry, [key_of(entry)], :vowel)
     alphabet.accented.add(key_of(entry))
   }
 
   if alphabet.kinds.is_empty() { fail Entry { field: "vowels", text: "" }.error(:empty) }
 
   for entry in entries("consonants", described.consonants) {
-    alphabet.add_letter(entry, :consonant)
+    alphabet.add(entry, [key_of(entry)], :consonant)
   }
 
   for entry in entries("syllabic_consonants", described.syllabic_consonants) {
-    alphabet.add_letter(entry, :consonant)
+    alphabet.add(entry, [key_of(entry)], :consonant)
     alphabet.syllabic.add(key_of(entry))
   }
 
@@ -64,38 +96,38 @@ pub fn Alphabet.new(described: Description) -> Alphabet {
   alphabet
 }
 
-fn key_of(entry: Entry) -> Text { letters.key(letters.of(entry.text)) }
+fn keys_of(entry: Entry) -> List<Text> { letters.keys(letters.of(entry.text)) }
 
-fn Alphabet.add_letter(edit self, entry: Entry, kind: Kind) {
-  written = letters.of(entry.text)
-  if written.size != 1 { fail entry.error(:not_one_letter) }
-  @add(entry, written, kind)
+fn key_of(entry: Entry) -> Text {
+  [key] = keys_of(entry) else fail entry.error(:not_one_letter)
+  key
 }
 
 // A pair may have consonants in it, as the Dutch "ij" does.
 fn Alphabet.add_pair(edit self, entry: Entry) {
-  written = letters.of(entry.text)
-  if written.size < 2 { fail entry.error(:only_one_letter) }
-  if not written.all(letter => @kinds.has([letter.key])) { fail entry.error(:unknown_letter) }
-  if not written.any(letter => @kinds.get([letter.key]) == :vowel) { fail entry.error(:no_vowel) }
-  @add(entry, written, :vowel_pair)
+  keys = keys_of(entry)
+  if keys.size < 2 { fail entry.error(:only_one_letter) }
+  if not keys.all(key => @kinds.has([key])) { fail entry.error(:unknown_letter) }
+  if not keys.any(key => @kinds.get([key]) == :vowel) { fail entry.error(:no_vowel) }
+  @add(entry, keys, :vowel_pair)
 }
 
 // A group may have vowels in it, and letters that never stand alone, as "qu" does.
 fn Alphabet.add_group(edit self, entry: Entry) {
-  written = letters.of(entry.text)
-  if written.size < 2 { fail entry.error(:only_one_letter) }
-  if written.any(letter => @accented.has(letter.key)) { fail entry.error(:hides_accent) }
-  @add(entry, written, :consonant)
+  keys = keys_of(entry)
+  if keys.size < 2 { fail entry.error(:only_one_letter) }
+  if keys.any(key => @accented.has(key)) { fail entry.error(:hides_accent) }
+  @add(entry, keys, :consonant)
 }
 
-fn Alphabet.add(edit self, entry: Entry, written: [Letter], kind: Kind) {
-  if @kinds.get_or_insert(letters.keys(written), kind) != kind {
-    fail entry.error(:vowel_and_consonant)
-  }
+fn Alphabet.add(edit self, entry: Entry, keys: [Text], kind: Kind) {
+  proved require kind != :consonant
+    or keys.size == 1
+    or every key in keys { not @accented.has(key) }
 
-  for letter in written { @letters.add(letter.key) }
-  @longest = max(@longest, written.size)
+  @longest = max(@longest, keys.size)
+  if @kinds.get_or_insert(keys, kind) != kind { fail entry.error(:vowel_and_consonant) }
+  @letters.extend(keys)
 }
 
 pub fn Alphabet.uses_letter(self, key: Str) -> Bool { @letters.has(key) }
@@ -108,11 +140,13 @@ pub fn Alphabet.consonants(self) -> List<Text> {
 // Reads from the left, and each time takes the longest sound that fits.
 pub fn Alphabet.read(self, written: [Letter]) -> List<Sound> {
   claim bytes_of(result) == letters.bytes_of(written)
+  claim letters_of(result) == written and every sound in result { @describes(sound) }
 
   keys = letters.keys(written)
   var sounds = List<Sound>(), start = 0
   while start < written.size {
     invariant start <= written.size and bytes_of(sounds) == letters.bytes_of(written[..start])
+    invariant letters_of(sounds) == written[..start] and every sound in sounds { @describes(sound) }
 
     end = start + @first_sound_size(keys[start..])
     sounds.push(@sound(written[start..end], keys[start..end]))
@@ -125,9 +159,12 @@ pub fn Alphabet.read(self, written: [Letter]) -> List<Sound> {
 // Reads letters that are spoken, and so need cores, as a cluster in the description doesn't.
 pub fn Alphabet.read_spoken(self, written: [Letter]) -> List<Sound> {
   claim bytes_of(result) == letters.bytes_of(written)
+  claim letters_of(result) == written and every sound in result { @describes(sound) }
 
   var sounds = @read(written)
   for at in 0..sounds.size {
+    invariant letters_of(sounds) == written and every sound in sounds { @describes(sound) }
+
     follows_core = at > 0 and sounds[at - 1].kind.is_core
     precedes_core = at + 1 < sounds.size and sounds[at + 1].kind.is_core
     if not follows_core and not precedes_core and @syllabic.has(sounds[at].key) {
@@ -146,6 +183,9 @@ pub fn Alphabet.read_entry(self, entry: Entry) -> List<Sound> {
 }
 
 fn Alphabet.first_sound_size(self, keys: [Text]) -> Size {
+  claim result == 1 or (1 < result <= keys.size and @kinds.has(keys[..result]))
+  claim every size in result + 1..=keys.size { not @kinds.has(keys[..size]) }
+
   for size in reverse 2..=min(@longest, keys.size) {
     if @kinds.has(keys[..size]) { return size }
   }
@@ -154,11 +194,15 @@ fn Alphabet.first_sound_size(self, keys: [Text]) -> Size {
 }
 
 fn Alphabet.sound(self, written: [Letter], keys: [Text]) -> Sound {
+  proved require keys == written.map(letter => letter.key)
+  claim result.letters == written and @describes(result)
+
   Sound {
     text: letters.spelled(written),
     key: keys.join(""),
     kind: @kinds.get(keys) else :unknown,
     is_long: keys.any(key => @long.has(key)),
     is_accented: keys.any(key => @accented.has(key)),
+    letters: proof_only(written),
   }
 }
