@@ -42,7 +42,7 @@ pub type Alphabet {
   accented: Set<Text> = Set(),
   syllabic: Set<Text> = Set(),
 }
-  claim every keys, _ in @kinds { keys.size <= @longest }
+  claim every keys, kind in @kinds { keys.size <= @longest and kind is not :syllabic | :unknown }
 
   // No consonant or letter group hides an accent.
   claim every key in @accented { @kinds.get([key]) == :vowel }
@@ -61,10 +61,42 @@ pub spec fn Alphabet.describes(self, sound: Sound) -> Bool {
   sound.text.bytes == letters.bytes_of(sound.letters)
     and sound.key.bytes == sound.letters.map(letter => letter.key).join("")
     and (sound.kind == @kind_of(sound.letters)
-      or (sound.kind == :syllabic and @syllabic.has(sound.key)))
+      or (sound.kind == :syllabic and @kind_of(sound.letters) == :consonant))
     and sound.is_long == (any letter in sound.letters { @long.has(letter.key) })
     and sound.is_accented == (any letter in sound.letters { @is_accented(letter) })
     and not (sound.is_accented and sound.kind == :consonant)
+}
+
+// Whether the first `size` letters are the longest sound that fits, or else a single letter.
+spec fn Alphabet.is_first_sound(self, written: [Letter], size: Int) -> Bool {
+  1 <= size <= written.size
+    and (size == 1 or @kind_of(written[..size]) != :unknown)
+    and every longer in size + 1..=written.size { @kind_of(written[..longer]) == :unknown }
+}
+
+// Whether sounds of these sizes take the longest that fits each time, from the left.
+spec fn Alphabet.takes_longest(self, written: [Letter], sizes: [Int]) -> Bool {
+  every at, size in sizes {
+    start = sizes[..at].sum()
+    0 <= start <= written.size and @is_first_sound(written[start..], size)
+  }
+}
+
+// Of two syllabic consonants in a row, the first is the core.
+spec fn Alphabet.is_syllabic_at(self, run: [Sound], at: Int) -> Bool {
+  0 <= at < run.size
+    and run[at].kind is :consonant | :syllabic
+    and @syllabic.has(run[at].key)
+    and (at == 0 or not run[at - 1].kind.is_core)
+    and (at + 1 == run.size or run[at + 1].kind is not :vowel | :vowel_pair)
+}
+
+// Whether `run` is the one right way to read some letters of a word.
+pub spec fn Alphabet.is_reading(self, written: [Letter], run: [Sound]) -> Bool {
+  letters_of(run) == written
+    and (every sound in run { @describes(sound) })
+    and @takes_longest(written, run.map(sound => sound.letters.size))
+    and every at, sound in run { (sound.kind == :syllabic) == @is_syllabic_at(run, at) }
 }
 
 pub fn Alphabet.new(described: Description) -> Alphabet {
@@ -121,6 +153,7 @@ fn Alphabet.add_group(edit self, entry: Entry) {
 }
 
 fn Alphabet.add(edit self, entry: Entry, keys: [Text], kind: Kind) {
+  proved require kind is :vowel | :vowel_pair | :consonant
   proved require kind != :consonant
     or keys.size == 1
     or every key in keys { not @accented.has(key) }
@@ -141,14 +174,20 @@ pub fn Alphabet.consonants(self) -> List<Text> {
 pub fn Alphabet.read(self, written: [Letter]) -> List<Sound> {
   claim bytes_of(result) == letters.bytes_of(written)
   claim letters_of(result) == written and every sound in result { @describes(sound) }
+  claim @takes_longest(written, result.map(sound => sound.letters.size))
+  claim every sound in result { sound.kind != :syllabic }
 
   keys = letters.keys(written)
   var sounds = List<Sound>(), start = 0
   while start < written.size {
     invariant start <= written.size and bytes_of(sounds) == letters.bytes_of(written[..start])
     invariant letters_of(sounds) == written[..start] and every sound in sounds { @describes(sound) }
+    invariant sounds.map(sound => sound.letters.size).sum() == start
+    invariant @takes_longest(written, sounds.map(sound => sound.letters.size))
+    invariant every sound in sounds { sound.kind != :syllabic }
 
     end = start + @first_sound_size(keys[start..])
+    prove @is_first_sound(written[start..], end - start)
     sounds.push(@sound(written[start..end], keys[start..end]))
     start = end
   }
@@ -159,12 +198,18 @@ pub fn Alphabet.read(self, written: [Letter]) -> List<Sound> {
 // Reads letters that are spoken, and so need cores, as a cluster in the description doesn't.
 pub fn Alphabet.read_spoken(self, written: [Letter]) -> List<Sound> {
   claim bytes_of(result) == letters.bytes_of(written)
-  claim letters_of(result) == written and every sound in result { @describes(sound) }
+  claim @is_reading(written, result)
 
   var sounds = @read(written)
+  spec sizes = sounds.map(sound => sound.letters.size)
   for at in 0..sounds.size {
     invariant letters_of(sounds) == written and every sound in sounds { @describes(sound) }
+    invariant sounds.map(sound => sound.letters.size) == sizes
+    invariant every i, sound in sounds {
+      (sound.kind == :syllabic) == (i < at and @is_syllabic_at(sounds, i))
+    }
 
+    if sounds[at].kind != :consonant { continue }
     follows_core = at > 0 and sounds[at - 1].kind.is_core
     precedes_core = at + 1 < sounds.size and sounds[at + 1].kind.is_core
     if not follows_core and not precedes_core and @syllabic.has(sounds[at].key) {
@@ -195,7 +240,7 @@ fn Alphabet.first_sound_size(self, keys: [Text]) -> Size {
 
 fn Alphabet.sound(self, written: [Letter], keys: [Text]) -> Sound {
   proved require keys == written.map(letter => letter.key)
-  claim result.letters == written and @describes(result)
+  claim result.letters == written and @describes(result) and result.kind != :syllabic
 
   Sound {
     text: letters.spelled(written),
