@@ -1,7 +1,7 @@
 // Weighs syllables, and chooses the one that's stressed.
 
 import ./description { Description, Place, StressRule, Weight, entries }
-import ./shapes { Shape }
+import ./shapes { Shape, sounds_of }
 import ./sounds { Alphabet, Sound }
 
 // A StressRule whose endings have been checked, and turned into keys.
@@ -28,18 +28,38 @@ fn read_rule(rule: StressRule, alphabet: Alphabet) -> Rule {
 
 fn key_of(run: [Sound]) -> Text { run.map(sound => sound.key).join("") }
 
+spec fn key_bytes(run: [Sound]) -> [u8] { run.flat_map(sound => sound.key.bytes) }
+
 fn key_of_word(word: [Shape]) -> Text {
+  claim result.bytes == key_bytes(sounds_of(word))
+
   var key = ""
-  for shape in word {
-    for sound in shape.opening { key.add(sound.key) }
+  for at, shape in word {
+    invariant key.bytes == key_bytes(sounds_of(word[..at]))
+
+    add_keys(edit key, shape.opening)
     key.add(shape.core.key)
-    for sound in shape.closing { key.add(sound.key) }
+    add_keys(edit key, shape.closing)
   }
 
   key
 }
 
+fn add_keys(edit key: Text, run: [Sound]) {
+  claim key.bytes == (old key).bytes + key_bytes(run)
+
+  for sound in run { key.add(sound.key) }
+}
+
+pub spec fn Stress.has_weight(self, shape: Shape) -> Bool {
+  (@heavy_with.has(:long_vowel) and shape.core.is_long)
+    or (@heavy_with.has(:vowel_pair) and shape.core.kind == :vowel_pair)
+    or (@heavy_with.has(:closing) and shape.closing.size > 0)
+}
+
 pub fn Stress.is_heavy(self, shape: Shape) -> Bool {
+  claim result == @has_weight(shape)
+
   @heavy_with.any(weight => match weight {
     :long_vowel => shape.core.is_long
     :vowel_pair => shape.core.kind == :vowel_pair
@@ -47,12 +67,48 @@ pub fn Stress.is_heavy(self, shape: Shape) -> Bool {
   })
 }
 
+// This is outside a word that's too short to have the place.
+spec fn position(place: Place, count: Int) -> Int {
+  match place {
+    :from_start(nth) => nth - 1
+    :from_end(nth) => count - nth
+  }
+}
+
+// Whether a rule, taken alone, would stress the syllable at `at`.
+spec fn Stress.points_to(self, rule: Rule, word: [Shape], at: Int) -> Bool {
+  0 <= at < word.size and match rule {
+    :if_heavy(place) => at == position(place, word.size) and @has_weight(word[at])
+    :if_word_ends_in(endings, place) => {
+      at == position(place, word.size)
+        and any ending in endings { key_bytes(sounds_of(word)).ends_with(ending) }
+    }
+    :first_heavy => @has_weight(word[at]) and every other in 0..at { not @has_weight(word[other]) }
+    :last_heavy => {
+      @has_weight(word[at]) and every other in at + 1..word.size { not @has_weight(word[other]) }
+    }
+  }
+}
+
+spec fn Stress.applies(self, rule: Rule, word: [Shape]) -> Bool {
+  any at in 0..word.size { @points_to(rule, word, at) }
+}
+
+// Whether the first rule that applies, or else the default, stresses the syllable at `at`.
+pub spec fn Stress.chooses(self, word: [Shape], at: Int) -> Bool {
+  first = @rules.find_where(rule => @applies(rule, word))
+    else return at == max(0, min(position(@default, word.size), word.size - 1))
+  @points_to(@rules[first], word, at)
+}
+
 // The index of the syllable that the language's rules stress.
 pub fn Stress.by_rules(self, word: [Shape]) -> Size {
   require not word.is_empty()
-  claim result < word.size
+  claim result < word.size and @chooses(word, result)
 
-  for rule in @rules {
+  for tried, rule in @rules {
+    invariant every earlier in 0..tried { not @applies(@rules[earlier], word) }
+
     if @choice(rule, word) is some(at) { return at }
   }
 
@@ -61,7 +117,8 @@ pub fn Stress.by_rules(self, word: [Shape]) -> Size {
 
 // Returns none if the rule doesn't apply to the word.
 fn Stress.choice(self, rule: Rule, word: [Shape]) -> Size? {
-  claim if result is some(at) { at < word.size }
+  claim if result is some(at) { @points_to(rule, word, at) }
+  claim (result is not none) == @applies(rule, word)
 
   match rule {
     :if_heavy(place) => {

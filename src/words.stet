@@ -37,17 +37,27 @@ pub type Word { pub readonly written: Text, pub readonly syllables: List<Syllabl
     @syllables.count(syllable => syllable.is_stressed) == 1
   }
 
+spec fn shows(syllable: Syllable, shape: Shape, stress: Stress) -> Bool {
+  syllable.opening.bytes == sounds.bytes_of(shape.opening)
+    and syllable.core == shape.core.text
+    and syllable.closing.bytes == sounds.bytes_of(shape.closing)
+    and syllable.is_heavy == stress.has_weight(shape)
+    and syllable.is_accented == shape.core.is_accented
+}
+
+// Whether the syllables are these shapes, weighed, and stressed by the rules if none has an accent.
+internal spec fn Word.is_made_of(self, shapes: [Shape], stress: Stress) -> Bool {
+  @syllables.size == shapes.size
+    and (every at, syllable in @syllables { shows(syllable, shapes[at], stress) })
+    and any at, syllable in @syllables {
+      syllable.is_accented or (syllable.is_stressed and stress.chooses(shapes, at))
+    }
+}
+
 internal fn Word.new(written: Str, shapes: [Shape], stress: Stress) -> Word {
   require not shapes.is_empty()
   proved require sounds.bytes_of(sounds_of(shapes)) == without_bars(written)
-  claim result.written == written and result.syllables.size == shapes.size
-  claim every at, syllable in result.syllables {
-    syllable.is_accented == shapes[at].core.is_accented
-  }
-
-  claim if not shapes.any(shape => shape.core.is_accented) {
-    result.syllables[stress.by_rules(shapes)].is_stressed
-  }
+  claim result.written == written and result.is_made_of(shapes, stress)
 
   has_accent = shapes.any(shape => shape.core.is_accented)
   by_rules = stress.by_rules(shapes)
@@ -56,7 +66,7 @@ internal fn Word.new(written: Str, shapes: [Shape], stress: Stress) -> Word {
     invariant syllables.size == at
     invariant bytes_of(syllables) == sounds.bytes_of(sounds_of(shapes[..at]))
     invariant every i, syllable in syllables {
-      syllable.is_accented == shapes[i].core.is_accented
+      shows(syllable, shapes[i], stress)
         and syllable.is_stressed == if has_accent { syllable.is_accented } else { i == by_rules }
     }
 
