@@ -85,8 +85,10 @@ pub spec fn Boundaries.are_parts(self, written: [u8], parts: [Part]) -> Bool {
   in_first = parts.size - pieces.size + 1
   in_first >= 1
     and bytes_of(parts[..in_first]) == pieces[0]
+    and letters.are_as_written(letters_of(parts[..in_first]))
     and @are_described(parts[..in_first])
     and spellings(parts[in_first..]) == pieces[1..]
+    and every part in parts[in_first..] { letters.are_as_written(part.letters) }
 }
 
 // Leaves out the bars, and any part that would be empty.
@@ -105,7 +107,9 @@ pub fn Boundaries.parts(self, written: Str) -> List<Part> {
 fn cut_at_bars(written: Str) -> List<Part> {
   claim bytes_of(result) == without_bars(written)
   claim spellings(result) == between_bars(written)
-  claim every part in result { part.letters.size > 0 }
+  claim every part in result {
+    part.letters.size > 0 and letters.are_as_written(part.letters)
+  }
 
   proof splitting_drops_the_bars(written)
   var parts = List<Part>(), at = 0
@@ -113,7 +117,9 @@ fn cut_at_bars(written: Str) -> List<Part> {
     invariant bytes_of(parts) + _rest.remaining().flat_map(left => left) == without_bars(written)
     invariant spellings(parts) + _rest.remaining().filter(left => left.size > 0)
       == between_bars(written)
-    invariant every part in parts { part.letters.size > 0 }
+    invariant every part in parts {
+      part.letters.size > 0 and letters.are_as_written(part.letters)
+    }
 
     if not piece.is_empty() { parts.push(Part { letters: letters.of(piece), at }) }
     at += piece.size + 1

@@ -40,7 +40,17 @@ fn read_cluster(entry: Entry, alphabet: Alphabet) -> Cluster {
 }
 
 // Whether a syllable inside a word may open with `run`.
-pub spec fn Clusters.may_open(self, run: [Sound]) -> Bool { run.size == 0 or lists(@openings, run) }
+pub spec fn Clusters.permits_opening(self, run: [Sound]) -> Bool {
+  run.size == 0 or lists(@openings, run)
+}
+
+pub spec fn Clusters.permits_word_opening(self, run: [Sound]) -> Bool {
+  @permits_opening(run) or lists(@word_openings, run)
+}
+
+pub spec fn Clusters.permits_closing(self, run: [Sound]) -> Bool {
+  if @closings is some(listed) { run.size == 0 or lists(listed, run) } else { true }
+}
 
 spec fn lists(listed: [Cluster], run: [Sound]) -> Bool {
   any cluster in listed { cluster == run.map(sound => sound.key) }
@@ -48,8 +58,8 @@ spec fn lists(listed: [Cluster], run: [Sound]) -> Bool {
 
 // How many of the consonants at the end of `run` make the longest permitted opening.
 pub fn Clusters.longest_opening(self, run: [Sound]) -> Size {
-  claim result <= run.size and @may_open(run[run.size - result..])
-  claim every start in 0..run.size - result { not @may_open(run[start..]) }
+  claim result <= run.size and @permits_opening(run[run.size - result..])
+  claim every start in 0..run.size - result { not @permits_opening(run[start..]) }
 
   var longest: Size = 0
   for opening in @openings {
@@ -62,13 +72,13 @@ pub fn Clusters.longest_opening(self, run: [Sound]) -> Size {
 }
 
 pub fn Clusters.may_open_word(self, run: [Sound]) -> Bool {
-  claim result == (@may_open(run) or lists(@word_openings, run))
+  claim result == @permits_word_opening(run)
 
   run.is_empty() or is_listed(run, @openings) or is_listed(run, @word_openings)
 }
 
 pub fn Clusters.may_close(self, run: [Sound]) -> Bool {
-  claim result == if @closings is some(listed) { run.size == 0 or lists(listed, run) } else { true }
+  claim result == @permits_closing(run)
 
   closings = @closings else return true
   run.is_empty() or is_listed(run, closings)

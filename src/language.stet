@@ -1,14 +1,14 @@
 // Puts the steps together: a word is cut at its fixed boundaries, each part's letters become
 // sounds, the sounds become syllables, and one of those is stressed.
 
-import ./boundaries { Boundaries }
+import ./boundaries { Boundaries, Part }
 import ./clusters { Clusters }
 import ./description { Description, DescriptionError }
 import ./marks { MarkInText, Marks }
 import ./passages { Piece, Report }
 import ./problems { Problem, Undivided }
 import ./shapes { Shape, sounds_of }
-import ./sounds { Alphabet }
+import ./sounds { Alphabet, Sound }
 import ./stress { Stress }
 import ./words { Word }
 
@@ -25,22 +25,61 @@ pub fn Language.new(described: Description) -> Language fails DescriptionError {
   }
 }
 
+// What each step made of one part of a word.
+spec data Reading { part: Part, run: List<Sound>, shapes: List<Shape> }
+
+spec fn shapes_of(readings: [Reading]) -> [Shape] { readings.flat_map(reading => reading.shapes) }
+
+// Whether a word is cut at just its fixed boundaries, and each part is rightly read as sounds, and
+// shared out so that its syllables take the longest permitted openings.
+spec fn Language.reads_as(self, written: [u8], readings: [Reading]) -> Bool {
+  @boundaries.are_parts(written, readings.map(reading => reading.part))
+    and every reading in readings { @is_right(reading) }
+}
+
+spec fn Language.is_right(self, reading: Reading) -> Bool {
+  @alphabet.is_reading(reading.part.letters, reading.run)
+    and shapes.is_shared_out(reading.run, reading.shapes, @clusters)
+}
+
+spec fn Language.accounts_for(self, readings: [Reading]) -> Bool {
+  every reading in readings {
+    problems.is_accounted_for(reading.run, reading.shapes, @clusters)
+  }
+}
+
 // Divides one word, or fails with all that the description can't account for in it. A bar in the
 // word fixes a boundary, as in "sub|rayar".
 pub fn Language.divide(self, written: Str) -> Word fails Undivided {
   claim if succeeds { result.written == written }
-  claim if fails Undivided(undivided) { undivided.written == written }
+  claim if fails Undivided(undivided) {
+    undivided.written == written and undivided.problems.size > 0
+  }
+
+  // A word is divided just when the description accounts for it, and then as the rules say.
+  claim any readings: List<Reading> {
+    @reads_as(written, readings)
+      and succeeds == (readings.size > 0 and @accounts_for(readings))
+      and if succeeds { result.is_made_of(shapes_of(readings), @stress) }
+  }
 
   parts = @boundaries.parts(written)
   var word = List<Shape>(), found = List<Problem>()
+  spec var done = List<Reading>()
   for at, part in parts {
     invariant found.size > 0 or sounds.bytes_of(sounds_of(word)) == boundaries.bytes_of(parts[..at])
+    invariant done.map(reading => reading.part) == parts[..at] and word == shapes_of(done)
+    invariant every reading in done { @is_right(reading) }
+    invariant (found.size == 0) == @accounts_for(done)
 
     run = @alphabet.read_spoken(part.letters)
     shared = shapes.share_out(run, @clusters)
+    spec done += [Reading { part, run, shapes: shared }]
     found.append(problems.find(run, shared, @clusters, part.at))
     word.append(shared)
   }
+
+  prove @reads_as(written, done)
 
   // A word with no letters has no parts to find fault with.
   if word.is_empty() and found.is_empty() {

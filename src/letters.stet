@@ -8,12 +8,19 @@ pub data Letter { text: Text, key: Text }
 
 pub spec fn bytes_of(letters: [Letter]) -> [u8] { letters.flat_map(letter => letter.text.bytes) }
 
+// Whether these are the letters that `of` finds in the text that they spell.
+pub spec fn are_as_written(letters: [Letter]) -> Bool {
+  any text: Text { of(text) returns _ and of(text) == letters }
+}
+
 pub fn of(text: Str) -> List<Letter> {
   claim bytes_of(result) == text.bytes
+  claim every letter in result { letter.key == key_of(letter.text) }
 
   var letters = List<Letter>(), rest = text
   while not rest.is_empty() {
     invariant bytes_of(letters) + rest.bytes == text.bytes
+    invariant every letter in letters { letter.key == key_of(letter.text) }
 
     size = unicode.graphemes(rest).first()?.size else panic("any text begins with a grapheme")
     letters.push(Letter { text: rest[..size], key: key_of(rest[..size]) })

@@ -28,14 +28,17 @@ Undivided is Shown {
   }
 }
 
+pub spec fn is_accounted_for(run: [Sound], shapes: [Shape], clusters: Clusters) -> Bool {
+  shapes.size > 0
+    and clusters.permits_word_opening(shapes[0].opening)
+    and (every shape in shapes { clusters.permits_closing(shape.closing) })
+    and every sound in run { sound.kind != :unknown }
+}
+
 // `shapes` are the syllables of `run`, which starts `start` bytes into its word.
 pub fn find(run: [Sound], shapes: [Shape], clusters: Clusters, start: Size) -> List<Problem> {
   // Nothing that doesn't fit goes unreported, and nothing that fits is refused.
-  claim (result.size == 0)
-    == (shapes.size > 0
-      and clusters.may_open_word(shapes[0].opening)
-      and (every shape in shapes { clusters.may_close(shape.closing) })
-      and every sound in run { sound.kind != :unknown })
+  claim (result.size == 0) == is_accounted_for(run, shapes, clusters)
 
   // An unknown letter may be a vowel, so it's too soon to say what the clusters are.
   if run.any(sound => sound.kind == :unknown) { return unknown_letters(run, start) }

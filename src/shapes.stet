@@ -20,18 +20,23 @@ pub spec fn sounds_of(shapes: [Shape]) -> [Sound] {
 
 // Whether `opening` is permitted, and couldn't have taken any more from the `closing` before it.
 pub spec fn is_longest_opening(closing: [Sound], opening: [Sound], clusters: Clusters) -> Bool {
-  clusters.may_open(opening)
-    and every start in 0..closing.size { not clusters.may_open(closing[start..] + opening) }
+  clusters.permits_opening(opening)
+    and every start in 0..closing.size { not clusters.permits_opening(closing[start..] + opening) }
+}
+
+// Whether `shapes` are the syllables of `run`, each with the longest permitted opening.
+pub spec fn is_shared_out(run: [Sound], shapes: [Shape], clusters: Clusters) -> Bool {
+  (shapes.size == 0) == (every sound in run { not sound.kind.is_core })
+    and (shapes.size == 0 or sounds_of(shapes) == run)
+    and every at in 1..shapes.size {
+      is_longest_opening(shapes[at - 1].closing, shapes[at].opening, clusters)
+    }
 }
 
 // Makes a syllable of each core, so there are none if there's no core. The first takes all the
 // consonants before it and the last all those after it, whether or not the language permits them.
 pub fn share_out(run: [Sound], clusters: Clusters) -> List<Shape> {
-  claim (result.size == 0) == every sound in run { not sound.kind.is_core }
-  claim result.size == 0 or sounds_of(result) == run
-  claim every at in 1..result.size {
-    is_longest_opening(result[at - 1].closing, result[at].opening, clusters)
-  }
+  claim is_shared_out(run, result, clusters)
 
   var shapes = List<Shape>(), start = 0, core = next_core(run, 0)
   while core < run.size {
