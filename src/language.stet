@@ -48,6 +48,25 @@ spec fn Language.accounts_for(self, readings: [Reading]) -> Bool {
   }
 }
 
+// Whether any of a syllable's letters has a written accent, in its core or not.
+spec fn Language.has_accent(self, shape: Shape) -> Bool {
+  any sound in shape.opening + [shape.core] + shape.closing {
+    any letter in sound.letters { @alphabet.is_accented(letter) }
+  }
+}
+
+spec fn Language.stresses_each_accent(self, shared: [Shape], word: Word) -> Bool {
+  shared.size == word.syllables.size
+    and every at, shape in shared { word.syllables[at].is_stressed or not @has_accent(shape) }
+}
+
+proof fn accents_are_in_cores(language: Language, reading: Reading) {
+  require language.is_right(reading), every sound in reading.run { sound.kind != :unknown }
+  claim every shape in reading.shapes { language.has_accent(shape) == shape.core.is_accented } by {
+    prove every sound in shape.opening + [shape.core] + shape.closing { reading.run.has(sound) }
+  }
+}
+
 // Divides one word, or fails with all that the description can't account for in it. A bar in the
 // word fixes a boundary, as in "sub|rayar".
 pub fn Language.divide(self, written: Str) -> Word fails Undivided {
@@ -60,7 +79,10 @@ pub fn Language.divide(self, written: Str) -> Word fails Undivided {
   claim any readings: List<Reading> {
     @reads_as(written, readings)
       and succeeds == (readings.size > 0 and @accounts_for(readings))
-      and if succeeds { result.is_made_of(shapes_of(readings), @stress) }
+      and if succeeds {
+        result.is_made_of(shapes_of(readings), @stress)
+          and @stresses_each_accent(shapes_of(readings), result)
+      }
   }
 
   parts = @boundaries.parts(written)
@@ -71,11 +93,13 @@ pub fn Language.divide(self, written: Str) -> Word fails Undivided {
     invariant done.map(reading => reading.part) == parts[..at] and word == shapes_of(done)
     invariant every reading in done { @is_right(reading) }
     invariant (found.size == 0) == @accounts_for(done)
+    invariant found.size > 0 or every shape in word { @has_accent(shape) == shape.core.is_accented }
 
     run = @alphabet.read_spoken(part.letters)
     shared = shapes.share_out(run, @clusters)
     spec done += [Reading { part, run, shapes: shared }]
     found.append(problems.find(run, shared, @clusters, part.at))
+    proof if found.size == 0 { accents_are_in_cores(self, done[at]) }
     word.append(shared)
   }
 
