@@ -91,6 +91,43 @@ pub spec fn Boundaries.are_parts(self, written: [u8], parts: [Part]) -> Bool {
     and every part in parts[in_first..] { letters.are_as_written(part.letters) }
 }
 
+pub spec fn has_cut_after(parts: [Part], start: [u8]) -> Bool {
+  any count in 0..=parts.size { bytes_of(parts[..count]) == start }
+}
+
+proof fn spellings_spell_the_parts(parts: [Part]) {
+  claim spellings(parts).flat_map(piece => piece) == bytes_of(parts)
+}
+
+pub proof fn each_bar_is_a_cut(boundaries: Boundaries, written: [u8], parts: [Part], at: Int) {
+  require boundaries.are_parts(written, parts), 0 <= at < written.size, written[at] == bar
+  claim has_cut_after(parts, without_bars(written[..at]))
+
+  before = between_bars(written[..at])
+  pieces = between_bars(written)
+  prove written == written[..at] + [bar] + written[at + 1..]
+  parts_join(written[..at], bar, written[at + 1..])
+  prove pieces == before + between_bars(written[at + 1..])
+  splitting_drops_the_bars(written[..at])
+  filter_flat_map(written[..at].parts(bar), piece => piece.size > 0, piece => piece)
+  prove before.flat_map(piece => piece) == without_bars(written[..at])
+  if before.size == 0 {
+    prove bytes_of(parts[..0]) == without_bars(written[..at])
+    return
+  }
+
+  in_first = parts.size - pieces.size + 1
+  count = in_first + before.size - 1
+  prove spellings(parts[in_first..count]) == before[1..]
+  spellings_spell_the_parts(parts[in_first..count])
+  prove before == [pieces[0]] + before[1..]
+  prove before.flat_map(piece => piece) == pieces[0] + before[1..].flat_map(piece => piece)
+  prove bytes_of(parts[in_first..count]) == before[1..].flat_map(piece => piece)
+  prove parts[..count] == parts[..in_first] + parts[in_first..count]
+  prove bytes_of(parts[..count]) == bytes_of(parts[..in_first]) + bytes_of(parts[in_first..count])
+  prove bytes_of(parts[..count]) == before.flat_map(piece => piece)
+}
+
 // Leaves out the bars, and any part that would be empty.
 pub fn Boundaries.parts(self, written: Str) -> List<Part> {
   claim bytes_of(result) == without_bars(written)

@@ -1,9 +1,11 @@
 // Puts the steps together: a word is cut at its fixed boundaries, each part's letters become
 // sounds, the sounds become syllables, and one of those is stressed.
 
-import ./boundaries { Boundaries, Part }
+part readings
+
+import ./boundaries { Boundaries, Part, without_bars }
 import ./clusters { Clusters }
-import ./description { Description, DescriptionError }
+import ./description { Description, DescriptionError, bar }
 import ./marks { MarkInText, Marks }
 import ./passages { Piece, Report }
 import ./problems { Problem, Undivided }
@@ -25,48 +27,6 @@ pub fn Language.new(described: Description) -> Language fails DescriptionError {
   }
 }
 
-// What each step made of one part of a word.
-spec data Reading { part: Part, run: List<Sound>, shapes: List<Shape> }
-
-spec fn shapes_of(readings: [Reading]) -> [Shape] { readings.flat_map(reading => reading.shapes) }
-
-// Whether a word is cut at just its fixed boundaries, and each part is rightly read as sounds, and
-// shared out so that its syllables take the longest permitted openings.
-spec fn Language.reads_as(self, written: [u8], readings: [Reading]) -> Bool {
-  @boundaries.are_parts(written, readings.map(reading => reading.part))
-    and every reading in readings { @is_right(reading) }
-}
-
-spec fn Language.is_right(self, reading: Reading) -> Bool {
-  @alphabet.is_reading(reading.part.letters, reading.run)
-    and shapes.is_shared_out(reading.run, reading.shapes, @clusters)
-}
-
-spec fn Language.accounts_for(self, readings: [Reading]) -> Bool {
-  every reading in readings {
-    problems.is_accounted_for(reading.run, reading.shapes, @clusters)
-  }
-}
-
-// Whether any of a syllable's letters has a written accent, in its core or not.
-spec fn Language.has_accent(self, shape: Shape) -> Bool {
-  any sound in shape.opening + [shape.core] + shape.closing {
-    any letter in sound.letters { @alphabet.is_accented(letter) }
-  }
-}
-
-spec fn Language.stresses_each_accent(self, shared: [Shape], word: Word) -> Bool {
-  shared.size == word.syllables.size
-    and every at, shape in shared { word.syllables[at].is_stressed or not @has_accent(shape) }
-}
-
-proof fn accents_are_in_cores(language: Language, reading: Reading) {
-  require language.is_right(reading), every sound in reading.run { sound.kind != :unknown }
-  claim every shape in reading.shapes { language.has_accent(shape) == shape.core.is_accented } by {
-    prove every sound in shape.opening + [shape.core] + shape.closing { reading.run.has(sound) }
-  }
-}
-
 // Divides one word, or fails with all that the description can't account for in it. A bar in the
 // word fixes a boundary, as in "sub|rayar".
 pub fn Language.divide(self, written: Str) -> Word fails Undivided {
@@ -85,12 +45,15 @@ pub fn Language.divide(self, written: Str) -> Word fails Undivided {
       }
   }
 
+  // No syllable reaches across a typed bar.
+  claim if succeeds { keeps_each_bar(written, result) }
+
   parts = @boundaries.parts(written)
   var word = List<Shape>(), found = List<Problem>()
   spec var done = List<Reading>()
   for at, part in parts {
     invariant found.size > 0 or sounds.bytes_of(sounds_of(word)) == boundaries.bytes_of(parts[..at])
-    invariant done.map(reading => reading.part) == parts[..at] and word == shapes_of(done)
+    invariant parts_of(done) == parts[..at] and word == shapes_of(done)
     invariant every reading in done { @is_right(reading) }
     invariant (found.size == 0) == @accounts_for(done)
     invariant found.size > 0 or every shape in word { @has_accent(shape) == shape.core.is_accented }
@@ -111,7 +74,9 @@ pub fn Language.divide(self, written: Str) -> Word fails Undivided {
   }
 
   if not found.is_empty() { fail Undivided { written, problems: found } }
-  Word(written, word, @stress)
+  divided = Word(written, word, @stress)
+  proof bars_are_kept(self, written, done, divided)
+  divided
 }
 
 // Divides each word of a text, and keeps what's between them.

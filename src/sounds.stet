@@ -94,6 +94,7 @@ spec fn Alphabet.is_syllabic_at(self, run: [Sound], at: Int) -> Bool {
 // Whether `run` is the one right way to read some letters of a word.
 pub spec fn Alphabet.is_reading(self, written: [Letter], run: [Sound]) -> Bool {
   letters_of(run) == written
+    and bytes_of(run) == letters.bytes_of(written)
     and (every sound in run { @describes(sound) })
     and @takes_longest(written, run.map(sound => sound.letters.size))
     and every at, sound in run { (sound.kind == :syllabic) == @is_syllabic_at(run, at) }
@@ -197,7 +198,6 @@ pub fn Alphabet.read(self, written: [Letter]) -> List<Sound> {
 
 // Reads letters that are spoken, and so need cores, as a cluster in the description doesn't.
 pub fn Alphabet.read_spoken(self, written: [Letter]) -> List<Sound> {
-  claim bytes_of(result) == letters.bytes_of(written)
   claim @is_reading(written, result)
 
   var sounds = @read(written)

@@ -54,6 +54,23 @@ internal spec fn Word.is_made_of(self, shapes: [Shape], stress: Stress) -> Bool 
     }
 }
 
+// Whether `start` is spelled by some whole syllables at the start of the word.
+internal spec fn Word.has_boundary_after(self, start: [u8]) -> Bool {
+  any count in 0..=@syllables.size { bytes_of(@syllables[..count]) == start }
+}
+
+internal proof fn shapes_end_at_boundaries(
+  word: Word,
+  shapes: [Shape],
+  stress: Stress,
+  count: Int,
+) {
+  require word.is_made_of(shapes, stress), 0 <= count <= shapes.size
+  claim bytes_of(word.syllables[..count]) == sounds.bytes_of(sounds_of(shapes[..count]))
+
+  if count > 0 { shapes_end_at_boundaries(word, shapes, stress, count - 1) }
+}
+
 internal fn Word.new(written: Str, shapes: [Shape], stress: Stress) -> Word {
   require not shapes.is_empty()
   proved require sounds.bytes_of(sounds_of(shapes)) == without_bars(written)
