@@ -35,8 +35,13 @@ internal fn Marks.require_absent(self, text: Str) fails MarkInText {
   }
 }
 
+internal spec fn Marks.before_syllable(self, is_first: Bool, is_stressed: Bool) -> [Int] {
+  (if is_first { [] } else { [Int(@boundary)] }) + (if is_stressed { [Int(@stress)] } else { [] })
+}
+
 internal fn Marks.add_before_syllable(self, edit marked: Text, is_first: Bool, is_stressed: Bool) {
   claim @unmarked(marked) == @unmarked(old marked)
+  claim utf8_chars(marked) == utf8_chars(old marked) + @before_syllable(is_first, is_stressed)
 
   proof utf8_push(marked, Int(@boundary))
   if not is_first { marked.push_char(@boundary) }

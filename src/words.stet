@@ -100,7 +100,20 @@ internal fn Word.new(written: Str, shapes: [Shape], stress: Stress) -> Word {
   Word { written, syllables }
 }
 
+// The characters of some syllables, with their marks.
+pub spec fn with_marks(syllables: [Syllable], marks: Marks) -> [Int] {
+  last = syllables.last() else return []
+  with_marks(syllables[..syllables.size - 1], marks)
+    + marks.before_syllable(syllables.size == 1, last.is_stressed)
+    + utf8_chars(bytes_of([last]))
+}
+
 pub fn Word.marked(self, marks: Marks = Marks {}) -> Text fails MarkInText {
+  claim if succeeds { utf8_chars(result) == with_marks(@syllables, marks) }
+  claim succeeds == every syllable in @syllables {
+    marks.unmarked(bytes_of([syllable])) == utf8_chars(bytes_of([syllable]))
+  }
+
   claim if succeeds {
     is_utf8(without_bars(@written)) and marks.unmarked(result) == utf8_chars(without_bars(@written))
   }
@@ -108,6 +121,7 @@ pub fn Word.marked(self, marks: Marks = Marks {}) -> Text fails MarkInText {
   var marked = ""
   for at, syllable in @syllables {
     invariant marks.unmarked(marked) == utf8_chars(bytes_of(@syllables[..at]))
+    invariant utf8_chars(marked) == with_marks(@syllables[..at], marks)
 
     text = syllable.text()
     marks.require_absent(text)
