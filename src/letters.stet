@@ -22,12 +22,18 @@ pub fn of(text: Str) -> List<Letter> {
     invariant bytes_of(letters) + rest.bytes == text.bytes
     invariant every letter in letters { letter.key == key_of(letter.text) }
 
-    size = unicode.graphemes(rest).first()?.size else panic("any text begins with a grapheme")
+    size = first(rest).size
     letters.push(Letter { text: rest[..size], key: key_of(rest[..size]) })
     rest = rest[size..]
   }
 
   letters
+}
+
+pub fn first(text: Str) -> Str {
+  claim text.starts_with(result) and (text.size == 0 or result.size > 0)
+
+  unicode.first_graphemes(text, 1)
 }
 
 pub fn key_of(letter: Str) -> Text {

@@ -1,9 +1,8 @@
 // Finds the words in running text, such as a lyric, and divides each of them.
 
-import unicode
 import ./description { bar }
+import ./edges { gap_size, word_size }
 import ./language { Language }
-import ./letters
 import ./marks { MarkInText, Marks }
 import ./problems { Undivided }
 import ./words { Word }
@@ -62,55 +61,18 @@ pub fn mark(language: Language, text: Str, marks: Marks) -> Report fails MarkInT
 
 fn first_piece(language: Language, text: Str) -> Piece {
   claim result.written().size <= text.size and result.written() == text[..result.written().size]
+  claim text.size == 0 or result.written().size > 0
+
+  // No letter is left in a gap, and no word is cut in two.
+  claim if result is :gap(gap) {
+    not edges.has_letter(gap)
+  } else {
+    not edges.continues_a_word(text.bytes[result.written().size..])
+  }
 
   gap = gap_size(language, text)
   if gap > 0 { return :gap(text[..gap]) }
 
   written = text[..word_size(language, text)]
   :word(language.divide(written) catch undivided { return :undivided(undivided) })
-}
-
-fn gap_size(language: Language, text: Str) -> Size {
-  var size = 0
-  for grapheme in unicode.graphemes(text) {
-    if is_letter(language, grapheme) { break }
-    size += grapheme.size
-  }
-
-  size
-}
-
-// A word ends with its last letter or accent, so a joiner only counts if one comes after it.
-fn word_size(language: Language, text: Str) -> Size {
-  var size = 0, seen = 0
-  for grapheme in unicode.graphemes(text) {
-    seen += grapheme.size
-    if is_letter(language, grapheme) or is_stray_accent(grapheme) {
-      size = seen
-    } else if not grapheme.chars.all(is_joiner) {
-      break
-    }
-  }
-
-  size
-}
-
-// Any script's letters count, so that a foreign one is reported, and doesn't cut its word in two.
-fn is_letter(language: Language, grapheme: Str) -> Bool {
-  grapheme.chars.any(unicode.is_letter) or language.uses_letter(letters.key_of(grapheme))
-}
-
-// An accent that a joiner has parted from its letter. It stays in the word, so that it's reported.
-fn is_stray_accent(grapheme: Str) -> Bool {
-  grapheme.chars.all(c => is_joiner(c) or is_combining(c)) and not grapheme.chars.all(is_joiner)
-}
-
-fn is_combining(c: Char) -> Bool {
-  unicode.category(c) is :nonspacing_mark | :spacing_mark | :enclosing_mark
-}
-
-// These don't end a word, or each half would quietly get a stress of its own. A soft hyphen is one
-// of the invisible ones, but a zero-width space is meant to separate words.
-fn is_joiner(c: Char) -> Bool {
-  c == Char(bar) or c is '\'' | '’' or (unicode.is_default_ignorable(c) and c != '\u{200b}')
 }
