@@ -1,7 +1,8 @@
 // Laws about several calls. This file has no "pub module" line, so users can't import it.
 
 import ./src/boundaries { without_bars }
-import ./syllables { Language, Marks }
+import ./src/passages { undivided_in, with_marks }
+import ./syllables { Language, Marks, Undivided }
 
 // Removing the marks gives back the word, less any bars that fixed its boundaries.
 pub proof fn unmarking_gives_back_the_word(language: Language, written: Str, marks: Marks) {
@@ -24,5 +25,26 @@ pub proof fn unmarking_gives_back_the_text(language: Language, text: Str, marks:
 
   if language.mark_and_report(text, marks) returns report {
     utf8_back(marks.remove(report.marked), text)
+  }
+}
+
+// A report marks each word that can be divided, and lists all the others, in order.
+pub proof fn every_word_is_marked_or_reported(language: Language, text: Str, marks: Marks) {
+  claim if language.mark_and_report(text, marks) returns report {
+    if language.divide_text(text) returns pieces {
+      report.undivided == undivided_in(pieces)
+        and utf8_chars(report.marked) == with_marks(pieces, marks)
+    }
+  }
+}
+
+// `mark` never passes over a word that it can't divide.
+pub proof fn mark_fails_at_an_undivided_word(language: Language, text: Str, marks: Marks) {
+  claim if language.mark_and_report(text, marks) returns report {
+    if report.undivided.first() is some(first) {
+      language.mark(text, marks) fails Undivided(word) and word == first
+    } else {
+      language.mark(text, marks) == report.marked
+    }
   }
 }

@@ -15,6 +15,8 @@ pub spec fn Marks.unmarked(self, text: [u8]) -> [Int] {
   utf8_chars(text).filter(c => c != Int(@boundary) and c != Int(@stress))
 }
 
+pub spec fn Marks.are_absent(self, text: [u8]) -> Bool { @unmarked(text) == utf8_chars(text) }
+
 // Gives back the text that was marked.
 pub fn Marks.remove(self, marked: Str) -> Text {
   claim utf8_chars(result) == @unmarked(marked)
@@ -28,7 +30,7 @@ pub fn Marks.remove(self, marked: Str) -> Text {
 }
 
 internal fn Marks.require_absent(self, text: Str) fails MarkInText {
-  claim succeeds == (@unmarked(text) == utf8_chars(text))
+  claim succeeds == @are_absent(text)
 
   for c in text.chars {
     if c == @boundary or c == @stress { fail MarkInText { mark: c } }

@@ -110,10 +110,7 @@ pub spec fn with_marks(syllables: [Syllable], marks: Marks) -> [Int] {
 
 pub fn Word.marked(self, marks: Marks = Marks {}) -> Text fails MarkInText {
   claim if succeeds { utf8_chars(result) == with_marks(@syllables, marks) }
-  claim succeeds == every syllable in @syllables {
-    marks.unmarked(bytes_of([syllable])) == utf8_chars(bytes_of([syllable]))
-  }
-
+  claim succeeds == marks.are_absent(without_bars(@written))
   claim if succeeds {
     is_utf8(without_bars(@written)) and marks.unmarked(result) == utf8_chars(without_bars(@written))
   }
@@ -121,13 +118,19 @@ pub fn Word.marked(self, marks: Marks = Marks {}) -> Text fails MarkInText {
   var marked = ""
   for at, syllable in @syllables {
     invariant marks.unmarked(marked) == utf8_chars(bytes_of(@syllables[..at]))
+    invariant marks.are_absent(bytes_of(@syllables[..at]))
     invariant utf8_chars(marked) == with_marks(@syllables[..at], marks)
 
     text = syllable.text()
+    spec before = bytes_of(@syllables[..at])
+    spec after = bytes_of(@syllables[at + 1..])
+    prove @syllables == @syllables[..at] + [syllable] + @syllables[at + 1..]
+    prove without_bars(@written) == before + text.bytes + after
+    proof utf8_chars_join(before, text)
+    proof utf8_join(before, text)
+    proof utf8_chars_join(before + text.bytes, after)
     marks.require_absent(text)
     marks.add_before_syllable(edit marked, at == 0, syllable.is_stressed)
-    proof utf8_chars_join(bytes_of(@syllables[..at]), text)
-    proof utf8_join(bytes_of(@syllables[..at]), text)
     marked.add(text)
   }
 
