@@ -37,6 +37,7 @@ pub fn gap_size(language: Language, text: Str) -> Size {
 
   var rest = text
   while not rest.is_empty() {
+    decreases rest.size
     invariant rest.size <= text.size and text.bytes[text.size - rest.size..] == rest.bytes
     invariant is_utf8(text.bytes[..text.size - rest.size])
       and not has_letter(text.bytes[..text.size - rest.size])
@@ -61,6 +62,7 @@ pub fn word_size(language: Language, text: Str) -> Size {
   var after_word = text, rest = text
   spec var passed = List<Int>()
   while not rest.is_empty() {
+    decreases rest.size
     invariant rest.size <= after_word.size <= text.size
     invariant text.bytes[text.size - rest.size..] == rest.bytes
     invariant text.bytes[text.size - after_word.size..] == after_word.bytes

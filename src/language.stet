@@ -30,6 +30,7 @@ pub fn Language.new(described: Description) -> Language fails DescriptionError {
 // Divides one word, or fails with all that the description can't account for in it. A bar in the
 // word fixes a boundary, as in "sub|rayar".
 pub fn Language.divide(self, written: Str) -> Word fails Undivided {
+  claim terminates
   claim if succeeds { result.written == written }
   claim if fails Undivided(undivided) {
     undivided.written == written and undivided.problems.size > 0

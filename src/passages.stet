@@ -66,6 +66,7 @@ spec fn bytes_of(pieces: [Piece]) -> [u8] { pieces.flat_map(piece => piece.writt
 
 // Cuts a text into pieces, which spell it when they're put together again.
 pub fn divide(language: Language, text: Str) -> List<Piece> {
+  claim terminates
   claim bytes_of(result) == text.bytes
   claim every at, piece in result { is_whole(piece, bytes_of(result[at + 1..])) }
   claim result == pieces_of(language, text)
@@ -73,6 +74,7 @@ pub fn divide(language: Language, text: Str) -> List<Piece> {
 
   var pieces = List<Piece>(), rest = text
   while not rest.is_empty() {
+    decreases rest.size
     invariant bytes_of(pieces) + rest.bytes == text.bytes
     invariant every at, found in pieces { is_whole(found, bytes_of(pieces[at + 1..]) + rest.bytes) }
     invariant pieces + pieces_of(language, rest) == pieces_of(language, text)
@@ -86,6 +88,7 @@ pub fn divide(language: Language, text: Str) -> List<Piece> {
 }
 
 pub fn mark(language: Language, text: Str, marks: Marks) -> Report fails MarkInText {
+  claim terminates
   claim if succeeds and not text.has(bar) { marks.unmarked(result.marked) == utf8_chars(text) }
   claim succeeds == marks.are_absent(text)
   claim if succeeds { result.undivided == undivided_in(pieces_of(language, text)) }
@@ -99,6 +102,7 @@ pub fn mark(language: Language, text: Str, marks: Marks) -> Report fails MarkInT
   var marked = "", undivided = List<Undivided>(), rest = text
   spec var done = List<Piece>()
   while not rest.is_empty() {
+    decreases rest.size
     invariant marks.are_absent(rest)
     invariant text.has(bar) or not rest.has(bar)
     invariant text.has(bar) or marks.unmarked(marked) + utf8_chars(rest) == utf8_chars(text)
