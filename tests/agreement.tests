@@ -31,10 +31,12 @@ test "any word in any language agrees with the model" (made: Made, signs: List<S
 
 fn expect_words_to_agree(described: Description, seed: Int) {
   language = Language(described)
+  retyped = Language(made_up.retyped(described))
   var rng = random.new(seed)
   for _ in 0..40 {
     plain = made_up.word(edit rng, described)
     expect_agreement(described, language, typed_anyhow(edit rng, plain))
+    expect_agreement(described, retyped, typed_anyhow(edit rng, plain))
   }
 }
 

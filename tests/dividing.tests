@@ -100,6 +100,12 @@ test "a Greek vowel with an iota under it isn't taken for a vowel pair" {
   expect with_iota.mark("{vowel}δο") == "ˈ{vowel}·δο"
 }
 
+test "a mistake in a description reads as a sentence" {
+  described = Description { ..sample, letter_groups: "ch, ll" }
+  message = Language(described).mark("") catch e { "{e}" }
+  expect message == `letter_groups: "ch," has a comma, but entries are separated by spaces`
+}
+
 test "a report reads as a sentence" {
   language = Language(sample)
   message = { language.divide("mbamp").written } catch undivided { "{undivided}" }

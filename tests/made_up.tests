@@ -178,3 +178,28 @@ pub fn typed_anyhow(edit rng: Rng, plain: Str) -> List<Typed> {
     if rng.chance(0.3) { unicode.nfd(cased) } else { cased }
   })
 }
+
+// The same description, in capitals and with its accents typed separately.
+pub fn retyped(described: Description) -> Description {
+  Description {
+    ..described,
+    vowels: shouted(described.vowels),
+    long_vowels: shouted(described.long_vowels),
+    accented_vowels: shouted(described.accented_vowels),
+    vowel_pairs: shouted(described.vowel_pairs),
+    consonants: shouted(described.consonants),
+    syllabic_consonants: shouted(described.syllabic_consonants),
+    letter_groups: shouted(described.letter_groups),
+    opening_clusters: shouted(described.opening_clusters),
+    closing_only: shouted(described.closing_only),
+    word_openings: shouted(described.word_openings),
+    closings: described.closings.map(list => shouted(list)),
+    fixed_boundaries: shouted(described.fixed_boundaries),
+    stress_rules: described.stress_rules.map(rule => match rule {
+      :if_word_ends_in(endings, place) => StressRule.if_word_ends_in(shouted(endings), place)
+      else => rule
+    }),
+  }
+}
+
+fn shouted(list: Str) -> Text { unicode.nfd(unicode.upper(list)) }

@@ -32,3 +32,9 @@ test "a word that has a mark in it can only be marked with others" {
   expect word.marked(Marks { boundary: '-', stress: 'a' }) fails MarkInText { mark: 'a' }
   expect word.marked(Marks { boundary: '-' }) == "ˈi-l·la"
 }
+
+test "a refusal names the mark" {
+  word = Language(sample).divide("il·la")
+  message = word.marked() catch e { "{e}" }
+  expect message == "the text already has the mark ·, so choose another"
+}
