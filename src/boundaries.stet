@@ -106,8 +106,12 @@ pub proof fn each_bar_is_a_cut(boundaries: Boundaries, written: [u8], parts: [Pa
   before = between_bars(written[..at])
   pieces = between_bars(written)
   prove written == written[..at] + [bar] + written[at + 1..]
-  parts_join(written[..at], bar, written[at + 1..])
-  prove pieces == before + between_bars(written[at + 1..])
+
+  // The pieces before this bar are the word's first pieces, so the parts made of them end at it.
+  prove pieces == before + between_bars(written[at + 1..]) by {
+    parts_join(written[..at], bar, written[at + 1..])
+  }
+
   splitting_drops_the_bars(written[..at])
   filter_flat_map(written[..at].parts(bar), piece => piece.size > 0, piece => piece)
   prove before.flat_map(piece => piece) == without_bars(written[..at])
@@ -122,10 +126,6 @@ pub proof fn each_bar_is_a_cut(boundaries: Boundaries, written: [u8], parts: [Pa
   spellings_spell_the_parts(parts[in_first..count])
   prove before == [pieces[0]] + before[1..]
   prove before.flat_map(piece => piece) == pieces[0] + before[1..].flat_map(piece => piece)
-  prove bytes_of(parts[in_first..count]) == before[1..].flat_map(piece => piece)
-  prove parts[..count] == parts[..in_first] + parts[in_first..count]
-  prove bytes_of(parts[..count]) == bytes_of(parts[..in_first]) + bytes_of(parts[in_first..count])
-  prove bytes_of(parts[..count]) == before.flat_map(piece => piece)
 }
 
 // Leaves out the bars, and any part that would be empty.
@@ -152,8 +152,6 @@ fn cut_at_bars(written: Str) -> List<Part> {
   var parts = List<Part>(), at = 0
   for piece in written.split(bar) {
     invariant bytes_of(parts) + _rest.remaining().flat_map(left => left) == without_bars(written)
-    invariant spellings(parts) + _rest.remaining().filter(left => left.size > 0)
-      == between_bars(written)
     invariant every part in parts {
       part.letters.size > 0 and letters.are_as_written(part.letters)
     }
@@ -174,11 +172,9 @@ fn cut(whole: Part, sizes: [Size]) -> List<Part> {
   claim every part in result { part.letters.size > 0 }
 
   var parts = List<Part>(), at = whole.at, rest = whole.letters[..]
-  for done, size in sizes {
-    invariant parts.size == done and sizes[done..].sum() <= rest.size
+  for size in sizes {
     invariant letters_of(parts) + rest == whole.letters
     invariant bytes_of(parts) + letters.bytes_of(rest) == letters.bytes_of(whole.letters)
-    invariant every i, part in parts { part.letters.size == sizes[i] }
 
     parts.push(Part { letters: rest[..size], at })
     at += rest[..size].sum(letter => letter.text.size)
@@ -197,7 +193,6 @@ fn Boundaries.described_cuts(self, word: [Letter]) -> List<Size> {
   var sizes = List<Size>(), keys = List<Text>()
   for at, letter in word.first_items(@longest) {
     invariant keys == word[..at].map(seen => seen.key) and sizes == @longest_entry(keys)
-    invariant sizes.sum() <= at and not sizes.has(0)
 
     keys.push(letter.key)
     if @cuts.get(keys) is some(found) { sizes = found }

@@ -38,17 +38,12 @@ pub fn gap_size(language: Language, text: Str) -> Size {
   var rest = text
   while not rest.is_empty() {
     decreases rest.size
-    invariant rest.size <= text.size and text.bytes[text.size - rest.size..] == rest.bytes
-    invariant is_utf8(text.bytes[..text.size - rest.size])
-      and not has_letter(text.bytes[..text.size - rest.size])
 
     grapheme = letters.first(rest)
     if is_letter(language, grapheme) { break }
     spec passed = text.bytes[..text.size - rest.size]
     proof utf8_chars_join(passed, grapheme)
-    proof utf8_join(passed, grapheme)
     rest = rest[grapheme.size..]
-    prove text.bytes[..text.size - rest.size] == passed + grapheme.bytes
   }
 
   text.size - rest.size
@@ -60,10 +55,11 @@ pub fn word_size(language: Language, text: Str) -> Size {
   claim result > 0 or text.size == 0 or not is_letter(language, letters.first(text))
 
   var after_word = text, rest = text
+
+  // The characters since the word's last letter.
   spec var passed = List<Int>()
   while not rest.is_empty() {
     decreases rest.size
-    invariant rest.size <= after_word.size <= text.size
     invariant text.bytes[text.size - rest.size..] == rest.bytes
     invariant text.bytes[text.size - after_word.size..] == after_word.bytes
     invariant utf8_chars(after_word) == passed + utf8_chars(rest)

@@ -20,8 +20,6 @@ pub fn of(text: Str) -> List<Letter> {
   var letters = List<Letter>(), rest = text
   while not rest.is_empty() {
     decreases rest.size
-    invariant bytes_of(letters) + rest.bytes == text.bytes
-    invariant every letter in letters { letter.key == key_of(letter.text) }
 
     size = first(rest).size
     letters.push(Letter { text: rest[..size], key: key_of(rest[..size]) })

@@ -60,7 +60,6 @@ proof fn bars_are_kept(language: Language, written: [u8], readings: [Reading], w
   prove every count in 0..=parts.size {
     word.has_boundary_after(boundaries.bytes_of(parts[..count]))
   } by {
-    prove parts[..count] == parts_of(readings[..count])
     prove shapes_of(readings) == shapes_of(readings[..count]) + shapes_of(readings[count..])
     shapes_spell_the_parts(language, readings[..count])
     words.shapes_end_at_boundaries(

@@ -109,6 +109,9 @@ pub fn Alphabet.new(described: Description) -> Alphabet {
   }
 
   for entry in entries("accented_vowels", described.accented_vowels) {
+    // The accents come before any consonant, so that each consonant is checked against them all.
+    invariant every _, kind in alphabet.kinds { kind == :vowel }
+
     alphabet.add(entry, [key_of(entry)], :vowel)
     alphabet.accented.add(key_of(entry))
   }
@@ -159,6 +162,8 @@ fn Alphabet.add(edit self, entry: Entry, keys: [Text], kind: Kind) {
     or keys.size == 1
     or every key in keys { not @accented.has(key) }
 
+  // A single accented letter is refused as a consonant, since it's already a vowel.
+  prove if keys.size == 1 { keys == [keys[0]] }
   @longest = max(@longest, keys.size)
   if @kinds.get_or_insert(keys, kind) != kind { fail entry.error(:vowel_and_consonant) }
   @letters.extend(keys)
@@ -201,10 +206,7 @@ pub fn Alphabet.read_spoken(self, written: [Letter]) -> List<Sound> {
   claim @is_reading(written, result)
 
   var sounds = @read(written)
-  spec sizes = sounds.map(sound => sound.letters.size)
   for at in 0..sounds.size {
-    invariant letters_of(sounds) == written and every sound in sounds { @describes(sound) }
-    invariant sounds.map(sound => sound.letters.size) == sizes
     invariant every i, sound in sounds {
       (sound.kind == :syllabic) == (i < at and @is_syllabic_at(sounds, i))
     }

@@ -34,9 +34,7 @@ fn key_of_word(word: [Shape]) -> Text {
   claim result.bytes == key_bytes(sounds_of(word))
 
   var key = ""
-  for at, shape in word {
-    invariant key.bytes == key_bytes(sounds_of(word[..at]))
-
+  for shape in word {
     add_keys(edit key, shape.opening)
     key.add(shape.core.key)
     add_keys(edit key, shape.closing)

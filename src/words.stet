@@ -124,7 +124,6 @@ pub fn Word.marked(self, marks: Marks = Marks {}) -> Text fails MarkInText {
     text = syllable.text()
     spec before = bytes_of(@syllables[..at])
     spec after = bytes_of(@syllables[at + 1..])
-    prove @syllables == @syllables[..at] + [syllable] + @syllables[at + 1..]
     prove without_bars(@written) == before + text.bytes + after
     proof utf8_chars_join(before, text)
     proof utf8_join(before, text)
