@@ -48,3 +48,8 @@ pub proof fn mark_fails_at_an_undivided_word(language: Language, text: Str, mark
     }
   }
 }
+
+// A text is only refused if it has one of the marks.
+pub proof fn any_text_without_marks_gets_a_report(language: Language, text: Str, marks: Marks) {
+  claim if language.mark_and_report(text, marks) fails { not marks.are_absent(text) }
+}

@@ -32,13 +32,12 @@ pub spec fn continues_a_word(text: [u8]) -> Bool {
 }
 
 pub fn gap_size(language: Language, text: Str) -> Size {
+  claim terminates
   claim result <= text.size and not has_letter(text.bytes[..result])
   claim result > 0 or text.size == 0 or is_letter(language, letters.first(text))
 
   var rest = text
   while not rest.is_empty() {
-    decreases rest.size
-
     grapheme = letters.first(rest)
     if is_letter(language, grapheme) { break }
     spec passed = text.bytes[..text.size - rest.size]
@@ -51,6 +50,7 @@ pub fn gap_size(language: Language, text: Str) -> Size {
 
 // A word ends with its last letter or accent, so a joiner only counts if one comes after it.
 pub fn word_size(language: Language, text: Str) -> Size {
+  claim terminates
   claim result <= text.size and not continues_a_word(text.bytes[result..])
   claim result > 0 or text.size == 0 or not is_letter(language, letters.first(text))
 
@@ -59,7 +59,6 @@ pub fn word_size(language: Language, text: Str) -> Size {
   // The characters since the word's last letter.
   spec var passed = List<Int>()
   while not rest.is_empty() {
-    decreases rest.size
     invariant text.bytes[text.size - rest.size..] == rest.bytes
     invariant text.bytes[text.size - after_word.size..] == after_word.bytes
     invariant utf8_chars(after_word) == passed + utf8_chars(rest)

@@ -14,13 +14,12 @@ pub spec fn are_as_written(letters: [Letter]) -> Bool {
 }
 
 pub fn of(text: Str) -> List<Letter> {
+  claim terminates
   claim bytes_of(result) == text.bytes
   claim every letter in result { letter.key == key_of(letter.text) }
 
   var letters = List<Letter>(), rest = text
   while not rest.is_empty() {
-    decreases rest.size
-
     size = first(rest).size
     letters.push(Letter { text: rest[..size], key: key_of(rest[..size]) })
     rest = rest[size..]
