@@ -47,6 +47,7 @@ test "a boundary that leaves a cluster unexplained is reported, and not moved" {
 
   expect marked("|") fails Undivided { problems: [Problem { reason: :no_core, .. }], .. }
   expect marked("Ínmba", "ín|m") fails Undivided { problems: [Problem { at: 3, .. }], .. }
+  expect marked("|Ínmba", "ín|m") fails Undivided { problems: [Problem { at: 4, .. }], .. }
 }
 
 test "a description fixes boundaries in the words that begin with its entry" {

@@ -121,8 +121,9 @@ fn one_of(edit rng: Rng, list: Str) -> Text {
 // Strings together a description's own entries, so that most words use several, and many fit.
 pub fn word(edit rng: Rng, described: Description) -> Text {
   var plain = ""
+  if rng.chance(0.1) { plain.add("|") }
   if rng.chance(0.3) {
-    plain = one_of(edit rng, described.fixed_boundaries).replace("|", "")
+    plain.add(one_of(edit rng, described.fixed_boundaries).replace("|", ""))
   }
 
   if rng.chance(0.2) { plain.add(one_of(edit rng, described.word_openings)) }

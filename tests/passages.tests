@@ -81,7 +81,8 @@ test "an apostrophe or a soft hyphen doesn't cut a word in two" {
 }
 
 test "an accent that's parted from its letter is reported, and neither cuts its word nor is lost" {
-  word = "sa{each("|", "'", "\u{ad}")}\u{301}{each("", "bana")}"
+  accent = each("\u{301}", "\u{93e}", "\u{20dd}")  // One of each kind of combining mark.
+  word = "sa{each("|", "'", "\u{ad}")}{accent}{each("", "bana")}"
   expect pieces_of(Language(sample), "{word} \u{301}") == [word, " \u{301}"]
   expect Language(sample).mark(word) fails Undivided { .. }
 }
@@ -89,6 +90,7 @@ test "an accent that's parted from its letter is reported, and neither cuts its 
 test "a sign that the description uses is a letter" {
   described = Description { ..sample, consonants: "b c l m n r s 7", letter_groups: "c'" }
   expect Language(described).mark("7ac'a mac'") == "ˈ7a·c'a ˈmac'"
+  expect Language(Description { ..sample, letter_groups: "cs-" }).mark("macs-a") == "ˈma·cs-a"
 }
 
 test "a text that has a mark anywhere can only be marked with others" {
