@@ -9,6 +9,8 @@
 - **Where does the user fix a boundary?** In the word, as `sub|rayar`, or in the description, for
   all the words that begin with those letters.
 - **What if a word has two written accents,** as the Greek άνθρωπός does? Both are stressed.
+- **Which signs are apostrophes in a text?** Just ' and ’. Any other, such as the ‘ that's often
+  typed in Hawai‘i, ends a word as punctuation does, unless the description lists it.
 
 ## Rules that always hold
 1. Removing the marks gives me back my word, just as I wrote it.
@@ -18,6 +20,7 @@
 5. A written accent always gets the stress. A word without one has exactly one stressed syllable,
    which my rules choose.
 6. A cluster that my description can't account for is reported, and never guessed at.
+7. Every word of my text is marked or reported, and none is cut in two.
 
 ## Other rules that a user would notice
 - A word of one syllable is stressed, even one such as "el" that's weak in speech.

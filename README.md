@@ -71,19 +71,41 @@ Letters are read from the left, taking the longest pair or group each time. Word
 by one, so vowels that are sung together across two words count as two syllables.
 
 ## What's proved and what's tested
-Proved, for any description and any word that's divided:
+The proofs hold for any `Language`. They start from what it holds once your description has been
+read, and from a word's letters once they've been told apart. Both of those steps are only tested.
+
+Proved of what `divide` returns:
+- A word is divided exactly when it has letters, and each part between its fixed boundaries has a
+  core, no unknown letter, and only permitted openings and closings. Otherwise it fails, with at
+  least one problem.
+- Every fixed boundary is kept: each typed bar, and those of the longest described beginning that
+  fits the letters before the word's first inner bar.
+- Between fixed boundaries, letters are read from the left as the longest pair or group, and a
+  syllabic consonant is a core just when no other core is next to it.
+- Every syllable has exactly one core.
+- Between two cores with no fixed boundary, the later syllable takes the longest permitted opening.
+- If a word has accented letters, just the syllables that have one are stressed, wherever it is in
+  the core. Otherwise exactly one is: that of the first rule that applies, or else of the default.
+- A syllable is heavy exactly when it has something that the language counts: a long vowel anywhere
+  in its core, a vowel pair or a closing.
+
+Proved of marks and of running text:
 - Removing the marks gives back the word, byte for byte, less any bars that were typed in it. The
   same goes for a whole text that has no bars, and a text's pieces always spell it.
-- Every syllable has exactly one core, among the sounds that the word was read as.
-- Between two cores with no fixed boundary, the later syllable takes the longest permitted opening.
-- If any syllable is accented, then just the accented ones are stressed. Otherwise exactly one is.
-- The check of the letters between fixed boundaries finds a problem exactly when there's an unknown
-  letter, no core, or an opening or a closing that isn't permitted.
+- There's a mark between each two syllables of a word and before each stressed one, and no other.
+- No letter of any script is left in a gap. A word doesn't end where a letter comes next, even with
+  bars, apostrophes or invisible characters before it, apart from a zero-width space.
+- Each word of a text gets the answer that `divide` gives it. `mark_and_report` marks those that are
+  divided and lists all the others, in order, and it only refuses a text that has one of the marks.
+  `mark` fails at the first undivided word.
+- Dividing and marking never loop forever.
 
-Only tested, by examples and mostly against a plain model on made-up languages too:
-- Reading a description, and reading letters as vowels, pairs, groups and accents.
-- That fixed boundaries are kept, and that each part of a word goes through the steps above.
-- Which syllables are heavy, which one the stress rules choose, and where the marks are put.
-- Finding the words in a text, and which clusters and offsets a report gives.
+Only tested, by examples and mostly against a plain model too, on made-up languages, words and
+running text (tests/agreement.tests):
+- Reading a description, and finding its mistakes.
+- Splitting a word into letters, and that case and separately typed accents make no difference.
+- That a word in a text does end at a space, a digit or punctuation, and that it keeps a stray
+  accent, or a sign that the description uses.
+- Which clusters, offsets and reasons a report gives for a word.
 
 Indexes and offsets that aren't proved to be in range are checked at run time.
