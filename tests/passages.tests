@@ -80,6 +80,18 @@ test "an apostrophe or a soft hyphen doesn't cut a word in two" {
   expect Language(sample).mark("sa\u{200b}ma") == "ˈsa\u{200b}ˈma"
 }
 
+test "a sign that's written inside a word doesn't cut it in two" {
+  word = each("sa‘ma", "sa´ma", "sa`ma", "sal·la", "sa՞ma", "sa\u{e000}ma")
+  expect pieces_of(Language(sample), "‘{word}’") == ["‘", word, "’"]
+  expect Language(sample).mark(word, Marks { boundary: '-' }) fails Undivided { problems: [_], .. }
+}
+
+test "a word in which a letter was lost to a wrong encoding is reported" {
+  word = each("ma\u{fffd}ana", "mam\u{fffd}", "\u{fffd}nimo")
+  expect Language(sample).mark("la {word}.") fails Undivided { problems: [_], .. }
+  expect pieces_of(Language(sample), "{word}.") == [word, "."]
+}
+
 test "an accent that's parted from its letter is reported, and neither cuts its word nor is lost" {
   accent = each("\u{301}", "\u{93e}", "\u{20dd}")  // One of each kind of combining mark.
   word = "sa{each("|", "'", "\u{ad}")}{accent}{each("", "bana")}"
@@ -91,6 +103,12 @@ test "a sign that the description uses is a letter" {
   described = Description { ..sample, consonants: "b c l m n r s 7", letter_groups: "c'" }
   expect Language(described).mark("7ac'a mac'") == "ˈ7a·c'a ˈmac'"
   expect Language(Description { ..sample, letter_groups: "cs-" }).mark("macs-a") == "ˈma·cs-a"
+}
+
+test "a described sign with an accent that isn't described is reported" {
+  language = Language(Description { ..sample, vowels: "a @" })
+  expect language.mark("sam@la") == "sa·ˈm@·la"
+  expect language.mark("sam@\u{301}la") fails Undivided { written: "sam@\u{301}la", .. }
 }
 
 test "a text that has a mark anywhere can only be marked with others" {
