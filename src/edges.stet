@@ -15,7 +15,9 @@ spec fn is_joiner_code(code: Int) -> Bool {
   any c: Char {
     Int(c) == code
       and c != '\u{200b}'
-      and (c is '|' | '\'' | '’' or unicode.is_default_ignorable(c))
+      and (c is '|' | '\'' | '’' | '‘' | '‛' | '′' | '＇' | '·'
+        or unicode.is_default_ignorable(c)
+        or unicode.category(c) == :modifier_symbol)
   }
 }
 

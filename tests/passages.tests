@@ -1,5 +1,6 @@
 import syllables { Description, Language, MarkInText, Marks, Undivided }
 import unicode
+import extra/ucd/breaks
 
 const sample = Description {
   vowels: "a e i o u",
@@ -62,6 +63,29 @@ test "no invisible character cuts a word in two, apart from a zero-width space" 
   language = Language(sample)
   for c in chars_with("Default_Ignorable_Code_Point").filter(c => c != '\u{200b}') {
     expect language.mark_and_report("sa{c}ma").undivided.map(word => word.written) == ["sa{c}ma"]
+  }
+}
+
+// Unicode's rules for word boundaries are the judge. They also keep some signs for the sake of
+// names and numbers, such as my_file.txt, and one hyphen, and those end a spoken word.
+fn is_inside_a_word(c: Char) -> Bool {
+  breaks.split_word_bounds("sa{c}ma").count() == 1
+    and not ".․﹒．:︓﹕：٫֊".char_list().has(c)
+    and unicode.category(c) != :connector_punctuation
+}
+
+test "no sign that Unicode keeps inside a word cuts one in two" {
+  language = Language(sample)
+  signs = chars_with(each("Punctuation", "Modifier_Symbol", "Format")).filter(is_inside_a_word)
+  expect not signs.is_empty()
+  expect signs.filter(c => pieces_of(language, "sa{c}ma") != ["sa{c}ma"]) == []
+}
+
+test "no accent cuts a word in two, whether it's alone or on a described sign" {
+  language = Language(Description { ..sample, vowels: "a @" })
+  before = each("sa", "s@")
+  for c in chars_with(each("Mark", "Modifier_Symbol")) {
+    expect pieces_of(language, "{before}{c}ma") == ["{before}{c}ma"]
   }
 }
 
