@@ -9,8 +9,9 @@
 - **Where does the user fix a boundary?** In the word, as `sub|rayar`, or in the description, for
   all the words that begin with those letters.
 - **What if a word has two written accents,** as the Greek άνθρωπός does? Both are stressed.
-- **Which signs are apostrophes in a text?** Just ' and ’. Any other, such as the ‘ that's often
-  typed in Hawai‘i, ends a word as punctuation does, unless the description lists it.
+- **Does a sign between two letters end a word?** Not if it may be part of the spelling, as in
+  Hawai‘i, to´o and col·legi. Such a word is reported unless the description lists the sign, and so
+  are two words with only such a sign between them, as in SENATVS·POPVLVS.
 
 ## Rules that always hold
 1. Removing the marks gives me back my word, just as I wrote it.
@@ -35,9 +36,12 @@
 - A bar at either end of a word, or beside another, fixes nothing. In a text, a bar that isn't
   between letters is kept, as punctuation.
 - Where there's an unknown letter, it's reported, and the clusters of that part of the word aren't.
-- In a text, a word is a run of letters of any script, and of any signs that the description uses.
-  A hyphen or a digit ends it. An apostrophe or an invisible character between letters doesn't, so
-  it's reported unless it's described. A zero-width space does end a word.
-- In a text, a separately typed accent that follows a bar, an apostrophe or an invisible character
-  stays in its word, even at the end, and is reported as an unknown letter.
+- In a text, a word is a run of letters of any script, and of any signs that the description uses,
+  with or without accents. The � that a wrong encoding leaves counts as an unknown letter.
+- A hyphen, a digit or a zero-width space ends a word. A joining sign between letters doesn't, so
+  it's reported unless it's described. Those are the apostrophes ' ’ ‘ ‛ ′ ＇, accents that stand
+  alone such as ´ and ^, middle dots, the marks that Armenian and Hebrew write inside a word, and
+  invisible and private-use characters. At either end of a word, they're punctuation.
+- In a text, a separately typed accent that follows a bar or a joining sign stays in its word, even
+  at the end, and is reported as an unknown letter.
 - An entry of a description can't have a comma in it, and a letter group can't have an accented vowel.

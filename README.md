@@ -94,7 +94,8 @@ Proved of marks and of running text:
   same goes for a whole text that has no bars, and a text's pieces always spell it.
 - There's a mark between each two syllables of a word and before each stressed one, and no other.
 - No letter of any script is left in a gap. A word doesn't end where a letter comes next, even with
-  bars, apostrophes or invisible characters before it, apart from a zero-width space.
+  bars, apostrophes, a middle dot, loose accents such as ´ or invisible characters before it, apart
+  from a zero-width space.
 - Each word of a text gets the answer that `divide` gives it. `mark_and_report` marks those that are
   divided and lists all the others, in order, and it only refuses a text that has one of the marks.
   `mark` fails at the first undivided word.
@@ -105,7 +106,7 @@ running text (tests/agreement.tests):
 - Reading a description, and finding its mistakes.
 - Splitting a word into letters, and that case and separately typed accents make no difference.
 - That a word in a text does end at a space, a digit or punctuation, and that it keeps a stray
-  accent, or a sign that the description uses.
+  accent, a sign that the description uses, or one that another script writes inside words.
 - Which clusters, offsets and reasons a report gives for a word.
 
 Indexes and offsets that aren't proved to be in range are checked at run time.

@@ -91,11 +91,14 @@ fn is_letter(language: Language, grapheme: Str) -> Bool {
   for c in grapheme.chars {
     invariant has_letter(grapheme) == has_letter(_rest)
 
-    if unicode.is_letter(c) { return true }
+    if unicode.is_letter(c) or c == lost_letter { return true }
   }
 
-  language.uses_letter(letters.key_of(grapheme))
+  language.uses_sign(grapheme)
 }
+
+// What a wrong encoding leaves in place of a letter.
+const lost_letter: Char = '\u{fffd}'
 
 // An accent that a joiner has parted from its letter. It stays in the word, so that it's reported.
 fn is_stray_accent(grapheme: Str) -> Bool {
@@ -112,8 +115,25 @@ fn is_only_joiners(grapheme: Str) -> Bool {
   grapheme.chars.all(is_joiner)
 }
 
-// These don't end a word, or each half would quietly get a stress of its own. A soft hyphen is one
-// of the invisible ones, but a zero-width space is meant to separate words.
+// These don't end a word, or each half would quietly get a stress of its own.
 fn is_joiner(c: Char) -> Bool {
-  c == Char(bar) or c is '\'' | '’' or (unicode.is_default_ignorable(c) and c != '\u{200b}')
+  match c {
+    '\'' | '’' | '‘' | '‛' | '′' | '＇' => true
+
+    // Middle dots, as in the Catalan l·l.
+    '·' | '\u{387}' | '‧' => true
+
+    // Armenian and Hebrew write these marks inside a word.
+    '\u{55a}'..='\u{55c}' | '\u{55e}' | '\u{55f}' | '\u{5f3}' | '\u{5f4}' => true
+
+    // A zero-width space is meant to separate words, unlike a soft hyphen or any other invisible.
+    '\u{200b}' => false
+
+    // A modifier is an accent that stands alone, such as ´. A private character may be a letter.
+    else => {
+      c == Char(bar)
+        or unicode.is_default_ignorable(c)
+        or unicode.category(c) is :modifier_symbol | :format | :private_use
+    }
+  }
 }

@@ -97,4 +97,4 @@ pub fn Language.mark_and_report(self, text: Str, marks: Marks = Marks {}) -> Rep
   passages.mark(self, text, marks)
 }
 
-internal fn Language.uses_letter(self, key: Str) -> Bool { @alphabet.uses_letter(key) }
+internal fn Language.uses_sign(self, sign: Str) -> Bool { @alphabet.uses_sign(sign) }

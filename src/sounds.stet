@@ -169,7 +169,11 @@ fn Alphabet.add(edit self, entry: Entry, keys: [Text], kind: Kind) {
   @letters.extend(keys)
 }
 
-pub fn Alphabet.uses_letter(self, key: Str) -> Bool { @letters.has(key) }
+// Whether the description has this sign, either as it is or without its accents.
+pub fn Alphabet.uses_sign(self, sign: Str) -> Bool {
+  key = letters.key_of(sign)
+  @letters.has(key) or (key.chars.first() is some(bare) and @letters.has(key[..bare.utf8_size()]))
+}
 
 // The keys of all the consonants, including the letter groups.
 pub fn Alphabet.consonants(self) -> List<Text> {

@@ -89,10 +89,10 @@ test "no accent cuts a word in two, whether it's alone or on a described sign" {
   }
 }
 
-test "a space, a digit or any punctuation but an apostrophe ends a word" {
+test "a space, a digit or any other punctuation ends a word" {
   language = Language(sample)
   for c in chars_with(each("White_Space", "Decimal_Number", "Punctuation")) {
-    if c is '\'' | '’' { continue }
+    if is_inside_a_word(c) or c is '‛' | '′' { continue }  // These are typed for an apostrophe.
     expect pieces_of(language, "sa{c}ma") == ["sa", "{c}", "ma"]
   }
 }
@@ -105,7 +105,7 @@ test "an apostrophe or a soft hyphen doesn't cut a word in two" {
 }
 
 test "a sign that's written inside a word doesn't cut it in two" {
-  word = each("sa‘ma", "sa´ma", "sa`ma", "sal·la", "sa՞ma", "sa\u{e000}ma")
+  word = each("sa‘ma", "sa‛ma", "sa′ma", "sa´ma", "sa`ma", "sal·la", "sa՞ma", "sa\u{e000}ma")
   expect pieces_of(Language(sample), "‘{word}’") == ["‘", word, "’"]
   expect Language(sample).mark(word, Marks { boundary: '-' }) fails Undivided { problems: [_], .. }
 }
