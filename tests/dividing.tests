@@ -57,6 +57,27 @@ test "a syllabic consonant is a core only when no core is next to it" {
   expect divided("umrlk", czech) == "u-mrlk"
 }
 
+test "a syllabic consonant isn't a core in an opening that's listed" {
+  czech = Description {
+    vowels: "a e i o y á í",
+    consonants: "b c h m s t ž",
+    syllabic_consonants: "r l",
+    opening_clusters: "lh",
+    word_openings: "lž rt",
+    default_stress: :from_start(1),
+  }
+
+  expect divided("rty", czech) == "rty"
+  expect divided("Lžíce", czech) == "Lží-ce"
+  expect divided("lhát", czech) == "lhát"
+  expect divided("ob|lhat", czech) == "ob-lhat"
+
+  // These don't begin with a listed opening and a vowel.
+  expect divided("mlha", czech) == "ml-ha"
+  expect divided("rtsa", czech) == "rt-sa"
+  expect divided("rt", czech) == "rt"
+}
+
 test "every cluster that doesn't fit is reported, with its place" {
   expect problems("Mbélstramp") == [
     Problem { cluster: "Mb", at: 0, reason: :cannot_open },
