@@ -28,6 +28,8 @@
 - A stress rule is passed over if the word is too short to have its place. The default place moves
   to the nearest syllable instead.
 - A rule's ending is matched by letters, so "a" doesn't match "á", and "h" does match "ch".
+- A listed opening keeps a syllabic consonant from being a core only at the start of a word or after
+  a fixed boundary. So with "lh" listed, zamlha is za·ml·ha, and oblhat needs a bar to be ob·lhat.
 - `closings` only decides what's reported. It never moves a boundary.
 - A fixed boundary may split a letter group or a vowel pair. It doesn't excuse a cluster: if it
   leaves a part with no core, or an opening or a closing that isn't permitted, the word is reported.

@@ -56,7 +56,7 @@ accent is typed as part of its letter. Only `vowels`, `consonants` and `default_
 | `vowels`, `long_vowels`, `accented_vowels` | Single letters. An accented vowel carries a written stress accent. |
 | `vowel_pairs` | Two or more letters that make one core. `ái` needs its own entry beside `ai`. |
 | `consonants` | Single letters. Each may open a syllable. |
-| `syllabic_consonants` | Consonants that are a core when no other is next to them, as in the Czech *vlk*. |
+| `syllabic_consonants` | Consonants that are a core when no other is next to them, as in the Czech *vlk*. To keep the r of *rty* from being one, list `rt` as an opening. |
 | `letter_groups` | Two or more letters that make one consonant, such as `ch` or `qu`. |
 | `opening_clusters` | The clusters that may open a syllable. |
 | `closing_only` | Consonants that can't open a syllable alone, such as the Latin `x`. |
@@ -81,7 +81,8 @@ Proved of what `divide` returns:
 - Every fixed boundary is kept: each typed bar, and those of the longest described beginning that
   fits the letters before the word's first inner bar.
 - Between fixed boundaries, letters are read from the left as the longest pair or group, and a
-  syllabic consonant is a core just when no other core is next to it.
+  syllabic consonant is a core just when no other core is next to it. The exception is when all the
+  consonants before the first vowel make a permitted opening, and then none of them is.
 - Every syllable has exactly one core.
 - Between two cores with no fixed boundary, the later syllable takes the longest permitted opening.
 - If a word has accented letters, just the syllables that have one are stressed, wherever it is in

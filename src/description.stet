@@ -23,7 +23,8 @@ pub data Description {
   consonants: Text,
 
   // More consonants, which are a syllable's core when no other core is next to them, such as the
-  // Spanish "y" or the Czech "r l".
+  // Spanish "y" or the Czech "r l". One isn't a core in a listed opening that begins a word and is
+  // followed by a vowel, such as the "rt" of rty.
   syllabic_consonants: Text = "",
 
   // Runs of two or more letters that make one consonant, such as "ch" or "qu".

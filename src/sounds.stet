@@ -1,5 +1,6 @@
 // Reads letters as sounds, of which each is a consonant or a syllable's core.
 
+import ./clusters { Clusters }
 import ./description { Description, Entry, entries }
 import ./letters { Letter }
 
@@ -82,9 +83,15 @@ spec fn Alphabet.takes_longest(self, written: [Letter], sizes: [Int]) -> Bool {
   }
 }
 
-// Of two syllabic consonants in a row, the first is the core.
-spec fn Alphabet.is_syllabic_at(self, run: [Sound], at: Int) -> Bool {
-  0 <= at < run.size
+// How many sounds come before the first vowel, if they may open a word, and otherwise 0.
+spec fn whole_opening(run: [Sound], clusters: Clusters) -> Int {
+  vowel = run.find_where(sound => sound.kind is :vowel | :vowel_pair) else return 0
+  if clusters.permits_word_opening(run[..vowel]) { vowel } else { 0 }
+}
+
+// Of two syllabic consonants in a row, the first is the core. None in the `opening` is one.
+spec fn Alphabet.is_syllabic_at(self, run: [Sound], opening: Int, at: Int) -> Bool {
+  0 <= opening <= at < run.size
     and run[at].kind is :consonant | :syllabic
     and @syllabic.has(run[at].key)
     and (at == 0 or not run[at - 1].kind.is_core)
@@ -92,12 +99,14 @@ spec fn Alphabet.is_syllabic_at(self, run: [Sound], at: Int) -> Bool {
 }
 
 // Whether `run` is the one right way to read some letters of a word.
-pub spec fn Alphabet.is_reading(self, written: [Letter], run: [Sound]) -> Bool {
+pub spec fn Alphabet.is_reading(self, written: [Letter], run: [Sound], clusters: Clusters) -> Bool {
   letters_of(run) == written
     and bytes_of(run) == letters.bytes_of(written)
     and (every sound in run { @describes(sound) })
     and @takes_longest(written, run.map(sound => sound.letters.size))
-    and every at, sound in run { (sound.kind == :syllabic) == @is_syllabic_at(run, at) }
+    and every at, sound in run {
+      (sound.kind == :syllabic) == @is_syllabic_at(run, whole_opening(run, clusters), at)
+    }
 }
 
 pub fn Alphabet.new(described: Description) -> Alphabet {
@@ -206,13 +215,25 @@ pub fn Alphabet.read(self, written: [Letter]) -> List<Sound> {
 }
 
 // Reads letters that are spoken, and so need cores, as a cluster in the description doesn't.
-pub fn Alphabet.read_spoken(self, written: [Letter]) -> List<Sound> {
-  claim @is_reading(written, result)
+pub fn Alphabet.read_spoken(self, written: [Letter], clusters: Clusters) -> List<Sound> {
+  claim @is_reading(written, result, clusters)
 
   var sounds = @read(written)
-  for at in 0..sounds.size {
+
+  // A permitted opening stays whole, so the r of the Czech rty is no core if "rt" is listed.
+  vowel = sounds.find_where(sound => sound.kind.is_core) else 0
+  opening = if clusters.may_open_word(sounds[..vowel]) { vowel } else { 0 }
+  prove opening == whole_opening(sounds, clusters)
+  spec plain = sounds
+  for at in opening..sounds.size {
+    invariant sounds.size == plain.size and sounds[..opening] == plain[..opening]
     invariant every i, sound in sounds {
-      (sound.kind == :syllabic) == (i < at and @is_syllabic_at(sounds, i))
+      sound.key == plain[i].key
+        and (sound.kind is :vowel | :vowel_pair) == (plain[i].kind is :vowel | :vowel_pair)
+    }
+
+    invariant every i, sound in sounds {
+      (sound.kind == :syllabic) == (i < at and @is_syllabic_at(sounds, opening, i))
     }
 
     if sounds[at].kind != :consonant { continue }
@@ -223,6 +244,10 @@ pub fn Alphabet.read_spoken(self, written: [Letter]) -> List<Sound> {
     }
   }
 
+  prove sounds.find_where(sound => sound.kind is :vowel | :vowel_pair)
+    == plain.find_where(sound => sound.kind is :vowel | :vowel_pair)
+  prove sounds[..vowel].map(sound => sound.key) == plain[..vowel].map(sound => sound.key)
+  prove opening == whole_opening(sounds, clusters)
   sounds
 }
 

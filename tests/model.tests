@@ -62,7 +62,9 @@ fn sounds(described: Description, part: [Typed]) -> List<Sound> {
     rest = rest[size..]
   }
 
+  before_vowel = copy run[..run.find_where(sound => sound.is_core) else 0]
   for at in 0..run.size {
+    if at < before_vowel.size and may_open_word(described, before_vowel) { continue }
     is_near_core = run[max(at - 1, 0)..min(at + 2, run.size)].any(sound => sound.is_core)
     if lists(described.syllabic_consonants, run[at].letters) and not is_near_core {
       run[at].is_core = true
@@ -76,6 +78,10 @@ fn may_open(described: Description, run: [Sound]) -> Bool {
   run.is_empty()
     or lists(described.opening_clusters, letters_of(run))
     or (run.size == 1 and not lists(described.closing_only, letters_of(run)))
+}
+
+fn may_open_word(described: Description, run: [Sound]) -> Bool {
+  may_open(described, run) or lists(described.word_openings, letters_of(run))
 }
 
 fn may_close(described: Description, run: [Sound]) -> Bool {
@@ -115,8 +121,7 @@ fn problems_in_part(described: Description, run: [Sound]) -> List<Problem> {
   shared = shapes(described, run)
   first = shared.first() else return [problem(run, :no_core)]
   var found = List<Problem>()
-  if not may_open(described, first.opening)
-      and not lists(described.word_openings, letters_of(first.opening)) {
+  if not may_open_word(described, first.opening) {
     found.push(problem(first.opening, :cannot_open))
   }
 
