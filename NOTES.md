@@ -27,6 +27,7 @@
 - A word of one syllable is stressed, even one such as "el" that's weak in speech.
 - A stress rule is passed over if the word is too short to have its place. The default place moves
   to the nearest syllable instead.
+- If a description has ı or İ among its vowels, I is the capital of ı, as in Turkish, and not of i.
 - A rule's ending is matched by letters, so "a" doesn't match "á", and "h" does match "ch".
 - A listed opening keeps a syllabic consonant from being a core only at the start of a word or after
   a fixed boundary. So with "lh" listed, zamlha is za·ml·ha, and oblhat needs a bar to be ob·lhat.

@@ -2,7 +2,7 @@
 // no cluster, letter group or vowel pair can reach across one.
 
 import ./description { Description, Entry, bar, entries }
-import ./letters { Letter }
+import ./letters { Casing, Letter }
 import ./sounds { Alphabet }
 
 // Some letters of a word, which start `at` bytes into it.
@@ -25,7 +25,7 @@ pub fn Boundaries.new(described: Description, alphabet: Alphabet) -> Boundaries 
 }
 
 fn Boundaries.add(edit self, entry: Entry, alphabet: Alphabet) {
-  pieces = entry.text.split(bar).map(piece => letters.of(piece))
+  pieces = entry.text.split(bar).map(piece => letters.of(piece, alphabet.casing))
   sizes: List<Size> = pieces[..pieces.size - 1].map(piece => piece.size)
   if sizes.is_empty() or sizes.has(0) { fail entry.error(:no_boundary) }
   if pieces.any(piece => alphabet.read(piece).any(sound => sound.kind == :unknown)) {
@@ -79,16 +79,16 @@ spec fn Boundaries.are_described(self, parts: [Part]) -> Bool {
 }
 
 // Whether a word is cut at each fixed boundary, typed or described, and nowhere else.
-pub spec fn Boundaries.are_parts(self, written: [u8], parts: [Part]) -> Bool {
+pub spec fn Boundaries.are_parts(self, written: [u8], casing: Casing, parts: [Part]) -> Bool {
   pieces = between_bars(written)
   if pieces.size == 0 { return parts.size == 0 }
   in_first = parts.size - pieces.size + 1
   in_first >= 1
     and bytes_of(parts[..in_first]) == pieces[0]
-    and letters.are_as_written(letters_of(parts[..in_first]))
+    and letters.are_as_written(letters_of(parts[..in_first]), casing)
     and @are_described(parts[..in_first])
     and spellings(parts[in_first..]) == pieces[1..]
-    and every part in parts[in_first..] { letters.are_as_written(part.letters) }
+    and every part in parts[in_first..] { letters.are_as_written(part.letters, casing) }
 }
 
 pub spec fn has_cut_after(parts: [Part], start: [u8]) -> Bool {
@@ -99,8 +99,14 @@ proof fn spellings_spell_the_parts(parts: [Part]) {
   claim spellings(parts).flat_map(piece => piece) == bytes_of(parts)
 }
 
-pub proof fn each_bar_is_a_cut(boundaries: Boundaries, written: [u8], parts: [Part], at: Int) {
-  require boundaries.are_parts(written, parts), 0 <= at < written.size, written[at] == bar
+pub proof fn each_bar_is_a_cut(
+  boundaries: Boundaries,
+  written: [u8],
+  casing: Casing,
+  parts: [Part],
+  at: Int,
+) {
+  require boundaries.are_parts(written, casing, parts), 0 <= at < written.size, written[at] == bar
   claim has_cut_after(parts, without_bars(written[..at]))
 
   before = between_bars(written[..at])
@@ -129,23 +135,23 @@ pub proof fn each_bar_is_a_cut(boundaries: Boundaries, written: [u8], parts: [Pa
 }
 
 // Leaves out the bars, and any part that would be empty.
-pub fn Boundaries.parts(self, written: Str) -> List<Part> {
+pub fn Boundaries.parts(self, written: Str, casing: Casing) -> List<Part> {
   claim bytes_of(result) == without_bars(written)
-  claim @are_parts(written, result)
+  claim @are_parts(written, casing, result)
 
   // Only the letters before the first typed bar are looked up, so a typed bar has the last word.
-  typed = cut_at_bars(written)
+  typed = cut_at_bars(written, casing)
   if typed.is_empty() { return typed }
   sizes = @described_cuts(typed[0].letters)
   if sizes.is_empty() { return typed }
   cut(typed[0], sizes) + typed[1..]
 }
 
-fn cut_at_bars(written: Str) -> List<Part> {
+fn cut_at_bars(written: Str, casing: Casing) -> List<Part> {
   claim bytes_of(result) == without_bars(written)
   claim spellings(result) == between_bars(written)
   claim every part in result {
-    part.letters.size > 0 and letters.are_as_written(part.letters)
+    part.letters.size > 0 and letters.are_as_written(part.letters, casing)
   }
 
   proof splitting_drops_the_bars(written)
@@ -153,10 +159,10 @@ fn cut_at_bars(written: Str) -> List<Part> {
   for piece in written.split(bar) {
     invariant bytes_of(parts) + _rest.remaining().flat_map(left => left) == without_bars(written)
     invariant every part in parts {
-      part.letters.size > 0 and letters.are_as_written(part.letters)
+      part.letters.size > 0 and letters.are_as_written(part.letters, casing)
     }
 
-    if not piece.is_empty() { parts.push(Part { letters: letters.of(piece), at }) }
+    if not piece.is_empty() { parts.push(Part { letters: letters.of(piece, casing), at }) }
     at += piece.size + 1
   }
 

@@ -11,7 +11,7 @@ const sample = Description {
 }
 
 fn clusters_of(described: Description) -> Clusters { Clusters(described, Alphabet(described)) }
-fn run_of(text: Str) -> List<Sound> { Alphabet(sample).read(letters.of(text)) }
+fn run_of(text: Str) -> List<Sound> { Alphabet(sample).read(letters.of(text, :usual)) }
 fn longest(text: Str) -> Size { clusters_of(sample).longest_opening(run_of(text)) }
 
 test "the longest opening is found even if a shorter part of it isn't permitted" {

@@ -49,7 +49,7 @@ pub fn Language.divide(self, written: Str) -> Word fails Undivided {
   // No syllable reaches across a typed bar.
   claim if succeeds { keeps_each_bar(written, result) }
 
-  parts = @boundaries.parts(written)
+  parts = @boundaries.parts(written, @alphabet.casing)
   var word = List<Shape>(), found = List<Problem>()
   spec var done = List<Reading>()
   for at, part in parts {

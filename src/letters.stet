@@ -6,22 +6,30 @@ import unicode
 // accent was typed as a part of it or as a second character.
 pub data Letter { text: Text, key: Text }
 
+// In Turkish and the alphabets that follow it, I is the capital of ı and not of i.
+pub type Casing = usual | turkish
+
+// Only such an alphabet has ı or İ among its vowels.
+pub fn casing_of(vowels: Str) -> Casing {
+  if unicode.nfc(vowels).chars.any(c => c is 'ı' | 'İ') { :turkish } else { :usual }
+}
+
 pub spec fn bytes_of(letters: [Letter]) -> [u8] { letters.flat_map(letter => letter.text.bytes) }
 
 // Whether these are the letters that `of` finds in the text that they spell.
-pub spec fn are_as_written(letters: [Letter]) -> Bool {
-  any text: Text { of(text) returns _ and of(text) == letters }
+pub spec fn are_as_written(letters: [Letter], casing: Casing) -> Bool {
+  any text: Text { of(text, casing) returns _ and of(text, casing) == letters }
 }
 
-pub fn of(text: Str) -> List<Letter> {
+pub fn of(text: Str, casing: Casing) -> List<Letter> {
   claim terminates
   claim bytes_of(result) == text.bytes
-  claim every letter in result { letter.key == key_of(letter.text) }
+  claim every letter in result { letter.key == key_of(letter.text, casing) }
 
   var letters = List<Letter>(), rest = text
   while not rest.is_empty() {
     size = first(rest).size
-    letters.push(Letter { text: rest[..size], key: key_of(rest[..size]) })
+    letters.push(Letter { text: rest[..size], key: key_of(rest[..size], casing) })
     rest = rest[size..]
   }
 
@@ -34,17 +42,19 @@ pub fn first(text: Str) -> Str {
   unicode.first_graphemes(text, 1)
 }
 
-pub fn key_of(letter: Str) -> Text {
-  if letter.bytes.is_ascii() { return letter.lower_ascii() }
+pub fn key_of(letter: Str, casing: Casing) -> Text {
+  if letter.bytes.is_ascii() and letter != "I" { return letter.lower_ascii() }
 
   var caseless = ""
-  for c in unicode.nfc(letter).chars { caseless.push_char(without_case(c)) }
+  for c in unicode.nfc(letter).chars { caseless.push_char(without_case(c, casing)) }
   unicode.nfc(caseless)
 }
 
 const iota_subscript: Char = '\u{345}'
 
-fn without_case(c: Char) -> Char {
+fn without_case(c: Char, casing: Casing) -> Char {
+  if c == 'I' and casing == :turkish { return 'ı' }
+
   // This accent would fold to the letter ι, and give its vowel the key of a pair.
   if c == iota_subscript { return c }
 

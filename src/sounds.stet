@@ -2,7 +2,7 @@
 
 import ./clusters { Clusters }
 import ./description { Description, Entry, entries }
-import ./letters { Letter }
+import ./letters { Casing, Letter }
 
 pub table Kind | is_core: Bool {
   vowel        | true
@@ -36,6 +36,7 @@ pub fn spelled(sounds: [Sound]) -> Text {
 // `kinds` finds a sound by its letters' keys, and `longest` is the most letters that any one has.
 // The sets hold letters' keys, and `letters` has those of all the sounds.
 pub type Alphabet {
+  pub readonly casing: Casing,
   kinds: Map<List<Text>, Kind> = Map(),
   longest: Size = 1,
   letters: Set<Text> = Set(),
@@ -110,30 +111,35 @@ pub spec fn Alphabet.is_reading(self, written: [Letter], run: [Sound], clusters:
 }
 
 pub fn Alphabet.new(described: Description) -> Alphabet {
-  var alphabet = Alphabet {}
-  for entry in entries("vowels", described.vowels) { alphabet.add(entry, [key_of(entry)], :vowel) }
+  casing =
+    letters.casing_of("{described.vowels} {described.long_vowels} {described.accented_vowels}")
+  var alphabet = Alphabet { casing }
+  for entry in entries("vowels", described.vowels) {
+    alphabet.add(entry, [key_of(entry, casing)], :vowel)
+  }
+
   for entry in entries("long_vowels", described.long_vowels) {
-    alphabet.add(entry, [key_of(entry)], :vowel)
-    alphabet.long.add(key_of(entry))
+    alphabet.add(entry, [key_of(entry, casing)], :vowel)
+    alphabet.long.add(key_of(entry, casing))
   }
 
   for entry in entries("accented_vowels", described.accented_vowels) {
     // The accents come before any consonant, so that each consonant is checked against them all.
     invariant every _, kind in alphabet.kinds { kind == :vowel }
 
-    alphabet.add(entry, [key_of(entry)], :vowel)
-    alphabet.accented.add(key_of(entry))
+    alphabet.add(entry, [key_of(entry, casing)], :vowel)
+    alphabet.accented.add(key_of(entry, casing))
   }
 
   if alphabet.kinds.is_empty() { fail Entry { field: "vowels", text: "" }.error(:empty) }
 
   for entry in entries("consonants", described.consonants) {
-    alphabet.add(entry, [key_of(entry)], :consonant)
+    alphabet.add(entry, [key_of(entry, casing)], :consonant)
   }
 
   for entry in entries("syllabic_consonants", described.syllabic_consonants) {
-    alphabet.add(entry, [key_of(entry)], :consonant)
-    alphabet.syllabic.add(key_of(entry))
+    alphabet.add(entry, [key_of(entry, casing)], :consonant)
+    alphabet.syllabic.add(key_of(entry, casing))
   }
 
   for entry in entries("vowel_pairs", described.vowel_pairs) { alphabet.add_pair(entry) }
@@ -141,16 +147,18 @@ pub fn Alphabet.new(described: Description) -> Alphabet {
   alphabet
 }
 
-fn keys_of(entry: Entry) -> List<Text> { letters.keys(letters.of(entry.text)) }
+fn keys_of(entry: Entry, casing: Casing) -> List<Text> {
+  letters.keys(letters.of(entry.text, casing))
+}
 
-fn key_of(entry: Entry) -> Text {
-  [key] = keys_of(entry) else fail entry.error(:not_one_letter)
+fn key_of(entry: Entry, casing: Casing) -> Text {
+  [key] = keys_of(entry, casing) else fail entry.error(:not_one_letter)
   key
 }
 
 // A pair may have consonants in it, as the Dutch "ij" does.
 fn Alphabet.add_pair(edit self, entry: Entry) {
-  keys = keys_of(entry)
+  keys = keys_of(entry, @casing)
   if keys.size < 2 { fail entry.error(:only_one_letter) }
   if not keys.all(key => @kinds.has([key])) { fail entry.error(:unknown_letter) }
   if not keys.any(key => @kinds.get([key]) == :vowel) { fail entry.error(:no_vowel) }
@@ -159,7 +167,7 @@ fn Alphabet.add_pair(edit self, entry: Entry) {
 
 // A group may have vowels in it, and letters that never stand alone, as "qu" does.
 fn Alphabet.add_group(edit self, entry: Entry) {
-  keys = keys_of(entry)
+  keys = keys_of(entry, @casing)
   if keys.size < 2 { fail entry.error(:only_one_letter) }
   if keys.any(key => @accented.has(key)) { fail entry.error(:hides_accent) }
   @add(entry, keys, :consonant)
@@ -180,7 +188,7 @@ fn Alphabet.add(edit self, entry: Entry, keys: [Text], kind: Kind) {
 
 // Whether the description has this sign, either as it is or without its accents.
 pub fn Alphabet.uses_sign(self, sign: Str) -> Bool {
-  key = letters.key_of(sign)
+  key = letters.key_of(sign, @casing)
   @letters.has(key) or (key.chars.first() is some(bare) and @letters.has(key[..bare.utf8_size()]))
 }
 
@@ -253,7 +261,7 @@ pub fn Alphabet.read_spoken(self, written: [Letter], clusters: Clusters) -> List
 
 // Reads an entry of the description, in which an unknown letter is a mistake.
 pub fn Alphabet.read_entry(self, entry: Entry) -> List<Sound> {
-  run = @read(letters.of(entry.text))
+  run = @read(letters.of(entry.text, @casing))
   if run.any(sound => sound.kind == :unknown) { fail entry.error(:unknown_letter) }
   run
 }

@@ -9,7 +9,7 @@ const sample = Description {
 }
 
 fn texts(word: Str) -> List<Text> {
-  Alphabet(sample).read(letters.of(word)).map(sound => sound.text)
+  Alphabet(sample).read(letters.of(word, :usual)).map(sound => sound.text)
 }
 
 test "the longest pair or group is read, from the left" {
@@ -19,7 +19,7 @@ test "the longest pair or group is read, from the left" {
 }
 
 test "a group's vowel isn't a core, and a letter that's only in a group is unknown outside it" {
-  kinds = Alphabet(sample).read(letters.of("queqai")).map(sound => sound.kind)
+  kinds = Alphabet(sample).read(letters.of("queqai", :usual)).map(sound => sound.kind)
   expect kinds == [:consonant, :vowel, :unknown, :vowel_pair]
 }
 

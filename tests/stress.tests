@@ -81,12 +81,14 @@ test "the capital I is an ı in a language that has one, and İ is its i" {
   turkish = Language(Description {
     vowels: each("a e ı i", "A E I İ", "A E I I\u{307}"),
     consonants: "d l m n s ş",
+    fixed_boundaries: "ıs|",
     stress_rules: [:if_word_ends_in("nasıl şimdi", :from_end(2))],
     default_stress: :from_end(1),
   })
 
   expect turkish.mark("nasıl NASIL şimdi ŞİMDİ") == "ˈna·sıl ˈNA·SIL ˈşim·di ˈŞİM·Dİ"
   expect turkish.mark("nasil NASİL NASI\u{307}L") == "na·ˈsil NA·ˈSİL NA·ˈSI\u{307}L"
+  expect turkish.mark("ısın Isın İsin") == "ıs·ˈın Is·ˈın İ·ˈsin"
 }
 
 test "the first or last heavy syllable may be anywhere" {
