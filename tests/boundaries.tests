@@ -66,6 +66,13 @@ test "a typed bar overrides an entry only if it's inside it" {
   expect marked("sublun|ar", "sub|l") == "sub·ˈlun·ar"
 }
 
+test "a bar that's typed at another boundary leaves a described one where it is" {
+  expect marked("sublu|nar", "sub|lun") == "ˈsub·lu·nar"
+  expect marked("des|abrir", "des|ab|r") == "des·ˈab·rir"
+  expect marked("in|sublune", "insub|l") == "in·ˈsub·lu·ne"
+  expect marked("subli|me", "sub|l su|blim") == "ˈsu·bli·me"
+}
+
 fn mistake_in(fixed_boundaries: Str) -> Mistake? {
   _ = Language(Description { ..sample, fixed_boundaries }) catch e { return e.mistake }
   none
