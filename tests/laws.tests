@@ -1,5 +1,6 @@
 // What a user relies on, put without the package's rules, which the model and the claims restate.
 
+import random
 import syllables { Description, Language }
 import unicode
 import ./made_up { Made, Vowel }
@@ -14,6 +15,23 @@ test "a listed opening is kept whole, at a word's start or after a bar" (made: M
   for listed in "{described.opening_clusters} {described.word_openings}".words() {
     expect openings(language, "{listed}{core.text}") == [listed]
     expect openings(language, "a|{listed}{core.text}") == ["", listed]
+  }
+}
+
+// There's no syllabic consonant, since a bar may rightly make one a core by cutting off its vowel.
+test "typing a boundary that a word already has changes nothing" (made: Made, seed: Int) {
+  described = Made { ..made, syllabic: none }.described()
+  language = Language(described)
+  var rng = random.new(seed)
+  for _ in 0..40 {
+    word = language.divide(made_up.word(edit rng, described).replace("|", "")) catch _ { continue }
+    var typed = ""
+    for syllable in word.syllables {
+      typed.add(syllable.text())
+      if rng.chance(0.5) { typed.add("|") }
+    }
+
+    expect language.divide(typed).syllables == word.syllables
   }
 }
 

@@ -24,9 +24,9 @@ pub type Nth = Int where 1 <= it <= 3
 pub data Spot { nth: Nth, is_from_end: Bool }
 pub type Rule = if_heavy(Spot) | if_ends_in(Vowel?, Consonant?, Spot) | first_heavy | last_heavy
 
-// A described beginning is some of these, with a bar after each, and then perhaps one more letter.
+// A described beginning is some of these, with a bar after each, and then perhaps more letters.
 pub data Prefix { vowel: Vowel, consonant: Consonant? }
-pub data Beginning { first: Prefix, second: Prefix?, next: Consonant? }
+pub data Beginning { first: Prefix, second: Prefix?, next: Consonant?, last: Prefix? }
 
 pub data Made {
   pairs: List<(Vowel, Vowel)>,
@@ -60,7 +60,12 @@ fn Rule.described(self) -> StressRule {
   }
 }
 
-fn Prefix.text(self) -> Text { "{@vowel.text}{@consonant?.text else ""}|" }
+fn Prefix.text(self) -> Text { "{@vowel.text}{@consonant?.text else ""}" }
+
+fn Beginning.text(self) -> Text {
+  second = @second.map(prefix => "{prefix.text()}|") else ""
+  "{@first.text()}|{second}{@next?.text else ""}{@last?.text() else ""}"
+}
 
 fn Made.vowel_pairs(self) -> List<Text> {
   @pairs.map(((x, y)) => x.text + y.text)
@@ -76,9 +81,7 @@ fn Made.clusters(self) -> List<Text> {
 fn Made.fixed_boundaries(self) -> List<Text> {
   var by_letters = Map<Text, Text>()
   for beginning in @beginnings {
-    entry =
-      beginning.first.text() + (beginning.second?.text() else "") + (beginning.next?.text else "")
-    by_letters[entry.replace("|", "")] = entry
+    by_letters[beginning.text().replace("|", "")] = beginning.text()
   }
 
   by_letters.values()
