@@ -17,7 +17,7 @@
 1. Removing the marks gives me back my word, just as I wrote it.
 2. Every syllable has exactly one core.
 3. Each syllable takes the longest opening cluster that I permitted, unless I fixed a boundary.
-4. A boundary that I fixed is always kept.
+4. A boundary that I fixed is always kept, unless I override it with a longer entry or a typed bar.
 5. A written accent always gets the stress. A word without one has exactly one stressed syllable,
    which my rules choose.
 6. A cluster that my description can't account for is reported, and never guessed at.
@@ -34,8 +34,9 @@
 - `closings` only decides what's reported. It never moves a boundary.
 - A fixed boundary may split a letter group or a vowel pair. It doesn't excuse a cluster: if it
   leaves a part with no core, or an opening or a closing that isn't permitted, the word is reported.
-- Of the description's fixed boundaries, only the longest entry that a word begins with applies. A
-  bar that's typed inside those letters stops that entry from matching.
+- Of the description's fixed boundaries, only the longest entry that a word begins with applies,
+  whatever bars are typed. A bar inside those letters moves one of its boundaries if there's no core
+  between the two. So with `sub|ray`, `su|brayar` is su·bra·yar, and `subra|yar` is sub·ra·yar.
 - A bar at either end of a word, or beside another, fixes nothing. In a text, a bar that isn't
   between letters is kept, as punctuation.
 - Where there's an unknown letter, it's reported, and the clusters of that part of the word aren't.

@@ -78,8 +78,8 @@ Proved of what `divide` returns:
 - A word is divided exactly when it has letters, and each part between its fixed boundaries has a
   core, no unknown letter, and only permitted openings and closings. Otherwise it fails, with at
   least one problem.
-- Every fixed boundary is kept: each typed bar, and those of the longest described beginning that
-  fits the letters before the word's first inner bar.
+- Every typed bar is kept as a boundary. So is each boundary of the longest described beginning that
+  fits, unless a bar that's typed inside that beginning overrides it.
 - Between fixed boundaries, letters are read from the left as the longest pair or group, and a
   syllabic consonant is a core just when no other core is next to it. The exception is when all the
   consonants before the first vowel make a permitted opening, and then none of them is.
@@ -105,6 +105,7 @@ Proved of marks and of running text:
 Only tested, by examples and mostly against a plain model too, on made-up languages, words and
 running text (tests/agreement.tests):
 - Reading a description, and finding its mistakes.
+- That a typed bar overrides a described boundary just when there's no core between them.
 - Splitting a word into letters, and that case and separately typed accents make no difference.
 - That a word in a text does end at a space, a digit or punctuation, and that it keeps a stray
   accent, a sign that the description uses, or one that another script writes inside words.

@@ -1,43 +1,77 @@
 // Cuts a word at the boundaries that the user has fixed. Each part is then divided on its own, so
 // no cluster, letter group or vowel pair can reach across one.
 
+import ./clusters { Clusters }
 import ./description { Description, Entry, bar, entries }
 import ./letters { Casing, Letter }
-import ./sounds { Alphabet }
+import ./sounds { Alphabet, Sound }
 
 // Some letters of a word, which start `at` bytes into it.
 pub data Part { letters: List<Letter>, at: Size }
 
-// `cuts` maps the keys of a word's first letters to the number of letters before each of its bars,
-// from the bar before. `longest` is the most letters that any entry has.
-pub type Boundaries { cuts: Map<List<Text>, List<Size>> = Map(), longest: Size = 0 }
-  claim every keys, sizes in @cuts {
-    keys.size <= @longest and sizes.sum() <= keys.size and not sizes.has(0)
-  }
+// A described boundary, which has `after` letters before it. It gives way to a bar that's typed at
+// one of its `rivals`, which are the places in its entry that have no core between them and it.
+data Cut { after: Size, rivals: List<Size> }
 
-pub fn Boundaries.new(described: Description, alphabet: Alphabet) -> Boundaries {
+// `cuts` finds an entry by the keys of its letters. `longest` is the most letters that any one has.
+pub type Boundaries { cuts: Map<List<Text>, List<Cut>> = Map(), longest: Size = 0 }
+  claim every keys, cuts in @cuts { keys.size <= @longest and are_within(cuts, keys.size) }
+
+// A bar that's typed outside an entry's letters never moves its boundaries.
+spec fn are_within(cuts: [Cut], size: Int) -> Bool {
+  every cut in cuts {
+    cut.after <= size and every rival in cut.rivals { 0 < rival < size }
+  }
+}
+
+pub fn Boundaries.new(
+  described: Description,
+  alphabet: Alphabet,
+  clusters: Clusters,
+) -> Boundaries {
   var boundaries = Boundaries {}
   for entry in entries("fixed_boundaries", described.fixed_boundaries, allows_bars: true) {
-    boundaries.add(entry, alphabet)
+    boundaries.add(entry, alphabet, clusters)
   }
 
   boundaries
 }
 
-fn Boundaries.add(edit self, entry: Entry, alphabet: Alphabet) {
+fn Boundaries.add(edit self, entry: Entry, alphabet: Alphabet, clusters: Clusters) {
   pieces = entry.text.split(bar).map(piece => letters.of(piece, alphabet.casing))
-  sizes: List<Size> = pieces[..pieces.size - 1].map(piece => piece.size)
-  if sizes.is_empty() or sizes.has(0) { fail entry.error(:no_boundary) }
-  if pieces.any(piece => alphabet.read(piece).any(sound => sound.kind == :unknown)) {
-    fail entry.error(:unknown_letter)
+  if pieces.size < 2 or pieces[..pieces.size - 1].any(piece => piece.is_empty()) {
+    fail entry.error(:no_boundary)
   }
 
-  beginning = pieces.flat_map(piece => piece.map(letter => letter.key))
+  runs = pieces.map(piece => alphabet.read_spoken(piece, clusters))
+  if runs.any(run => run.any(sound => sound.kind == :unknown)) { fail entry.error(:unknown_letter) }
+
+  beginning = pieces.flat_map(piece => letters.keys(piece))
+  var cuts = List<Cut>(), after: Size = 0
   prove beginning.size == pieces.sum(piece => piece.size)
-  prove sizes.sum() == pieces[..pieces.size - 1].sum(piece => piece.size)
-  prove sizes.sum() <= beginning.size
+  for at in 1..pieces.size {
+    invariant after == pieces[..at - 1].sum(piece => piece.size)
+      and are_within(cuts, beginning.size)
+
+    after += pieces[at - 1].size
+    prove after <= beginning.size
+    earliest = after - letters_before_core(runs[at - 1].reversed())
+    latest = after + letters_before_core(runs[at])
+    var rivals = List<Size>()
+    for place in 1..beginning.size {
+      if earliest <= place <= latest and place != after { rivals.push(place) }
+    }
+
+    cuts.push(Cut { after, rivals })
+  }
+
   @longest = max(@longest, beginning.size)
-  if @cuts.get_or_insert(beginning, sizes) != sizes { fail entry.error(:two_ways) }
+  if @cuts.get_or_insert(beginning, cuts) != cuts { fail entry.error(:two_ways) }
+}
+
+fn letters_before_core(run: [Sound]) -> Int {
+  core = run.find_where(sound => sound.kind.is_core) else run.size
+  run[..core].sum(sound => letters.count(sound.text))
 }
 
 pub spec fn bytes_of(parts: [Part]) -> [u8] {
@@ -65,38 +99,56 @@ spec fn spellings(parts: [Part]) -> [[u8]] { parts.map(part => letters.bytes_of(
 spec fn between_bars(written: [u8]) -> [[u8]] { written.parts(bar).filter(piece => piece.size > 0) }
 
 // The cuts of the longest entry that these keys begin with.
-spec fn Boundaries.longest_entry(self, keys: [Text]) -> [Size] {
+spec fn Boundaries.longest_entry(self, keys: [Text]) -> [Cut] {
   if keys.size == 0 { return [] }
   @cuts.get(keys) else @longest_entry(keys[..keys.size - 1])
 }
 
-// Whether the letters of `parts` are cut where the description says, and nowhere else.
-spec fn Boundaries.are_described(self, parts: [Part]) -> Bool {
-  sizes = @longest_entry(letters_of(parts).map(letter => letter.key))
-  sizes.size <= parts.size <= sizes.size + 1
-    and (every at, size in sizes { parts[at].letters.size == size })
-    and every part in parts { part.letters.size > 0 }
+// Whether `count` letters make up some whole parts at the start.
+spec fn are_cut_after(parts: [Part], count: Int) -> Bool {
+  any whole in 0..=parts.size { letters_of(parts[..whole]).size == count }
+}
+
+// Whether `typed` is a word cut at just its typed bars.
+spec fn are_typed(written: [u8], casing: Casing, typed: [Part]) -> Bool {
+  spellings(typed) == between_bars(written) and every part in typed {
+    part.letters.size > 0 and letters.are_as_written(part.letters, casing)
+  }
+}
+
+// Whether one of `cuts` comes after `count` letters, and no bar is typed at any of its rivals.
+spec fn keeps_cut(cuts: [Cut], typed: [Part], count: Int) -> Bool {
+  any cut in cuts {
+    cut.after == count and every rival in cut.rivals { not are_cut_after(typed, rival) }
+  }
+}
+
+// Whether `parts` are `typed`, cut where `cuts` says too, and nowhere else.
+spec fn adds_cuts(typed: [Part], cuts: [Cut], parts: [Part]) -> Bool {
+  letters_of(parts) == letters_of(typed)
+    and (every part in parts { part.letters.size > 0 })
+    and every count in 0..=letters_of(typed).size {
+      are_cut_after(parts, count) == (are_cut_after(typed, count) or keeps_cut(cuts, typed, count))
+    }
 }
 
 // Whether a word is cut at each fixed boundary, typed or described, and nowhere else.
 pub spec fn Boundaries.are_parts(self, written: [u8], casing: Casing, parts: [Part]) -> Bool {
-  pieces = between_bars(written)
-  if pieces.size == 0 { return parts.size == 0 }
-  in_first = parts.size - pieces.size + 1
-  in_first >= 1
-    and bytes_of(parts[..in_first]) == pieces[0]
-    and letters.are_as_written(letters_of(parts[..in_first]), casing)
-    and @are_described(parts[..in_first])
-    and spellings(parts[in_first..]) == pieces[1..]
-    and every part in parts[in_first..] { letters.are_as_written(part.letters, casing) }
+  any typed: List<Part> {
+    are_typed(written, casing, typed)
+      and adds_cuts(typed, @longest_entry(letters_of(typed).map(letter => letter.key)), parts)
+  }
 }
 
 pub spec fn has_cut_after(parts: [Part], start: [u8]) -> Bool {
   any count in 0..=parts.size { bytes_of(parts[..count]) == start }
 }
 
-proof fn spellings_spell_the_parts(parts: [Part]) {
+proof fn letters_spell_the_parts(parts: [Part]) {
+  claim letters.bytes_of(letters_of(parts)) == bytes_of(parts)
   claim spellings(parts).flat_map(piece => piece) == bytes_of(parts)
+
+  if parts.size > 0 { letters_spell_the_parts(parts[..parts.size - 1]) }
 }
 
 pub proof fn each_bar_is_a_cut(
@@ -109,29 +161,61 @@ pub proof fn each_bar_is_a_cut(
   require boundaries.are_parts(written, casing, parts), 0 <= at < written.size, written[at] == bar
   claim has_cut_after(parts, without_bars(written[..at]))
 
-  before = between_bars(written[..at])
-  pieces = between_bars(written)
+  prove every typed: List<Part> {
+    if are_typed(written, casing, typed)
+        and adds_cuts(
+          typed,
+          boundaries.longest_entry(letters_of(typed).map(letter => letter.key)),
+          parts,
+        ) {
+      has_cut_after(parts, without_bars(written[..at]))
+    }
+  } by {
+    cuts = boundaries.longest_entry(letters_of(typed).map(letter => letter.key))
+    if are_typed(written, casing, typed) and adds_cuts(typed, cuts, parts) {
+      bar_ends_typed_parts(written, casing, typed, at)
+      adding_cuts_loses_none(typed, cuts, parts, between_bars(written[..at]).size)
+    }
+  }
+}
+
+proof fn bar_ends_typed_parts(written: [u8], casing: Casing, typed: [Part], at: Int) {
+  require are_typed(written, casing, typed), 0 <= at < written.size, written[at] == bar
+
+  spec before = between_bars(written[..at])
+  claim before.size <= typed.size and bytes_of(typed[..before.size]) == without_bars(written[..at])
+
   prove written == written[..at] + [bar] + written[at + 1..]
 
   // The pieces before this bar are the word's first pieces, so the parts made of them end at it.
-  prove pieces == before + between_bars(written[at + 1..]) by {
+  prove between_bars(written) == before + between_bars(written[at + 1..]) by {
     parts_join(written[..at], bar, written[at + 1..])
   }
 
   splitting_drops_the_bars(written[..at])
   filter_flat_map(written[..at].parts(bar), piece => piece.size > 0, piece => piece)
   prove before.flat_map(piece => piece) == without_bars(written[..at])
-  if before.size == 0 {
-    prove bytes_of(parts[..0]) == without_bars(written[..at])
-    return
-  }
+  prove spellings(typed[..before.size]) == before
+  letters_spell_the_parts(typed[..before.size])
+}
 
-  in_first = parts.size - pieces.size + 1
-  count = in_first + before.size - 1
-  prove spellings(parts[in_first..count]) == before[1..]
-  spellings_spell_the_parts(parts[in_first..count])
-  prove before == [pieces[0]] + before[1..]
-  prove before.flat_map(piece => piece) == pieces[0] + before[1..].flat_map(piece => piece)
+proof fn adding_cuts_loses_none(typed: [Part], cuts: [Cut], parts: [Part], whole: Int) {
+  require adds_cuts(typed, cuts, parts), 0 <= whole <= typed.size
+  claim has_cut_after(parts, bytes_of(typed[..whole]))
+
+  start = letters_of(typed[..whole])
+  prove letters_of(typed) == start + letters_of(typed[whole..])
+  prove are_cut_after(typed, start.size)
+  prove are_cut_after(parts, start.size)
+  letters_spell_the_parts(typed[..whole])
+  prove every count in 0..=parts.size {
+    if letters_of(parts[..count]).size == start.size {
+      bytes_of(parts[..count]) == bytes_of(typed[..whole])
+    }
+  } by {
+    prove letters_of(parts) == letters_of(parts[..count]) + letters_of(parts[count..])
+    letters_spell_the_parts(parts[..count])
+  }
 }
 
 // Leaves out the bars, and any part that would be empty.
@@ -139,20 +223,25 @@ pub fn Boundaries.parts(self, written: Str, casing: Casing) -> List<Part> {
   claim bytes_of(result) == without_bars(written)
   claim @are_parts(written, casing, result)
 
-  // Only the letters before the first typed bar are looked up, so a typed bar has the last word.
   typed = cut_at_bars(written, casing)
-  if typed.is_empty() { return typed }
-  sizes = @described_cuts(typed[0].letters)
-  if sizes.is_empty() { return typed }
-  cut(typed[0], sizes) + typed[1..]
+  cuts = @described_cuts(typed)
+  if cuts.is_empty() { return typed }
+
+  var parts = copy typed
+  for at, cut in cuts {
+    invariant adds_cuts(typed, cuts[..at], parts)
+
+    if not cut.rivals.any(rival => is_cut(typed, rival)) { cut_after(edit parts, cut.after) }
+  }
+
+  proof letters_spell_the_parts(typed)
+  proof letters_spell_the_parts(parts)
+  parts
 }
 
 fn cut_at_bars(written: Str, casing: Casing) -> List<Part> {
   claim bytes_of(result) == without_bars(written)
-  claim spellings(result) == between_bars(written)
-  claim every part in result {
-    part.letters.size > 0 and letters.are_as_written(part.letters, casing)
-  }
+  claim are_typed(written, casing, result)
 
   proof splitting_drops_the_bars(written)
   var parts = List<Part>(), at = 0
@@ -169,43 +258,116 @@ fn cut_at_bars(written: Str, casing: Casing) -> List<Part> {
   parts
 }
 
-// Makes a part of each size, and one of any letters that are left.
-fn cut(whole: Part, sizes: [Size]) -> List<Part> {
-  proved require sizes.sum() <= whole.letters.size and not sizes.has(0)
-  claim letters_of(result) == whole.letters and bytes_of(result) == letters.bytes_of(whole.letters)
-  claim sizes.size <= result.size <= sizes.size + 1
-  claim every at, size in sizes { result[at].letters.size == size }
-  claim every part in result { part.letters.size > 0 }
+fn is_cut(parts: [Part], count: Size) -> Bool {
+  claim result == are_cut_after(parts, count)
 
-  var parts = List<Part>(), at = whole.at, rest = whole.letters[..]
-  for size in sizes {
-    invariant letters_of(parts) + rest == whole.letters
-    invariant bytes_of(parts) + letters.bytes_of(rest) == letters.bytes_of(whole.letters)
+  var before = 0
+  for at, part in parts {
+    invariant before == letters_of(parts[..at]).size
+    invariant every whole in 0..at { letters_of(parts[..whole]).size != count }
 
-    parts.push(Part { letters: rest[..size], at })
-    at += rest[..size].sum(letter => letter.text.size)
-    rest = rest[size..]
+    if before == count { return true }
+    before += part.letters.size
   }
 
-  if not rest.is_empty() { parts.push(Part { letters: rest, at }) }
-  parts
+  before == count
+}
+
+// Does nothing if there's already a cut after `count` letters.
+fn cut_after(edit parts: List<Part>, count: Size) {
+  proved require every part in parts { part.letters.size > 0 }
+  claim letters_of(parts) == letters_of(old parts) and every part in parts { part.letters.size > 0 }
+  claim every other in 0..=letters_of(parts).size {
+    are_cut_after(parts, other) == (are_cut_after(old parts, other) or other == count)
+  }
+
+  var before = 0
+  for at in 0..parts.size {
+    invariant parts == old parts and before == letters_of(parts[..at]).size
+    invariant count > before or are_cut_after(parts, count)
+
+    size = count - before
+    if 0 < size < parts[at].letters.size {
+      halves = parts[at].halves(size)
+      prove parts == parts[..at] + [parts[at]] + parts[at + 1..]
+      proof halving_adds_one_cut(parts[..at], parts[at], halves, parts[at + 1..])
+      parts = parts[..at] + halves + parts[at + 1..]
+      return
+    }
+
+    before += parts[at].letters.size
+  }
+}
+
+proof fn halving_adds_one_cut(before: [Part], part: Part, halves: [Part], after: [Part]) {
+  require halves.size == 2, halves[0].letters + halves[1].letters == part.letters
+  claim every count: Int {
+    are_cut_after(before + halves + after, count)
+      == (are_cut_after(before + [part] + after, count)
+        or count == letters_of(before).size + halves[0].letters.size)
+  } by {
+    prove halves == [halves[0]] + [halves[1]]
+    cuts_join(before + halves, after, count)
+    cuts_join(before, halves, count)
+    cuts_join([halves[0]], [halves[1]], count - letters_of(before).size)
+    cuts_join(before + [part], after, count)
+    cuts_join(before, [part], count)
+    cuts_of_one(part, count - letters_of(before).size)
+    cuts_of_one(halves[0], count - letters_of(before).size)
+    cuts_of_one(halves[1], count - letters_of(before).size - halves[0].letters.size)
+  }
+}
+
+proof fn cuts_of_one(part: Part, count: Int) {
+  claim are_cut_after([part], count) == (count == 0 or count == part.letters.size)
+
+  prove letters_of([part][..0]).size == 0 and letters_of([part][..1]).size == part.letters.size
+}
+
+proof fn cuts_join(first: [Part], second: [Part], count: Int) {
+  claim are_cut_after(first + second, count)
+    == (are_cut_after(first, count) or are_cut_after(second, count - letters_of(first).size))
+
+  prove every whole in 0..=first.size { (first + second)[..whole] == first[..whole] }
+  prove every whole in 0..=second.size {
+    letters_of((first + second)[..first.size + whole]).size
+      == letters_of(first).size + letters_of(second[..whole]).size
+  } by {
+    prove (first + second)[..first.size + whole] == first + second[..whole]
+  }
+
+  prove every whole in first.size..=first.size + second.size {
+    letters_of((first + second)[..whole]).size
+      == letters_of(first).size + letters_of(second[..whole - first.size]).size
+  } by {
+    prove (first + second)[..whole] == first + second[..whole - first.size]
+  }
+}
+
+fn Part.halves(self, size: Size) -> List<Part> {
+  require size <= @letters.size
+
+  first = @letters[..size]
+  [
+    Part { letters: first, at: @at },
+    Part { letters: @letters[size..], at: @at + letters.spelled(first).size },
+  ]
 }
 
 // The longest beginning that fits wins, so that "su|blim" can be an exception to "sub|l".
-fn Boundaries.described_cuts(self, word: [Letter]) -> List<Size> {
-  claim result == @longest_entry(word.map(letter => letter.key))
-  claim result.sum() <= word.size and not result.has(0)
+fn Boundaries.described_cuts(self, typed: [Part]) -> List<Cut> {
+  claim result == @longest_entry(letters_of(typed).map(letter => letter.key))
 
-  var sizes = List<Size>(), keys = List<Text>()
-  for at, letter in word.first_items(@longest) {
-    invariant keys == word[..at].map(seen => seen.key) and sizes == @longest_entry(keys)
+  keys = typed.flat_map(part => letters.keys(part.letters))
+  prove keys == letters_of(typed).map(letter => letter.key)
+  proof no_entry_is_longer(self, keys)
+  for size in reverse 1..=min(@longest, keys.size) {
+    invariant @longest_entry(keys) == @longest_entry(keys[..size])
 
-    keys.push(letter.key)
-    if @cuts.get(keys) is some(found) { sizes = found }
+    if @cuts.get(keys[..size]) is some(found) { return found }
   }
 
-  proof no_entry_is_longer(self, word.map(letter => letter.key))
-  sizes
+  []
 }
 
 proof fn no_entry_is_longer(boundaries: Boundaries, keys: [Text]) {

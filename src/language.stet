@@ -19,10 +19,11 @@ pub type Language { alphabet: Alphabet, clusters: Clusters, boundaries: Boundari
 
 pub fn Language.new(described: Description) -> Language fails DescriptionError {
   alphabet = Alphabet(described)
+  clusters = Clusters(described, alphabet)
   Language {
     alphabet,
-    clusters: Clusters(described, alphabet),
-    boundaries: Boundaries(described, alphabet),
+    clusters,
+    boundaries: Boundaries(described, alphabet, clusters),
     stress: Stress(described, alphabet),
   }
 }

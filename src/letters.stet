@@ -42,6 +42,8 @@ pub fn first(text: Str) -> Str {
   unicode.first_graphemes(text, 1)
 }
 
+pub fn count(text: Str) -> Int { unicode.grapheme_count(text) }
+
 pub fn key_of(letter: Str, casing: Casing) -> Text {
   if letter.bytes.is_ascii() and letter != "I" { return letter.lower_ascii() }
 

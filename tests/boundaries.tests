@@ -61,9 +61,35 @@ test "the longest entry wins, in whichever order they're listed" {
   expect marked("sublime", each("sub|l su|blim", "su|blim sub|l")) == "ˈsu·bli·me"
 }
 
-test "a typed bar overrides an entry only if it's inside it" {
+test "a typed bar moves a described boundary only if it's among the same consonants" {
   expect marked("su|blunar", "sub|l") == "ˈsu·blu·nar"
   expect marked("sublun|ar", "sub|l") == "sub·ˈlun·ar"
+  expect marked("subl|unar", "sub|l") fails Undivided {
+    problems: [Problem { cluster: "l", .. }],
+    ..,
+  }
+
+  expect marked("sub|lime", "su|blim") == "ˈsub·li·me"
+  expect marked("desa|brir", "des|ab|r") == "ˈdes·a·brir"
+  expect marked("ma|chle", "mach|l") fails Undivided {
+    problems: [Problem { cluster: "chl", .. }],
+    ..,
+  }
+
+  expect marked("mach|le", "ma|chle") == "ˈmach·le"
+}
+
+test "a syllabic consonant stands between two boundaries only where it's a core" {
+  czech = Language(Description {
+    vowels: "a e o",
+    consonants: "h p t z",
+    syllabic_consonants: "l r",
+    opening_clusters: "tr ztr",
+    fixed_boundaries: "roz|trh pol|",
+    default_stress: :from_start(1),
+  })
+
+  expect czech.mark("roztr|hat po|le") == "ˈroz·tr·hat ˈpo·le"
 }
 
 test "a bar that's typed at another boundary leaves a described one where it is" {

@@ -32,23 +32,43 @@ fn is_known(described: Description, letters: [Typed]) -> Bool {
   is_vowel(described, letters) or is_consonant(described, letters)
 }
 
-// Types the bars of the longest described beginning into the word, and cuts it at every bar.
-fn parts(described: Description, word: [Typed]) -> List<List<Typed>> {
-  var letters = copy word
-  while letters.first()?.plain == '|' { letters.remove(0) }
-  longest = described.fixed_boundaries.words()
-    .filter(entry => plain_of(letters).starts_with(entry.replace("|", "")))
-    .map(entry => entry.char_list())
-    .sorted_by(entry => entry.count(c => c != '|'))
-
-  for at, c in longest.last() else [] {
-    if c == '|' { letters.insert(at, Typed { plain: '|', text: "", at: 0 }) }
+// A word's letters without its bars, and the number of them that comes before each bar.
+fn take_out_bars(word: [Typed]) -> (List<Typed>, List<Int>) {
+  var letters = List<Typed>(), bars = List<Int>()
+  for letter in word {
+    if letter.plain == '|' { bars.push(letters.size) } else { letters.push(letter) }
   }
 
-  letters
+  (letters, bars)
+}
+
+// Cuts a word at its bars, and at those of the longest described beginning. One of those is left
+// out if a bar is typed inside the entry, with no core between the two.
+fn parts(described: Description, word: [Typed]) -> List<List<Typed>> {
+  (letters, typed) = take_out_bars(word)
+  fitting = described.fixed_boundaries.words()
+    .filter(entry => plain_of(letters).starts_with(entry.replace("|", "")))
+    .map(entry => entry.char_list().map(c => Typed { plain: c, text: "", at: 0 }))
+    .sorted_by(entry => entry.count(letter => letter.plain != '|'))
+
+  entry = fitting.last() else []
+  in_core = entry
     .split_where(letter => letter.plain == '|')
-    .filter(part => part.size > 0)
-    .map(part => copy part)
+    .flat_map(piece => sounds(described, piece))
+    .flat_map(sound => sound.letters.map(_ => sound.is_core))
+
+  fixed = take_out_bars(entry).1
+  kept = fixed.filter(cut => not typed.any(other => {
+    0 < other < in_core.size and not in_core[min(cut, other)..max(cut, other)].has(true)
+  }))
+
+  var found = List<List<Typed>>()
+  for at, letter in letters {
+    if at == 0 or typed.has(at) or kept.has(at) { found.push([]) }
+    found[found.size - 1].push(letter)
+  }
+
+  found
 }
 
 fn sounds(described: Description, part: [Typed]) -> List<Sound> {
