@@ -24,6 +24,10 @@ test "a Spanish accent may be on any letter of a core" {
   expect_marked(spanish, "ˈnáu·ti·co tam·ˈbién si·ˈguió")
 }
 
+test "a Spanish prefix or triphthong is the same with an accent or without" {
+  expect_marked(spanish, "sub·ˈrá·ya·lo ab·ˈró·gue·se sub·ˈlí·ne·a ˈguiais ˈguieis")
+}
+
 test "Spanish y" {
   expect_marked(spanish, "ˈy ˈrey ˈre·yes U·ru·ˈguay ˈbuey ˈcón·yu·ge")
 }
