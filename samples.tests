@@ -1,5 +1,6 @@
 // The expected answers are the ones that dictionaries and school grammars give.
 
+import unicode
 import ./syllables { Language, Marks }
 
 fn expect_marked(described: Description, words: Str) {
@@ -26,6 +27,25 @@ test "a Spanish accent may be on any letter of a core" {
 
 test "a Spanish prefix or triphthong is the same with an accent or without" {
   expect_marked(spanish, "sub·ˈrá·ya·lo ab·ˈró·gue·se sub·ˈlí·ne·a ˈguiais ˈguieis")
+}
+
+fn without_accents(text: Str) -> Text { unicode.nfc(unicode.nfd(text).replace("\u{301}", "")) }
+
+test "no Spanish core falls apart without its accent" {
+  language = Language(spanish)
+  pairs = spanish.vowel_pairs.words().map(pair => without_accents(pair))
+  expect pairs.filter(pair => language.divide(pair).syllables.size > 1) == []
+}
+
+test "no Spanish prefix is lost to an accent after it" {
+  language = Language(spanish)
+  for entry in spanish.fixed_boundaries.words() {
+    [prefix, stem] = entry.split('|').list() else panic("each entry has one bar")
+    plain = without_accents(stem)
+    vowel = plain.find_in(ascii_set("aeiou")) else panic("each stem has a vowel")
+    word = "{prefix}{plain[..vowel + 1]}\u{301}{plain[vowel + 1..]}ala"
+    expect language.divide(word).syllables[0].text() == prefix
+  }
 }
 
 test "Spanish y" {
