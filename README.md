@@ -62,7 +62,7 @@ accent is typed as part of its letter. Only `vowels`, `consonants` and `default_
 | `closing_only` | Consonants that can't open a syllable alone, such as the Latin `x`. |
 | `word_openings` | What may only open a word, or follow a fixed boundary, such as `ps`. |
 | `closings` | All that may close a syllable, single consonants included. If it's left out, anything may. |
-| `fixed_boundaries` | Beginnings of words with a bar at each boundary, such as `sub\|ray`. A bar can also be typed in a word. |
+| `fixed_boundaries` | Beginnings of words with a bar at each boundary, such as `sub\|ray`. `sub\|ráy` needs its own entry. A bar can also be typed in a word. |
 | `heavy_with` | What makes a syllable heavy: any of `:long_vowel`, `:vowel_pair` and `:closing`. All three, by default. |
 | `stress_rules` | `:if_heavy(place)`, `:if_word_ends_in(endings, place)`, `:first_heavy` and `:last_heavy`. The first that applies wins. |
 | `default_stress` | The place if no rule applies: `:from_start(n)` or `:from_end(n)`, counting from 1. |

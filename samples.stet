@@ -11,8 +11,8 @@ pub const spanish: Description = Description {
   vowel_pairs: """
     ai au ei eu oi ou ia ie io iu ua ue ui uo üe üi
     ái áu éi éu ói iá ié ió iú uá ué uí uó üé üí
-    iai iau iei ioi uai uau uei iái iéi uái uéi üéi
-    uia uie uio uiá uié uió uiái uiéi
+    iai iau iei ioi uai uau uei üei iái iéi uái uéi üéi
+    uia uie uio uiai uiei uiá uié uió uiái uiéi
     """,
   consonants: "b c d f g h j k l m n ñ p q r s t v w x z",
   syllabic_consonants: "y",
@@ -20,7 +20,7 @@ pub const spanish: Description = Description {
   opening_clusters: "bl br cl cr dr fl fr gl gr kl kr pl pr tr",
   word_openings: "gn mn pn ps pt tl",
   closings: "b c ch d f g h j k l m n p r s t x y z bs ck cs ds ls ms nc ngs ns ps rs st ts",
-  fixed_boundaries: "ab|rog sub|lin sub|lun sub|ray sub|rog",
+  fixed_boundaries: "ab|rog sub|lin sub|lun sub|ray sub|rog ab|róg sub|lín sub|lún sub|ráy sub|róg",
   stress_rules: [:if_word_ends_in("a e i o u an en in on un as es is os us", :from_end(2))],
   default_stress: :from_end(1),
 }
