@@ -60,3 +60,7 @@ test "Latin stress follows the weight of the last syllable but one" {
   expect_marked(latin, "a·ˈmī·cus ˈdo·mi·nus pu·ˈel·la ma·ˈgis·ter ˈte·ne·brae ˈa·qua ˈrēx")
   expect_marked(latin, "phi·lo·ˈso·phi·a the·ˈsau·rus con·ˈnex·us ˈre·li·quus ab·ˈrum·pō ˈXan·thus")
 }
+
+test "a Latin prefix doesn't make a letter group with the h after it" {
+  expect_marked(latin, "ˈper·hi·bet per·hor·ˈrēs·cō ˈpost·hāc post·ˈha·be·ō")
+}
