@@ -36,7 +36,7 @@ pub const latin: Description = Description {
   opening_clusters: "bl br chl chr cl cr dr fl fr gl gr phl phr pl pr thr tr",
   closing_only: "x z",
   word_openings: "gn mn ps pt sc sch scr sm sp sph spl spr squ st str x z",
-  fixed_boundaries: "ab|l ab|r ob|l ob|r sub|l sub|r",
+  fixed_boundaries: "ab|l ab|r ob|l ob|r per|h post|h sub|l sub|r",
   stress_rules: [:if_heavy(:from_end(2))],
   default_stress: :from_end(3),
 }
