@@ -112,11 +112,17 @@ fn is_combining(c: Char) -> Bool {
 fn is_only_joiners(grapheme: Str) -> Bool {
   claim result or any code in utf8_chars(grapheme) { not is_joiner_code(code) }
 
-  grapheme.chars.all(is_joiner)
+  for c in grapheme.chars {
+    if not is_joiner(c) { return false }
+  }
+
+  true
 }
 
 // These don't end a word, or each half would quietly get a stress of its own.
 fn is_joiner(c: Char) -> Bool {
+  claim result or not is_joiner_code(Int(c))
+
   match c {
     '\'' | '’' | '‘' | '‛' | '′' | '＇' => true
 
