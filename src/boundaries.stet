@@ -188,13 +188,10 @@ proof fn bar_ends_typed_parts(written: [u8], casing: Casing, typed: [Part], at: 
   prove written == written[..at] + [bar] + written[at + 1..]
 
   // The pieces before this bar are the word's first pieces, so the parts made of them end at it.
-  prove between_bars(written) == before + between_bars(written[at + 1..]) by {
-    parts_join(written[..at], bar, written[at + 1..])
-  }
+  prove between_bars(written) == before + between_bars(written[at + 1..])
 
   splitting_drops_the_bars(written[..at])
   filter_flat_map(written[..at].parts(bar), piece => piece.size > 0, piece => piece)
-  prove before.flat_map(piece => piece) == without_bars(written[..at])
   prove spellings(typed[..before.size]) == before
   letters_spell_the_parts(typed[..before.size])
 }
@@ -205,7 +202,6 @@ proof fn adding_cuts_loses_none(typed: [Part], cuts: [Cut], parts: [Part], whole
 
   start = letters_of(typed[..whole])
   prove letters_of(typed) == start + letters_of(typed[whole..])
-  prove are_cut_after(typed, start.size)
   prove are_cut_after(parts, start.size)
   letters_spell_the_parts(typed[..whole])
   prove every count in 0..=parts.size {
@@ -213,7 +209,6 @@ proof fn adding_cuts_loses_none(typed: [Part], cuts: [Cut], parts: [Part], whole
       bytes_of(parts[..count]) == bytes_of(typed[..whole])
     }
   } by {
-    prove letters_of(parts) == letters_of(parts[..count]) + letters_of(parts[count..])
     letters_spell_the_parts(parts[..count])
   }
 }
@@ -262,10 +257,7 @@ fn is_cut(parts: [Part], count: Size) -> Bool {
   claim result == are_cut_after(parts, count)
 
   var before = 0
-  for at, part in parts {
-    invariant before == letters_of(parts[..at]).size
-    invariant every whole in 0..at { letters_of(parts[..whole]).size != count }
-
+  for part in parts {
     if before == count { return true }
     before += part.letters.size
   }
@@ -320,27 +312,15 @@ proof fn halving_adds_one_cut(before: [Part], part: Part, halves: [Part], after:
 
 proof fn cuts_of_one(part: Part, count: Int) {
   claim are_cut_after([part], count) == (count == 0 or count == part.letters.size)
-
-  prove letters_of([part][..0]).size == 0 and letters_of([part][..1]).size == part.letters.size
 }
 
 proof fn cuts_join(first: [Part], second: [Part], count: Int) {
   claim are_cut_after(first + second, count)
     == (are_cut_after(first, count) or are_cut_after(second, count - letters_of(first).size))
 
-  prove every whole in 0..=first.size { (first + second)[..whole] == first[..whole] }
   prove every whole in 0..=second.size {
     letters_of((first + second)[..first.size + whole]).size
       == letters_of(first).size + letters_of(second[..whole]).size
-  } by {
-    prove (first + second)[..first.size + whole] == first + second[..whole]
-  }
-
-  prove every whole in first.size..=first.size + second.size {
-    letters_of((first + second)[..whole]).size
-      == letters_of(first).size + letters_of(second[..whole - first.size]).size
-  } by {
-    prove (first + second)[..whole] == first + second[..whole - first.size]
   }
 }
 

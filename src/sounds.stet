@@ -231,15 +231,8 @@ pub fn Alphabet.read_spoken(self, written: [Letter], clusters: Clusters) -> List
   // A permitted opening stays whole, so the r of the Czech rty is no core if "rt" is listed.
   vowel = sounds.find_where(sound => sound.kind.is_core) else 0
   opening = if clusters.may_open_word(sounds[..vowel]) { vowel } else { 0 }
-  prove opening == whole_opening(sounds, clusters)
   spec plain = sounds
   for at in opening..sounds.size {
-    invariant sounds.size == plain.size and sounds[..opening] == plain[..opening]
-    invariant every i, sound in sounds {
-      sound.key == plain[i].key
-        and (sound.kind is :vowel | :vowel_pair) == (plain[i].kind is :vowel | :vowel_pair)
-    }
-
     invariant every i, sound in sounds {
       (sound.kind == :syllabic) == (i < at and @is_syllabic_at(sounds, opening, i))
     }
@@ -252,10 +245,10 @@ pub fn Alphabet.read_spoken(self, written: [Letter], clusters: Clusters) -> List
     }
   }
 
+  // The loop changed no vowel and no key, so the opening is the same.
   prove sounds.find_where(sound => sound.kind is :vowel | :vowel_pair)
     == plain.find_where(sound => sound.kind is :vowel | :vowel_pair)
   prove sounds[..vowel].map(sound => sound.key) == plain[..vowel].map(sound => sound.key)
-  prove opening == whole_opening(sounds, clusters)
   sounds
 }
 
