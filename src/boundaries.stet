@@ -1,13 +1,12 @@
 // Cuts a word at the boundaries that the user has fixed. Each part is then divided on its own, so
 // no cluster, letter group or vowel pair can reach across one.
 
+part cutting
+
 import ./clusters { Clusters }
 import ./description { Description, Entry, bar, entries }
 import ./letters { Casing, Letter }
 import ./sounds { Alphabet, Sound }
-
-// Some letters of a word, which start `at` bytes into it.
-pub data Part { letters: List<Letter>, at: Size }
 
 // A described boundary, which has `after` letters before it. It gives way to a bar that's typed at
 // one of its `rivals`, which are the places in its entry that have no core between them and it.
@@ -74,46 +73,14 @@ fn letters_before_core(run: [Sound]) -> Int {
   run[..core].sum(sound => letters.count(sound.text))
 }
 
-pub spec fn bytes_of(parts: [Part]) -> [u8] {
-  parts.flat_map(part => letters.bytes_of(part.letters))
-}
-
-pub spec fn without_bars(written: [u8]) -> [u8] { written.filter(byte => byte != bar) }
-
-proof fn splitting_drops_the_bars(written: [u8]) {
-  claim written.parts(bar).flat_map(piece => piece) == without_bars(written)
-  decreases written.size
-
-  at = written.find_where(byte => byte == bar) else {
-    parts_join(written, bar, [])
-    return
-  }
-
-  prove written == written[..at] + [bar] + written[at + 1..]
-  parts_join(written[..at], bar, written[at + 1..])
-  splitting_drops_the_bars(written[at + 1..])
-}
-
-spec fn letters_of(parts: [Part]) -> [Letter] { parts.flat_map(part => part.letters) }
-spec fn spellings(parts: [Part]) -> [[u8]] { parts.map(part => letters.bytes_of(part.letters)) }
-spec fn between_bars(written: [u8]) -> [[u8]] { written.parts(bar).filter(piece => piece.size > 0) }
-
 // The cuts of the longest entry that these keys begin with.
 spec fn Boundaries.longest_entry(self, keys: [Text]) -> [Cut] {
   if keys.size == 0 { return [] }
   @cuts.get(keys) else @longest_entry(keys[..keys.size - 1])
 }
 
-// Whether `count` letters make up some whole parts at the start.
-spec fn are_cut_after(parts: [Part], count: Int) -> Bool {
-  any whole in 0..=parts.size { letters_of(parts[..whole]).size == count }
-}
-
-// Whether `typed` is a word cut at just its typed bars.
-spec fn are_typed(written: [u8], casing: Casing, typed: [Part]) -> Bool {
-  spellings(typed) == between_bars(written) and every part in typed {
-    part.letters.size > 0 and letters.are_as_written(part.letters, casing)
-  }
+spec fn Boundaries.cuts_for(self, typed: [Part]) -> [Cut] {
+  @longest_entry(letters_of(typed).map(letter => letter.key))
 }
 
 // Whether one of `cuts` comes after `count` letters, and no bar is typed at any of its rivals.
@@ -135,20 +102,8 @@ spec fn adds_cuts(typed: [Part], cuts: [Cut], parts: [Part]) -> Bool {
 // Whether a word is cut at each fixed boundary, typed or described, and nowhere else.
 pub spec fn Boundaries.are_parts(self, written: [u8], casing: Casing, parts: [Part]) -> Bool {
   any typed: List<Part> {
-    are_typed(written, casing, typed)
-      and adds_cuts(typed, @longest_entry(letters_of(typed).map(letter => letter.key)), parts)
+    are_typed(written, casing, typed) and adds_cuts(typed, @cuts_for(typed), parts)
   }
-}
-
-pub spec fn has_cut_after(parts: [Part], start: [u8]) -> Bool {
-  any count in 0..=parts.size { bytes_of(parts[..count]) == start }
-}
-
-proof fn letters_spell_the_parts(parts: [Part]) {
-  claim letters.bytes_of(letters_of(parts)) == bytes_of(parts)
-  claim spellings(parts).flat_map(piece => piece) == bytes_of(parts)
-
-  if parts.size > 0 { letters_spell_the_parts(parts[..parts.size - 1]) }
 }
 
 pub proof fn each_bar_is_a_cut(
@@ -162,38 +117,16 @@ pub proof fn each_bar_is_a_cut(
   claim has_cut_after(parts, without_bars(written[..at]))
 
   prove every typed: List<Part> {
-    if are_typed(written, casing, typed)
-        and adds_cuts(
-          typed,
-          boundaries.longest_entry(letters_of(typed).map(letter => letter.key)),
-          parts,
-        ) {
+    if are_typed(written, casing, typed) and adds_cuts(typed, boundaries.cuts_for(typed), parts) {
       has_cut_after(parts, without_bars(written[..at]))
     }
   } by {
-    cuts = boundaries.longest_entry(letters_of(typed).map(letter => letter.key))
+    cuts = boundaries.cuts_for(typed)
     if are_typed(written, casing, typed) and adds_cuts(typed, cuts, parts) {
       bar_ends_typed_parts(written, casing, typed, at)
       adding_cuts_loses_none(typed, cuts, parts, between_bars(written[..at]).size)
     }
   }
-}
-
-proof fn bar_ends_typed_parts(written: [u8], casing: Casing, typed: [Part], at: Int) {
-  require are_typed(written, casing, typed), 0 <= at < written.size, written[at] == bar
-
-  spec before = between_bars(written[..at])
-  claim before.size <= typed.size and bytes_of(typed[..before.size]) == without_bars(written[..at])
-
-  prove written == written[..at] + [bar] + written[at + 1..]
-
-  // The pieces before this bar are the word's first pieces, so the parts made of them end at it.
-  prove between_bars(written) == before + between_bars(written[at + 1..])
-
-  splitting_drops_the_bars(written[..at])
-  filter_flat_map(written[..at].parts(bar), piece => piece.size > 0, piece => piece)
-  prove spellings(typed[..before.size]) == before
-  letters_spell_the_parts(typed[..before.size])
 }
 
 proof fn adding_cuts_loses_none(typed: [Part], cuts: [Cut], parts: [Part], whole: Int) {
@@ -234,109 +167,9 @@ pub fn Boundaries.parts(self, written: Str, casing: Casing) -> List<Part> {
   parts
 }
 
-fn cut_at_bars(written: Str, casing: Casing) -> List<Part> {
-  claim bytes_of(result) == without_bars(written)
-  claim are_typed(written, casing, result)
-
-  proof splitting_drops_the_bars(written)
-  var parts = List<Part>(), at = 0
-  for piece in written.split(bar) {
-    invariant bytes_of(parts) + _rest.remaining().flat_map(left => left) == without_bars(written)
-    invariant every part in parts {
-      part.letters.size > 0 and letters.are_as_written(part.letters, casing)
-    }
-
-    if not piece.is_empty() { parts.push(Part { letters: letters.of(piece, casing), at }) }
-    at += piece.size + 1
-  }
-
-  parts
-}
-
-fn is_cut(parts: [Part], count: Size) -> Bool {
-  claim result == are_cut_after(parts, count)
-
-  var before = 0
-  for part in parts {
-    if before == count { return true }
-    before += part.letters.size
-  }
-
-  before == count
-}
-
-// Does nothing if there's already a cut after `count` letters.
-fn cut_after(edit parts: List<Part>, count: Size) {
-  proved require every part in parts { part.letters.size > 0 }
-  claim letters_of(parts) == letters_of(old parts) and every part in parts { part.letters.size > 0 }
-  claim every other in 0..=letters_of(parts).size {
-    are_cut_after(parts, other) == (are_cut_after(old parts, other) or other == count)
-  }
-
-  var before = 0
-  for at in 0..parts.size {
-    invariant parts == old parts and before == letters_of(parts[..at]).size
-    invariant count > before or are_cut_after(parts, count)
-
-    size = count - before
-    if 0 < size < parts[at].letters.size {
-      halves = parts[at].halves(size)
-      prove parts == parts[..at] + [parts[at]] + parts[at + 1..]
-      proof halving_adds_one_cut(parts[..at], parts[at], halves, parts[at + 1..])
-      parts = parts[..at] + halves + parts[at + 1..]
-      return
-    }
-
-    before += parts[at].letters.size
-  }
-}
-
-proof fn halving_adds_one_cut(before: [Part], part: Part, halves: [Part], after: [Part]) {
-  require halves.size == 2, halves[0].letters + halves[1].letters == part.letters
-  claim every count: Int {
-    are_cut_after(before + halves + after, count)
-      == (are_cut_after(before + [part] + after, count)
-        or count == letters_of(before).size + halves[0].letters.size)
-  } by {
-    prove halves == [halves[0]] + [halves[1]]
-    cuts_join(before + halves, after, count)
-    cuts_join(before, halves, count)
-    cuts_join([halves[0]], [halves[1]], count - letters_of(before).size)
-    cuts_join(before + [part], after, count)
-    cuts_join(before, [part], count)
-    cuts_of_one(part, count - letters_of(before).size)
-    cuts_of_one(halves[0], count - letters_of(before).size)
-    cuts_of_one(halves[1], count - letters_of(before).size - halves[0].letters.size)
-  }
-}
-
-proof fn cuts_of_one(part: Part, count: Int) {
-  claim are_cut_after([part], count) == (count == 0 or count == part.letters.size)
-}
-
-proof fn cuts_join(first: [Part], second: [Part], count: Int) {
-  claim are_cut_after(first + second, count)
-    == (are_cut_after(first, count) or are_cut_after(second, count - letters_of(first).size))
-
-  prove every whole in 0..=second.size {
-    letters_of((first + second)[..first.size + whole]).size
-      == letters_of(first).size + letters_of(second[..whole]).size
-  }
-}
-
-fn Part.halves(self, size: Size) -> List<Part> {
-  require size <= @letters.size
-
-  first = @letters[..size]
-  [
-    Part { letters: first, at: @at },
-    Part { letters: @letters[size..], at: @at + letters.spelled(first).size },
-  ]
-}
-
 // The longest beginning that fits wins, so that "su|blim" can be an exception to "sub|l".
 fn Boundaries.described_cuts(self, typed: [Part]) -> List<Cut> {
-  claim result == @longest_entry(letters_of(typed).map(letter => letter.key))
+  claim result == @cuts_for(typed)
 
   keys = typed.flat_map(part => letters.keys(part.letters))
   prove keys == letters_of(typed).map(letter => letter.key)
