@@ -11,10 +11,21 @@
 - **What if a word has two written accents,** as the Greek άνθρωπός does? Both are stressed.
 - **Does a sign between two letters end a word?** Not if it may be part of the spelling, as in
   Hawai‘i, to´o and col·legi. Such a word is reported unless the description lists the sign, and so
-  are two words with only such a sign between them, as in SENATVS·POPVLVS.
+  are two words with only such a sign between them, as in SENATVS·POPVLVS. Any other sign
+  does end it, with no report, so each piece of ca-mi-no or l*na is taken for a word.
+- **Is a bar between two letters of a text always a fixed boundary?** Yes, so a table's `uno|dos`
+  is marked as one word, and its bar is lost. The alternative is to let the caller turn bars off.
+- **Should a shorter fixed beginning apply along with a longer one?** It doesn't, so that a longer
+  one can be an exception. With `des|` and `desab|r`, desabrir is de·sab·rir.
+- **Is a sign that's only in a letter group a letter everywhere?** Yes, so with the Breton c'h, the
+  quoted 'mor' is reported. A slip such as "ch; ll" describes the group "ch;", and isn't refused.
+- **What about words that a sample can't tell from their spelling?** They're divided by its rules,
+  with no report. Spanish gives cons·truí·a and huí·a, as it does guí·a. Latin gives lin·gu·a,
+  su·ā·vis, cu·i and E·u·rō·pa, and a bar can't join two vowels. Mending those would take a list of
+  exceptions, or pairs that depend on their neighbors.
 
 ## Rules that always hold
-1. Removing the marks gives me back my word, just as I wrote it.
+1. Removing the marks gives me back my word, just as I wrote it, less any bars that I typed in it.
 2. Every syllable has exactly one core.
 3. Each syllable takes the longest opening cluster that I permitted, unless I fixed a boundary.
 4. A boundary that I fixed is always kept, unless I override it with a longer entry or a typed bar.
@@ -37,8 +48,8 @@
 - Of the description's fixed boundaries, only the longest entry that a word begins with applies,
   whatever bars are typed. A bar inside those letters moves one of its boundaries if there's no core
   between the two. So with `sub|ray`, `su|brayar` is su·bra·yar, and `subra|yar` is sub·ra·yar.
-- A bar at either end of a word, or beside another, fixes nothing. In a text, a bar that isn't
-  between letters is kept, as punctuation.
+- A bar at either end of a word fixes nothing, and two in a row count as one. In a text, a bar that
+  isn't between letters is kept, as punctuation.
 - Where there's an unknown letter, it's reported, and the clusters of that part of the word aren't.
 - In a text, a word is a run of letters of any script, and of any signs that the description uses,
   with or without accents. The � that a wrong encoding leaves counts as an unknown letter.

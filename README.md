@@ -32,6 +32,7 @@ fn main() {
 ```
 
 `import local/syllables/samples` has fuller descriptions, `samples.spanish` and `samples.latin`.
+They misdivide some words whose spelling doesn't show their sound, such as *construía* and *lingua*.
 demo/main.stet is a longer program to start from.
 
 | Call | What it does |
