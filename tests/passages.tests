@@ -1,6 +1,5 @@
 import syllables { Description, Language, MarkInText, Marks, Undivided }
 import unicode
-import extra/ucd/breaks
 
 const sample = Description {
   vowels: "a e i o u",
@@ -66,19 +65,16 @@ test "no invisible character cuts a word in two, apart from a zero-width space" 
   }
 }
 
-// Unicode's rules for word boundaries are the judge. They also keep some signs for the sake of
-// names and numbers, such as my_file.txt, and one hyphen, and those end a spoken word.
-fn is_inside_a_word(c: Char) -> Bool {
-  breaks.split_word_bounds("sa{c}ma").count() == 1
-    and not ".․﹒．:︓﹕：٫֊".char_list().has(c)
-    and unicode.category(c) != :connector_punctuation
+// Case_Ignorable has the signs that Unicode keeps inside a word, less five of Armenian and Hebrew
+// that it counts as letters. Full stops, colons and a zero-width space do end a spoken word.
+fn signs_inside_words() -> List<Char> {
+  chars_with("Case_Ignorable").filter(c => not ".․﹒．:︓﹕：\u{200b}".char_list().has(c))
+    + "\u{55a}\u{55b}\u{55c}\u{55e}\u{5f3}".char_list()
 }
 
 test "no sign that Unicode keeps inside a word cuts one in two" {
   language = Language(sample)
-  signs = chars_with(each("Punctuation", "Modifier_Symbol", "Format")).filter(is_inside_a_word)
-  expect not signs.is_empty()
-  expect signs.filter(c => pieces_of(language, "sa{c}ma") != ["sa{c}ma"]) == []
+  expect signs_inside_words().filter(c => pieces_of(language, "sa{c}ma") != ["sa{c}ma"]) == []
 }
 
 test "no accent cuts a word in two, whether it's alone or on a described sign" {
@@ -91,8 +87,9 @@ test "no accent cuts a word in two, whether it's alone or on a described sign" {
 
 test "a space, a digit or any other punctuation ends a word" {
   language = Language(sample)
+  inside = signs_inside_words()
   for c in chars_with(each("White_Space", "Decimal_Number", "Punctuation")) {
-    if is_inside_a_word(c) or c is '‛' | '′' { continue }  // These are typed for an apostrophe.
+    if inside.has(c) or c is '‛' | '′' { continue }  // These are typed for an apostrophe.
     expect pieces_of(language, "sa{c}ma") == ["sa", "{c}", "ma"]
   }
 }
