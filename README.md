@@ -71,6 +71,16 @@ accent is typed as part of its letter. Only `vowels`, `consonants` and `default_
 Letters are read from the left, taking the longest pair or group each time. Words are divided one
 by one, so vowels that are sung together across two words count as two syllables.
 
+## Limits
+- In a text, a bar between letters is always a fixed boundary, so a table's `uno|dos` is marked as
+  one word and loses its bar. A hyphen ends a word, so each piece of *ca-mi-no* is a word.
+- Only the longest entry of `fixed_boundaries` that a word begins with applies. With `des|` and
+  `desab|r`, *desabrir* is de·sab·rir, so write `des|ab|r` to keep both.
+- A sign that's in a letter group is a letter everywhere. With the Breton `c'h`, the quoted *'mor'*
+  is reported.
+- The Spanish sample needs a bar in *construía*, as `constru|ía`. Without one it gives cons·ˈtruí·a,
+  and no report.
+
 ## What's proved and what's tested
 The proofs hold for any `Language`. They start from what it holds once your description has been
 read, and from a word's letters once they've been told apart. Both of those steps are only tested.
