@@ -127,6 +127,18 @@ test "a mistake in a description reads as a sentence" {
   expect message == `letter_groups: "ch," has a comma, but entries are separated by spaces`
 }
 
+test "a semicolon in a list is refused by name" {
+  described = Description {
+    ..sample,
+    consonants: "b c h l m p r s t",
+    letter_groups: "ch; ll",
+    closings: none,
+  }
+
+  message = Language(described).mark("mucho") catch e { "{e}" }
+  expect message == `letter_groups: "ch;" has a semicolon, but entries are separated by spaces`
+}
+
 test "a report reads as a sentence" {
   language = Language(sample)
   message = { language.divide("mbamp").written } catch undivided { "{undivided}" }
