@@ -1,7 +1,7 @@
 // What a user relies on, put without the package's rules, which the model and the claims restate.
 
 import random
-import syllables { Description, Language }
+import syllables { Description, DescriptionError, Language }
 import unicode
 import ./made_up { Made, Vowel }
 
@@ -48,4 +48,37 @@ test "any small letter that's described is known by its capital" {
   }
 
   expect unknown == []
+}
+
+// The description with each of its lists in turn replaced by `list`, and that list's field.
+fn with_each_list(described: Description, list: Text) -> List<(Text, Description)> {
+  [
+    ("vowels", Description { ..described, vowels: list }),
+    ("long_vowels", Description { ..described, long_vowels: list }),
+    ("accented_vowels", Description { ..described, accented_vowels: list }),
+    ("vowel_pairs", Description { ..described, vowel_pairs: list }),
+    ("consonants", Description { ..described, consonants: list }),
+    ("syllabic_consonants", Description { ..described, syllabic_consonants: list }),
+    ("letter_groups", Description { ..described, letter_groups: list }),
+    ("opening_clusters", Description { ..described, opening_clusters: list }),
+    ("closing_only", Description { ..described, closing_only: list }),
+    ("word_openings", Description { ..described, word_openings: list }),
+    ("closings", Description { ..described, closings: list }),
+    ("fixed_boundaries", Description { ..described, fixed_boundaries: list }),
+    (
+      "stress_rules",
+      Description { ..described, stress_rules: [:if_word_ends_in(list, :from_end(1))] },
+    ),
+  ]
+}
+
+test "no list takes a separator for a letter" (made: Made, before: Vowel?, after: Vowel?) {
+  (sign, name) = each((",", "comma"), (";", "semicolon"))
+  entry = "{before?.text else ""}{sign}{after?.text else ""}"
+  for (field, described) in with_each_list(made.described(), entry) {
+    expect Language(described) fails DescriptionError(error)
+      and error.field == field
+      and error.entry == entry
+      and error.mistake.message.contains(name)
+  }
 }
