@@ -76,6 +76,7 @@ pub data DescriptionError { field: Text, entry: Text, mistake: Mistake }
 pub table Mistake     | message: Str {
   empty               | "is empty, and a language needs at least one"
   has_comma           | "has a comma, but entries are separated by spaces"
+  has_semicolon       | "has a semicolon, but entries are separated by spaces"
   has_bar             | "has a bar, which only fixes a boundary"
   not_one_letter      | "isn't a single letter"
   only_one_letter     | "needs at least two letters"
@@ -106,6 +107,7 @@ pub fn entries(field: Str, list: Str, allows_bars: Bool = false) -> List<Entry> 
   for entry in found {
     // Otherwise "ch, ll" would quietly describe the group "ch,", and c and h would be divided.
     if entry.text.has(',') { fail entry.error(:has_comma) }
+    if entry.text.has(';') { fail entry.error(:has_semicolon) }
     if entry.text.has(bar) and not allows_bars { fail entry.error(:has_bar) }
   }
 
