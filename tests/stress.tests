@@ -91,6 +91,20 @@ test "the capital I is an ı in a language that has one, and İ is its i" {
   expect turkish.mark("ısın Isın İsin") == "ıs·ˈın Is·ˈın İ·ˈsin"
 }
 
+test "the capital I is an ı even if the language's ı or İ is a long or accented vowel" {
+  plain = Description {
+    vowels: "a i",
+    consonants: "l n s",
+    heavy_with: [:long_vowel],
+    stress_rules: [:first_heavy],
+    default_stress: :from_start(1),
+  }
+
+  list = each("ı", "I İ")
+  expect Language(Description { ..plain, long_vowels: list }).mark("NASIL") == "NA·ˈSIL"
+  expect Language(Description { ..plain, accented_vowels: list }).mark("NASIL") == "NA·ˈSIL"
+}
+
 test "the first or last heavy syllable may be anywhere" {
   expect stressed(with_rules([:first_heavy]), "katānatāka") == "ka-TĀ-na-tā-ka"
   expect stressed(with_rules([:last_heavy]), "katānatāka") == "ka-tā-na-TĀ-ka"
