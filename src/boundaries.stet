@@ -42,7 +42,7 @@ fn Boundaries.add(edit self, entry: Entry, alphabet: Alphabet, clusters: Cluster
     fail entry.error(:no_boundary)
   }
 
-  runs = pieces.map(piece => alphabet.read_spoken(piece, clusters))
+  runs = pieces.map(piece => alphabet.read_spoken(piece, none, clusters))
   if runs.any(run => run.any(sound => sound.kind == :unknown)) { fail entry.error(:unknown_letter) }
 
   beginning = pieces.flat_map(piece => letters.keys(piece))

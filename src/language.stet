@@ -60,7 +60,7 @@ pub fn Language.divide(self, written: Str) -> Word fails Undivided {
     invariant (found.size == 0) == @accounts_for(done)
     invariant found.size > 0 or every shape in word { @has_accent(shape) == shape.core.is_accented }
 
-    run = @alphabet.read_spoken(part.letters, @clusters)
+    run = @alphabet.read_spoken(part.letters, none, @clusters)
     shared = shapes.share_out(run, @clusters)
     spec done += [Reading { part, run, shapes: shared }]
     found.append(problems.find(run, shared, @clusters, part.at))

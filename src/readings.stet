@@ -16,7 +16,7 @@ spec fn Language.reads_as(self, written: [u8], readings: [Reading]) -> Bool {
 }
 
 spec fn Language.is_right(self, reading: Reading) -> Bool {
-  @alphabet.is_reading(reading.part.letters, reading.run, @clusters)
+  @alphabet.is_reading(reading.part.letters, none, reading.run, @clusters)
     and shapes.is_shared_out(reading.run, reading.shapes, @clusters)
 }
 

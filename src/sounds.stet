@@ -22,6 +22,13 @@ pub data Sound {
   letters: ProofOnly<List<Letter>>,
 }
 
+// The letters from `start` up to `end` make a vowel pair or else a letter group, listed or not.
+pub data FixedSound { start: Size, end: Size, is_pair: Bool } where start < end
+
+pub fn FixedSound.kind(self) -> Kind {
+  if @is_pair { :vowel_pair } else { :consonant }
+}
+
 pub spec fn letters_of(sounds: [Sound]) -> [Letter] { sounds.flat_map(sound => sound.letters) }
 pub spec fn bytes_of(sounds: [Sound]) -> [u8] { sounds.flat_map(sound => sound.text.bytes) }
 
@@ -58,12 +65,10 @@ spec fn Alphabet.kind_of(self, written: [Letter]) -> Kind {
   @kinds.get(written.map(letter => letter.key)) else :unknown
 }
 
-// Whether all that a sound says of itself is true of the letters that it was read from.
+// Whether all that a sound says of itself, apart from its kind, is true of its letters.
 pub spec fn Alphabet.describes(self, sound: Sound) -> Bool {
   sound.text.bytes == letters.bytes_of(sound.letters)
     and sound.key.bytes == sound.letters.map(letter => letter.key).join("")
-    and (sound.kind == @kind_of(sound.letters)
-      or (sound.kind == :syllabic and @kind_of(sound.letters) == :consonant))
     and sound.is_long == (any letter in sound.letters { @long.has(letter.key) })
     and sound.is_accented == (any letter in sound.letters { @is_accented(letter) })
     and not (sound.is_accented and sound.kind == :consonant)
@@ -84,6 +89,38 @@ spec fn Alphabet.takes_longest(self, written: [Letter], sizes: [Int]) -> Bool {
   }
 }
 
+// Whether `run` reads some letters by the description's lists alone.
+spec fn Alphabet.follows_lists(self, written: [Letter], run: [Sound]) -> Bool {
+  letters_of(run) == written
+    and @takes_longest(written, run.map(sound => sound.letters.size))
+    and every sound in run {
+      sound.kind == @kind_of(sound.letters)
+        or (sound.kind == :syllabic and @kind_of(sound.letters) == :consonant)
+    }
+}
+
+// Whether `run[at]` is the fixed sound, and the letters on each side of it are read on their own.
+spec fn Alphabet.is_fixed_at(
+  self,
+  written: [Letter],
+  fixed: FixedSound,
+  run: [Sound],
+  at: Int,
+) -> Bool {
+  0 <= at < run.size
+    and fixed.end <= written.size
+    and run[at].letters == written[fixed.start..fixed.end]
+    and run[at].kind == fixed.kind()
+    and @follows_lists(written[..fixed.start], run[..at])
+    and @follows_lists(written[fixed.end..], run[at + 1..])
+}
+
+// Whether the letters with these keys have room for a fixed sound, and it hides no accent there.
+pub spec fn Alphabet.can_fix(self, keys: [Text], fixed: FixedSound) -> Bool {
+  fixed.end <= keys.size
+    and (fixed.is_pair or every at in fixed.start..fixed.end { not @accented.has(keys[at]) })
+}
+
 // How many sounds come before the first vowel, if they may open a word, and otherwise 0.
 spec fn whole_opening(run: [Sound], clusters: Clusters) -> Int {
   vowel = run.find_where(sound => sound.kind is :vowel | :vowel_pair) else return 0
@@ -100,11 +137,21 @@ spec fn Alphabet.is_syllabic_at(self, run: [Sound], opening: Int, at: Int) -> Bo
 }
 
 // Whether `run` is the one right way to read some letters of a word.
-pub spec fn Alphabet.is_reading(self, written: [Letter], run: [Sound], clusters: Clusters) -> Bool {
+pub spec fn Alphabet.is_reading(
+  self,
+  written: [Letter],
+  fixed: FixedSound?,
+  run: [Sound],
+  clusters: Clusters,
+) -> Bool {
   letters_of(run) == written
     and bytes_of(run) == letters.bytes_of(written)
     and (every sound in run { @describes(sound) })
-    and @takes_longest(written, run.map(sound => sound.letters.size))
+    and (if fixed is some(sound) {
+      any at in 0..run.size { @is_fixed_at(written, sound, run, at) }
+    } else {
+      @follows_lists(written, run)
+    })
     and every at, sound in run {
       (sound.kind == :syllabic) == @is_syllabic_at(run, whole_opening(run, clusters), at)
     }
@@ -200,8 +247,7 @@ pub fn Alphabet.consonants(self) -> List<Text> {
 // Reads from the left, and each time takes the longest sound that fits.
 pub fn Alphabet.read(self, written: [Letter]) -> List<Sound> {
   claim bytes_of(result) == letters.bytes_of(written)
-  claim letters_of(result) == written and every sound in result { @describes(sound) }
-  claim @takes_longest(written, result.map(sound => sound.letters.size))
+  claim @follows_lists(written, result) and every sound in result { @describes(sound) }
   claim every sound in result { sound.kind != :syllabic }
 
   keys = letters.keys(written)
@@ -211,22 +257,40 @@ pub fn Alphabet.read(self, written: [Letter]) -> List<Sound> {
     invariant letters_of(sounds) == written[..start] and every sound in sounds { @describes(sound) }
     invariant sounds.map(sound => sound.letters.size).sum() == start
     invariant @takes_longest(written, sounds.map(sound => sound.letters.size))
-    invariant every sound in sounds { sound.kind != :syllabic }
+    invariant every sound in sounds {
+      sound.kind == @kind_of(sound.letters) and sound.kind != :syllabic
+    }
 
     end = start + @first_sound_size(keys[start..])
     prove @is_first_sound(written[start..], end - start)
-    sounds.push(@sound(written[start..end], keys[start..end]))
+    kind = @kinds.get(keys[start..end]) else :unknown
+    sounds.push(@sound(written[start..end], keys[start..end], kind))
     start = end
   }
 
   sounds
 }
 
-// Reads letters that are spoken, and so need cores, as a cluster in the description doesn't.
-pub fn Alphabet.read_spoken(self, written: [Letter], clusters: Clusters) -> List<Sound> {
-  claim @is_reading(written, result, clusters)
+// Each side is read on its own, so that no listed pair or group reaches into the fixed sound.
+fn Alphabet.read_around(self, written: [Letter], fixed: FixedSound) -> List<Sound> {
+  inside = written[fixed.start..fixed.end]
+  var sounds = @read(written[..fixed.start])
+  sounds.push(@sound(inside, letters.keys(inside), fixed.kind()))
+  sounds.append(@read(written[fixed.end..]))
+  sounds
+}
 
-  var sounds = @read(written)
+// Reads letters that are spoken, and so need cores, as a cluster in the description doesn't.
+pub fn Alphabet.read_spoken(
+  self,
+  written: [Letter],
+  fixed: FixedSound?,
+  clusters: Clusters,
+) -> List<Sound> {
+  proved require if fixed is some(sound) { @can_fix(written.map(letter => letter.key), sound) }
+  claim @is_reading(written, fixed, result, clusters)
+
+  var sounds = if fixed is some(sound) { @read_around(written, sound) } else { @read(written) }
 
   // A permitted opening stays whole, so the r of the Czech rty is no core if "rt" is listed.
   vowel = sounds.find_where(sound => sound.kind.is_core) else 0
@@ -270,14 +334,15 @@ fn Alphabet.first_sound_size(self, keys: [Text]) -> Size {
   1
 }
 
-fn Alphabet.sound(self, written: [Letter], keys: [Text]) -> Sound {
+fn Alphabet.sound(self, written: [Letter], keys: [Text], kind: Kind) -> Sound {
   proved require keys == written.map(letter => letter.key)
-  claim result.letters == written and @describes(result) and result.kind != :syllabic
+  proved require kind != :consonant or every key in keys { not @accented.has(key) }
+  claim result.letters == written and @describes(result) and result.kind == kind
 
   Sound {
     text: letters.spelled(written),
     key: keys.join(""),
-    kind: @kinds.get(keys) else :unknown,
+    kind,
     is_long: keys.any(key => @long.has(key)),
     is_accented: keys.any(key => @accented.has(key)),
     letters: proof_only(written),

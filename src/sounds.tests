@@ -23,6 +23,16 @@ test "a group's vowel isn't a core, and a letter that's only in a group is unkno
   expect kinds == [:consonant, :vowel, :unknown, :vowel_pair]
 }
 
+fn texts_with(fixed: FixedSound, word: Str) -> List<Text> {
+  Alphabet(sample).read_around(letters.of(word, :usual), fixed).map(sound => sound.text)
+}
+
+test "pairs and groups are read on each side of a fixed sound, and none reaches into it" {
+  expect texts_with(FixedSound { start: 2, end: 4, is_pair: true }, "cheuia") == ["ch", "eu", "ia"]
+  expect texts_with(FixedSound { start: 1, end: 3, is_pair: true }, "iaai") == ["i", "aa", "i"]
+  expect texts_with(FixedSound { start: 1, end: 3, is_pair: false }, "chsch") == ["c", "hs", "ch"]
+}
+
 test "a mistake is reported with its field and entry" {
   expect Alphabet(Description { ..sample, vowels: "a eiu" }) fails DescriptionError {
     field: "vowels",
