@@ -49,8 +49,9 @@ The calls that mark also take other marks, such as `Marks { boundary: '-', stres
 refuse a text that already has one of the marks, since it couldn't be told from theirs.
 
 ## Describing a language
-Each list is a text with spaces between its entries. Case doesn't matter, and nor does whether an
-accent is typed as part of its letter. Only `vowels`, `consonants` and `default_stress` are required.
+Each list is a text with spaces between its entries, and a comma or a semicolon in one is refused.
+Case doesn't matter, and nor does whether an accent is typed as part of its letter. Only `vowels`,
+`consonants` and `default_stress` are required.
 
 | Field | What it lists |
 |-|-|
@@ -64,12 +65,19 @@ accent is typed as part of its letter. Only `vowels`, `consonants` and `default_
 | `word_openings` | What may only open a word, or follow a fixed boundary, such as `ps`. |
 | `closings` | All that may close a syllable, single consonants included. If it's left out, anything may. |
 | `fixed_boundaries` | Beginnings of words with a bar at each boundary, such as `sub\|ray`. `sub\|ráy` needs its own entry. A bar can also be typed in a word. |
+| `fixed_sounds` | Beginnings of words with square brackets around two or more letters that make one sound there, such as `lin[gu]a` or `[eu]r`. |
 | `heavy_with` | What makes a syllable heavy: any of `:long_vowel`, `:vowel_pair` and `:closing`. All three, by default. |
 | `stress_rules` | `:if_heavy(place)`, `:if_word_ends_in(endings, place)`, `:first_heavy` and `:last_heavy`. The first that applies wins. |
 | `default_stress` | The place if no rule applies: `:from_start(n)` or `:from_end(n)`, counting from 1. |
 
 Letters are read from the left, taking the longest pair or group each time. Words are divided one
 by one, so vowels that are sung together across two words count as two syllables.
+
+A fixed sound is a vowel pair if its first letter is a vowel, and otherwise a letter group. It's
+weighed and accented as a listed one would be, and no other pair or group reaches into its brackets.
+A group that isn't also listed may open a syllable alone, and is in no cluster or closing. Only the
+longest entry that a word begins with applies. A fixed boundary wins if it's inside the brackets or
+just after a bracketed group, so `lingu|a` has three syllables.
 
 ## Limits
 - In a text, a bar between letters is always a fixed boundary, so a table's `uno|dos` is marked as

@@ -13,14 +13,15 @@ pub type Clusters {
   closings: List<Cluster>?,
 }
 
-pub fn Clusters.new(described: Description, alphabet: Alphabet) -> Clusters {
+// `fixed_groups` are the keys of the bracketed letter groups, which needn't be in the alphabet.
+pub fn Clusters.new(described: Description, alphabet: Alphabet, fixed_groups: [Text]) -> Clusters {
   var openings = read_clusters("opening_clusters", described.opening_clusters, alphabet)
   closing_only = entries("closing_only", described.closing_only).map(entry => {
     [consonant] = read_cluster(entry, alphabet) else fail entry.error(:not_one_consonant)
     consonant
   })
 
-  for consonant in alphabet.consonants() {
+  for consonant in alphabet.consonants() + fixed_groups {
     if not closing_only.has(consonant) { openings.push([consonant]) }
   }
 

@@ -10,7 +10,7 @@ const sample = Description {
   default_stress: :from_start(1),
 }
 
-fn clusters_of(described: Description) -> Clusters { Clusters(described, Alphabet(described)) }
+fn clusters_of(described: Description) -> Clusters { Clusters(described, Alphabet(described), []) }
 fn run_of(text: Str) -> List<Sound> { Alphabet(sample).read(letters.of(text, :usual)) }
 fn longest(text: Str) -> Size { clusters_of(sample).longest_opening(run_of(text)) }
 

@@ -47,6 +47,11 @@ pub data Description {
   // The beginnings of words, with a bar at each boundary that's fixed, such as "sub|ray des|h".
   fixed_boundaries: Text = "",
 
+  // The beginnings of words, with square brackets around letters that make one sound there, such as
+  // "lin[gu]a [eu]r". It's a vowel pair if its first letter is a vowel, and otherwise a letter
+  // group.
+  fixed_sounds: Text = "",
+
   // A syllable is heavy if it has any of these.
   heavy_with: List<Weight> = [:long_vowel, :vowel_pair, :closing],
 
@@ -88,6 +93,8 @@ pub table Mistake     | message: Str {
   hides_accent        | "has an accented vowel, whose stress a consonant couldn't take"
   no_boundary         | "needs a bar, with a letter before each one"
   two_ways            | "divides the same letters as an earlier entry, but differently"
+  no_sound            | "needs exactly one pair of brackets, around two or more letters"
+  two_sounds          | "brackets the same letters as an earlier entry, but differently"
 }
 
 DescriptionError is Shown {

@@ -6,22 +6,31 @@ part readings
 import ./boundaries { Boundaries, Part, without_bars }
 import ./clusters { Clusters }
 import ./description { Description, DescriptionError, bar }
+import ./fixed_sounds { FixedSounds }
 import ./marks { MarkInText, Marks }
 import ./passages { Piece, Report }
 import ./problems { Problem, Undivided }
 import ./shapes { Shape, sounds_of }
-import ./sounds { Alphabet, Sound }
+import ./sounds { Alphabet, FixedSound, Sound }
 import ./stress { Stress }
 import ./words { Word }
 
 // A description that has been checked. Make it once, and use it for any number of words.
-pub type Language { alphabet: Alphabet, clusters: Clusters, boundaries: Boundaries, stress: Stress }
+pub type Language {
+  alphabet: Alphabet,
+  fixed_sounds: FixedSounds,
+  clusters: Clusters,
+  boundaries: Boundaries,
+  stress: Stress,
+}
 
 pub fn Language.new(described: Description) -> Language fails DescriptionError {
   alphabet = Alphabet(described)
-  clusters = Clusters(described, alphabet)
+  fixed_sounds = FixedSounds(described, alphabet)
+  clusters = Clusters(described, alphabet, fixed_sounds.groups())
   Language {
     alphabet,
+    fixed_sounds,
     clusters,
     boundaries: Boundaries(described, alphabet, clusters),
     stress: Stress(described, alphabet),
@@ -51,7 +60,8 @@ pub fn Language.divide(self, written: Str) -> Word fails Undivided {
   claim if succeeds { keeps_each_bar(written, result) }
 
   parts = @boundaries.parts(written, @alphabet.casing)
-  var word = List<Shape>(), found = List<Problem>()
+  fixed_in_word = @fixed_sounds.find(parts)
+  var word = List<Shape>(), found = List<Problem>(), before: Size = 0
   spec var done = List<Reading>()
   for at, part in parts {
     invariant found.size > 0 or sounds.bytes_of(sounds_of(word)) == boundaries.bytes_of(parts[..at])
@@ -60,9 +70,11 @@ pub fn Language.divide(self, written: Str) -> Word fails Undivided {
     invariant (found.size == 0) == @accounts_for(done)
     invariant found.size > 0 or every shape in word { @has_accent(shape) == shape.core.is_accented }
 
-    run = @alphabet.read_spoken(part.letters, none, @clusters)
+    fixed = fixed_in_word?.in_part(before, part.letters.size)
+    before += part.letters.size
+    run = @alphabet.read_spoken(part.letters, fixed, @clusters)
     shared = shapes.share_out(run, @clusters)
-    spec done += [Reading { part, run, shapes: shared }]
+    spec done += [Reading { part, fixed, run, shapes: shared }]
     found.append(problems.find(run, shared, @clusters, part.at))
     proof if found.size == 0 { accents_are_in_cores(self, done[at]) }
     word.append(shared)

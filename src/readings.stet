@@ -3,7 +3,7 @@
 part of language
 
 // What each step made of one part of a word.
-spec data Reading { part: Part, run: List<Sound>, shapes: List<Shape> }
+spec data Reading { part: Part, fixed: FixedSound?, run: List<Sound>, shapes: List<Shape> }
 
 spec fn parts_of(readings: [Reading]) -> [Part] { readings.map(reading => reading.part) }
 spec fn shapes_of(readings: [Reading]) -> [Shape] { readings.flat_map(reading => reading.shapes) }
@@ -16,7 +16,7 @@ spec fn Language.reads_as(self, written: [u8], readings: [Reading]) -> Bool {
 }
 
 spec fn Language.is_right(self, reading: Reading) -> Bool {
-  @alphabet.is_reading(reading.part.letters, none, reading.run, @clusters)
+  @alphabet.is_reading(reading.part.letters, reading.fixed, reading.run, @clusters)
     and shapes.is_shared_out(reading.run, reading.shapes, @clusters)
 }
 

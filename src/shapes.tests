@@ -13,7 +13,7 @@ fn shared_out(word: Str) -> Text {
   }
 
   alphabet = Alphabet(described)
-  share_out(alphabet.read(letters.of(word, :usual)), Clusters(described, alphabet))
+  share_out(alphabet.read(letters.of(word, :usual)), Clusters(described, alphabet, []))
     .map(shape => "{spelled(shape.opening)}({shape.core.text}){spelled(shape.closing)}")
     .join(" ")
 }

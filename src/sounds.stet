@@ -29,6 +29,17 @@ pub fn FixedSound.kind(self) -> Kind {
   if @is_pair { :vowel_pair } else { :consonant }
 }
 
+// Whether a boundary after `count` letters wins over the sound.
+pub fn FixedSound.gives_way_to(self, count: Int) -> Bool {
+  @start < count < @end or (count == @end and not @is_pair)
+}
+
+// Where the sound is in a part of `size` letters that has `before` others before it, if it's there.
+pub fn FixedSound.in_part(self, before: Size, size: Size) -> FixedSound? {
+  if @start < before or @end > before + size { return none }
+  FixedSound { ..self, start: @start - before, end: @end - before }
+}
+
 pub spec fn letters_of(sounds: [Sound]) -> [Letter] { sounds.flat_map(sound => sound.letters) }
 pub spec fn bytes_of(sounds: [Sound]) -> [u8] { sounds.flat_map(sound => sound.text.bytes) }
 
@@ -208,7 +219,7 @@ fn Alphabet.add_pair(edit self, entry: Entry) {
   keys = keys_of(entry, @casing)
   if keys.size < 2 { fail entry.error(:only_one_letter) }
   if not keys.all(key => @kinds.has([key])) { fail entry.error(:unknown_letter) }
-  if not keys.any(key => @kinds.get([key]) == :vowel) { fail entry.error(:no_vowel) }
+  if not keys.any(key => @is_vowel(key)) { fail entry.error(:no_vowel) }
   @add(entry, keys, :vowel_pair)
 }
 
@@ -216,7 +227,7 @@ fn Alphabet.add_pair(edit self, entry: Entry) {
 fn Alphabet.add_group(edit self, entry: Entry) {
   keys = keys_of(entry, @casing)
   if keys.size < 2 { fail entry.error(:only_one_letter) }
-  if keys.any(key => @accented.has(key)) { fail entry.error(:hides_accent) }
+  if @has_accent(keys) { fail entry.error(:hides_accent) }
   @add(entry, keys, :consonant)
 }
 
@@ -232,6 +243,10 @@ fn Alphabet.add(edit self, entry: Entry, keys: [Text], kind: Kind) {
   if @kinds.get_or_insert(keys, kind) != kind { fail entry.error(:vowel_and_consonant) }
   @letters.extend(keys)
 }
+
+pub fn Alphabet.has_letter(self, key: Text) -> Bool { @letters.has(key) }
+pub fn Alphabet.is_vowel(self, key: Text) -> Bool { @kinds.get([key]) == :vowel }
+pub fn Alphabet.has_accent(self, keys: [Text]) -> Bool { keys.any(key => @accented.has(key)) }
 
 // Whether the description has this sign, either as it is or without its accents.
 pub fn Alphabet.uses_sign(self, sign: Str) -> Bool {
@@ -344,7 +359,7 @@ fn Alphabet.sound(self, written: [Letter], keys: [Text], kind: Kind) -> Sound {
     key: keys.join(""),
     kind,
     is_long: keys.any(key => @long.has(key)),
-    is_accented: keys.any(key => @accented.has(key)),
+    is_accented: @has_accent(keys),
     letters: proof_only(written),
   }
 }

@@ -65,6 +65,7 @@ fn with_each_list(described: Description, list: Text) -> List<(Text, Description
     ("word_openings", Description { ..described, word_openings: list }),
     ("closings", Description { ..described, closings: list }),
     ("fixed_boundaries", Description { ..described, fixed_boundaries: list }),
+    ("fixed_sounds", Description { ..described, fixed_sounds: list }),
     (
       "stress_rules",
       Description { ..described, stress_rules: [:if_word_ends_in(list, :from_end(1))] },
