@@ -48,6 +48,20 @@ test "made-up Spanish and Latin words agree with the model" {
   expect_words_to_agree(each(samples.spanish, samples.latin), each(0..25))
 }
 
+test "words agree with the model in a language with fixed sounds" (made: Made, seed: Int) {
+  var rng = random.new(seed)
+  expect_words_to_agree(made_up.with_fixed_sounds(edit rng, made.described()), seed)
+}
+
+test "Spanish and Latin words agree with the model, with made-up fixed sounds" {
+  seed = each(0..25)
+  var rng = random.new(seed)
+  expect_words_to_agree(
+    made_up.with_fixed_sounds(edit rng, each(samples.spanish, samples.latin)),
+    seed,
+  )
+}
+
 test "every word of up to five letters agrees with the model" {
   made = Made {
     pairs: [(:a, :i), (:i, :accented)],

@@ -35,6 +35,47 @@ test "typing a boundary that a word already has changes nothing" (made: Made, se
   }
 }
 
+test "bracketed letters stay together in a core, or else out of every core" (
+  made: Made,
+  seed: Int,
+) {
+  var rng = random.new(seed)
+  plain = Made { ..made, beginnings: [] }.described()
+  for entry in made_up.with_fixed_sounds(edit rng, plain).fixed_sounds.words() {
+    [before, inside, after] =
+      entry.split_in(ascii_set("[]")).list() else panic("it has two brackets")
+    language = Language(Description { ..plain, fixed_sounds: entry })
+    word = language.divide("{before}{inside}{after}a") catch _ { continue }
+    is_pair = Vowel.all.any(vowel => inside.starts_with(vowel.text))
+    var start = 0
+    for syllable in word.syllables {
+      for at, piece in [syllable.opening, syllable.core, syllable.closing] {
+        if start <= before.size < start + piece.size {
+          expect piece[before.size - start..].starts_with(inside)
+          expect if at == 1 { is_pair and piece == inside } else { not is_pair }
+        }
+
+        start += piece.size
+      }
+    }
+  }
+}
+
+test "fixed sounds change no word that doesn't begin with an entry" (made: Made, seed: Int) {
+  var rng = random.new(seed)
+  described = made_up.with_fixed_sounds(edit rng, made.described())
+  beginnings = made_up.without_brackets(described.fixed_sounds)
+  (fixed, plain) = (Language(described), Language(made.described()))
+  for _ in 0..40 {
+    word = made_up.word(edit rng, made.described()) + made_up.word(edit rng, described)
+    if beginnings.words().any(beginning => word.replace("|", "").starts_with(beginning)) {
+      continue
+    }
+
+    expect fixed.mark_and_report(word) == plain.mark_and_report(word)
+  }
+}
+
 test "any small letter that's described is known by its capital" {
   ranges = unicode.category_ranges("Ll") else panic("Unicode has small letters")
   var unknown = List<Char>()

@@ -127,6 +127,11 @@ pub fn word(edit rng: Rng, described: Description) -> Text {
   if rng.chance(0.1) { plain.add("|") }
   if rng.chance(0.3) {
     plain.add(one_of(edit rng, described.fixed_boundaries).replace("|", ""))
+  } else if rng.chance(0.5) {
+    for letter in without_brackets(one_of(edit rng, described.fixed_sounds)).chars {
+      plain.push_char(letter)
+      if rng.chance(0.1) { plain.add("|") }
+    }
   }
 
   if rng.chance(0.2) { plain.add(one_of(edit rng, described.word_openings)) }
@@ -148,6 +153,30 @@ pub fn word(edit rng: Rng, described: Description) -> Text {
   }
 
   plain
+}
+
+pub fn without_brackets(entry: Str) -> Text { entry.replace("[", "").replace("]", "") }
+
+// Brackets letters in the beginnings of some made-up words, so that they often overlap a listed
+// pair or group, a fixed boundary or each other.
+pub fn with_fixed_sounds(edit rng: Rng, described: Description) -> Description {
+  vowels = "{described.vowels} {described.long_vowels} {described.accented_vowels}"
+  var by_letters = Map<List<Text>, Text>()
+  for _ in 0..8 {
+    var letters =
+      word(edit rng, described).char_list().filter(c => c is not '|' | 'ж').map(c => "{c}")
+    letters.truncate(rng.between(2, 7))
+    if letters.size < 2 { continue }
+
+    start = rng.between(0, letters.size - 2)
+    end = rng.between(start + 2, letters.size)
+    has_accent = letters[start..end].any(letter => described.accented_vowels.contains(letter))
+    if has_accent and not vowels.contains(letters[start]) { continue }
+    by_letters[letters] =
+      "{letters[..start].join("")}[{letters[start..end].join("")}]{letters[end..].join("")}"
+  }
+
+  Description { ..described, fixed_sounds: by_letters.values().join(" ") }
 }
 
 // Words, with any separators and joiners around them.
@@ -199,6 +228,7 @@ pub fn retyped(described: Description) -> Description {
     word_openings: shouted(described.word_openings),
     closings: described.closings.map(list => shouted(list)),
     fixed_boundaries: shouted(described.fixed_boundaries),
+    fixed_sounds: shouted(described.fixed_sounds),
     stress_rules: described.stress_rules.map(rule => match rule {
       :if_word_ends_in(endings, place) => StressRule.if_word_ends_in(shouted(endings), place)
       else => rule

@@ -9,7 +9,7 @@ pub data Typed { plain: Char, text: Text, at: Size }
 pub fn text_of(letters: [Typed]) -> Text { letters.map(letter => letter.text).join("") }
 fn plain_of(letters: [Typed]) -> Text { letters.map(letter => "{letter.plain}").join("") }
 
-data Sound { letters: List<Typed>, is_core: Bool }
+data Sound { letters: List<Typed>, is_core: Bool, is_fixed: Bool = false }
 data Shape { opening: List<Sound>, core: Sound, closing: List<Sound> }
 
 fn letters_of(run: [Sound]) -> List<Typed> { run.flat_map(sound => sound.letters) }
@@ -54,7 +54,7 @@ fn parts(described: Description, word: [Typed]) -> List<List<Typed>> {
   entry = fitting.last() else []
   in_core = entry
     .split_where(letter => letter.plain == '|')
-    .flat_map(piece => sounds(described, piece))
+    .flat_map(piece => sounds(described, piece, []))
     .flat_map(sound => sound.letters.map(_ => sound.is_core))
 
   fixed = take_out_bars(entry).1
@@ -71,12 +71,45 @@ fn parts(described: Description, word: [Typed]) -> List<List<Typed>> {
   found
 }
 
-fn sounds(described: Description, part: [Typed]) -> List<Sound> {
-  runs = "{described.vowel_pairs} {described.letter_groups}"
-  longest = runs.words().map(entry => entry.char_count()).max() else 1
+// The letters that the longest fitting entry brackets. There are none if one of the `boundaries` is
+// inside the brackets, or between a bracketed group and the next letter.
+fn bracketed(described: Description, letters: [Typed], boundaries: [Int]) -> List<Typed> {
+  fitting = described.fixed_sounds.words()
+    .filter(entry => plain_of(letters).starts_with(entry.replace("[", "").replace("]", "")))
+    .map(entry => entry.char_list())
+
+  entry = fitting.max_by(signs => signs.size) else return []
+  start = entry.find('[') else panic("an entry has brackets")
+  end = (entry.find(']') else panic("an entry has brackets")) - 1
+  is_group = not is_vowel(described, [letters[start]])
+  if boundaries.any(at => start < at < end or (is_group and at == end and end < letters.size)) {
+    return []
+  }
+
+  letters[start..end]
+}
+
+// The sounds of each part of a word.
+fn runs(described: Description, word: [Typed]) -> List<List<Sound>> {
+  all = parts(described, word)
+  boundaries = List.filled_by(all.size, count => all[..count].sum(part => part.size))
+  fixed = bracketed(described, take_out_bars(word).0, boundaries)
+  all.map(part => sounds(described, part, fixed))
+}
+
+// `fixed` are the letters of the word that are bracketed, which may be in another part.
+fn sounds(described: Description, part: [Typed], fixed: [Typed]) -> List<Sound> {
+  listed = "{described.vowel_pairs} {described.letter_groups}"
+  longest = listed.words().map(entry => entry.char_count()).max() else 1
   var run = List<Sound>(), rest = part
   while not rest.is_empty() {
-    var size = min(longest, rest.size)
+    if fixed.has(rest[0]) {
+      run.push(Sound { letters: fixed, is_core: is_vowel(described, fixed[..1]), is_fixed: true })
+      rest = rest[fixed.size..]
+      continue
+    }
+
+    var size = min(longest, rest.find_where(letter => fixed.has(letter)) else rest.size)
     while size > 1 and not is_known(described, rest[..size]) { size -= 1 }
     run.push(Sound { letters: rest[..size], is_core: is_vowel(described, rest[..size]) })
     rest = rest[size..]
@@ -94,19 +127,25 @@ fn sounds(described: Description, part: [Typed]) -> List<Sound> {
   run
 }
 
+// A bracketed group is only in a list if it's a listed group too.
+fn lists_cluster(described: Description, list: Str, run: [Sound]) -> Bool {
+  lists(list, letters_of(run))
+    and run.all(sound => not sound.is_fixed or lists(described.letter_groups, sound.letters))
+}
+
 fn may_open(described: Description, run: [Sound]) -> Bool {
   run.is_empty()
-    or lists(described.opening_clusters, letters_of(run))
-    or (run.size == 1 and not lists(described.closing_only, letters_of(run)))
+    or lists_cluster(described, described.opening_clusters, run)
+    or (run.size == 1 and not lists_cluster(described, described.closing_only, run))
 }
 
 fn may_open_word(described: Description, run: [Sound]) -> Bool {
-  may_open(described, run) or lists(described.word_openings, letters_of(run))
+  may_open(described, run) or lists_cluster(described, described.word_openings, run)
 }
 
 fn may_close(described: Description, run: [Sound]) -> Bool {
   closings = described.closings else return true
-  run.is_empty() or lists(closings, letters_of(run))
+  run.is_empty() or lists_cluster(described, closings, run)
 }
 
 // A later syllable starts at the first place, after the core before it, from which it may open.
@@ -133,7 +172,7 @@ fn problem(run: [Sound], reason: Reason) -> Problem {
 }
 
 fn problems_in_part(described: Description, run: [Sound]) -> List<Problem> {
-  unknown = run.filter(sound => not is_known(described, sound.letters))
+  unknown = run.filter(sound => not sound.is_fixed and not is_known(described, sound.letters))
   if not unknown.is_empty() {
     return unknown.map(sound => problem([sound], :unknown_letter))
   }
@@ -158,12 +197,12 @@ fn problems_in_part(described: Description, run: [Sound]) -> List<Problem> {
 }
 
 pub fn problems(described: Description, word: [Typed]) -> List<Problem> {
-  all = parts(described, word)
+  all = runs(described, word)
   if all.is_empty() {
     return [Problem { cluster: text_of(word), at: 0, reason: :no_core }]
   }
 
-  all.flat_map(part => problems_in_part(described, sounds(described, part)))
+  all.flat_map(run => problems_in_part(described, run))
 }
 
 fn Sound.has_one_of(self, list: Str) -> Bool { @letters.any(letter => lists(list, [letter])) }
@@ -207,16 +246,14 @@ fn stressed_by_rules(described: Description, word: [Typed], heavy: [Bool]) -> In
 
 // Divides a word that has no problems.
 pub fn divide(described: Description, word: [Typed]) -> List<Syllable> {
-  var found = parts(described, word)
-    .flat_map(part => shapes(described, sounds(described, part)))
-    .map(shape => Syllable {
-      opening: text_of(letters_of(shape.opening)),
-      core: text_of(shape.core.letters),
-      closing: text_of(letters_of(shape.closing)),
-      is_heavy: is_heavy(described, shape),
-      is_accented: shape.core.has_one_of(described.accented_vowels),
-      is_stressed: shape.core.has_one_of(described.accented_vowels),
-    })
+  var found = runs(described, word).flat_map(run => shapes(described, run)).map(shape => Syllable {
+    opening: text_of(letters_of(shape.opening)),
+    core: text_of(shape.core.letters),
+    closing: text_of(letters_of(shape.closing)),
+    is_heavy: is_heavy(described, shape),
+    is_accented: shape.core.has_one_of(described.accented_vowels),
+    is_stressed: shape.core.has_one_of(described.accented_vowels),
+  })
 
   if not word.any(letter => lists(described.accented_vowels, [letter])) {
     at = stressed_by_rules(described, word, found.map(syllable => syllable.is_heavy))
