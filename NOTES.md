@@ -33,6 +33,8 @@ None.
 - Of the description's fixed boundaries, only the longest entry that a word begins with applies,
   whatever bars are typed. A bar inside those letters moves one of its boundaries if there's no core
   between the two. So with `sub|ray`, `su|brayar` is su·bra·yar, and `subra|yar` is sub·ra·yar.
+  A fixed sound among the entry's letters counts in finding those cores, unless a bar or one of the
+  entry's boundaries would win over it.
 - A bar at either end of a word fixes nothing, and two in a row count as one. In a text, a bar that
   isn't between letters is kept, as punctuation.
 - A fixed boundary wins over a fixed sound if it's inside the brackets or just after a bracketed

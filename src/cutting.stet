@@ -25,7 +25,7 @@ proof fn splitting_drops_the_bars(written: [u8]) {
   splitting_drops_the_bars(written[at + 1..])
 }
 
-spec fn letters_of(parts: [Part]) -> [Letter] { parts.flat_map(part => part.letters) }
+pub spec fn letters_of(parts: [Part]) -> [Letter] { parts.flat_map(part => part.letters) }
 spec fn spellings(parts: [Part]) -> [[u8]] { parts.map(part => letters.bytes_of(part.letters)) }
 spec fn between_bars(written: [u8]) -> [[u8]] { written.parts(bar).filter(piece => piece.size > 0) }
 

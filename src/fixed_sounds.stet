@@ -1,6 +1,6 @@
 // Finds the letters of a word that the user has bracketed as one sound.
 
-import ./boundaries { Part }
+import ./boundaries { Part, letters_of }
 import ./description { Description, Entry, entries }
 import ./letters
 import ./sounds { Alphabet, FixedSound }
@@ -45,8 +45,35 @@ pub fn FixedSounds.groups(self) -> List<Text> {
   groups.keys()
 }
 
+// The sounds that may be fixed among these letters, in some word that begins with them.
+pub fn FixedSounds.possible_in(self, beginning: [Text]) -> List<FixedSound> {
+  @sounds.filter_map((keys, sound) => {
+    shared = min(keys.size, beginning.size)
+    if sound.end <= shared and keys[..shared] == beginning[..shared] { sound } else { none }
+  })
+}
+
+// The sound of the longest entry that these keys begin with.
+spec fn FixedSounds.sound_for(self, keys: [Text]) -> FixedSound? {
+  if keys.size == 0 { return none }
+  @sounds.get(keys) else @sound_for(keys[..keys.size - 1])
+}
+
+// A word's fixed sound. It has none if a part starts inside the brackets, or just after a group.
+pub spec fn FixedSounds.sound_in(self, parts: [Part]) -> FixedSound? {
+  sound = try @sound_for(letters_of(parts).map(letter => letter.key))
+  is_overridden = any at in 0..parts.size {
+    before = letters_of(parts[..at]).size
+    sound.start < before < sound.end or (before == sound.end and not sound.is_pair)
+  }
+
+  if is_overridden { none } else { sound }
+}
+
 // The sound of the longest entry that a word begins with, unless a fixed boundary wins over it.
 pub fn FixedSounds.find(self, parts: [Part]) -> FixedSound? {
+  claim result == @sound_in(parts)
+
   if @sounds.is_empty() { return none }
 
   sound = try @longest_entry(parts.flat_map(part => letters.keys(part.letters)))

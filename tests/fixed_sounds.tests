@@ -96,6 +96,17 @@ test "a word has both its fixed sound and its described boundaries" {
   expect marked("sublin[gu] [eu]", "sublingua eubra", described) == "sub·ˈlin·gua ˈeub·ra"
 }
 
+test "a fixed sound decides whether there's a core between a bar and a described boundary" {
+  described = Description { ..latin, fixed_boundaries: "acqut|a a|gura" }
+
+  // The u of qu has become a core, so the described boundary stays.
+  expect marked("a[cq]", "acquta a|cquta", described) == "a·ˈcqut·a a·ˈcqut·a"
+
+  // This u is no longer a core, so the bar moves it, unless another bar wins over the sound.
+  expect marked("a[gu]", "agur|a", described) == "ˈagur·a"
+  expect marked("a[gu]", "agu|ra", described) == "ˈa·gu·ra"
+}
+
 test "brackets in a text are punctuation" {
   expect marked("lin[gu]a", "[lingua] lin[gu]a") == "[ˈlin·gua] ˈlin[ˈgu]ˈa"
 }

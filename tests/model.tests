@@ -51,20 +51,25 @@ fn parts(described: Description, word: [Typed]) -> List<List<Typed>> {
     .map(entry => entry.char_list().map(c => Typed { plain: c, text: "", at: 0 }))
     .sorted_by(entry => entry.count(letter => letter.plain != '|'))
 
-  entry = fitting.last() else []
-  in_core = entry
-    .split_where(letter => letter.plain == '|')
-    .flat_map(piece => sounds(described, piece, []))
+  (entry, fixed) = take_out_bars(fitting.last() else [])
+  beginning = letters[..entry.size]
+  var one_sound = bracketed(described, letters, typed + fixed)
+  if not one_sound.all(letter => beginning.has(letter)) { one_sound = [] }
+  in_core = cut_at(beginning, fixed)
+    .flat_map(piece => sounds(described, piece, one_sound))
     .flat_map(sound => sound.letters.map(_ => sound.is_core))
 
-  fixed = take_out_bars(entry).1
   kept = fixed.filter(cut => not typed.any(other => {
     0 < other < in_core.size and not in_core[min(cut, other)..max(cut, other)].has(true)
   }))
 
+  cut_at(letters, typed + kept)
+}
+
+fn cut_at(letters: [Typed], boundaries: [Int]) -> List<List<Typed>> {
   var found = List<List<Typed>>()
   for at, letter in letters {
-    if at == 0 or typed.has(at) or kept.has(at) { found.push([]) }
+    if at == 0 or boundaries.has(at) { found.push([]) }
     found[found.size - 1].push(letter)
   }
 
