@@ -64,3 +64,16 @@ test "Latin stress follows the weight of the last syllable but one" {
 test "a Latin prefix doesn't make a letter group with the h after it" {
   expect_marked(latin, "ˈper·hi·bet per·hor·ˈrēs·cō ˈpost·hāc post·ˈha·be·ō")
 }
+
+test "Latin gu, su, ui and eu are one sound in some common words" {
+  expect_marked(
+    latin,
+    "ˈlin·gua ˈlin·guae lin·ˈguā·rum ˈSAN·GUI·NE ˈan·guis ˈpin·guis un·ˈguen·tum",
+  )
+  expect_marked(latin, "ˈsuā·vis per·ˈsuā·de·ō ˈcui ˈhuic ˈseu ˈheu Eu·ˈrō·pa")
+}
+
+test "the same Latin letters are two sounds in other words" {
+  expect_marked(latin, "ˈlin·gu·la ˈan·gu·lus ˈpin·gunt su·ˈā·rum ˈdo·cu·it ˈde·us ˈe·um")
+  expect_marked(latin, "ˈun·gu·la an·ˈgus·tus ˈar·gu·it ˈsu·ā ˈsu·ās ˈfu·it ˈe·unt")
+}
