@@ -77,3 +77,29 @@ test "the same Latin letters are two sounds in other words" {
   expect_marked(latin, "ˈlin·gu·la ˈan·gu·lus ˈpin·gunt su·ˈā·rum ˈdo·cu·it ˈde·us ˈe·um")
   expect_marked(latin, "ˈun·gu·la an·ˈgus·tus ˈar·gu·it ˈsu·ā ˈsu·ās ˈfu·it ˈe·unt")
 }
+
+test "those Latin words keep their one sound in each inflected form" {
+  first = "a ae am ā ārum ās īs"
+  third = "is em ī e ēs īs ium ibus"
+  adjective = "{third} ia ior ius iōris issimus"
+  language = Language(latin)
+
+  // Each stem has this many syllables, and its ending adds as many as it has alone.
+  for (stem, count, endings) in [
+    ("lingu", 1, first),
+    ("sangu", 1, "is īs en inis inī inem ine inēs inum inibus"),
+    ("angu", 1, third),
+    ("pingu", 1, adjective[..]),
+    ("ungu", 1, "entum entī entō enta entōrum entīs"),
+    ("suāv", 1, adjective[..]),
+    ("persu", 1, "ādeō ādēs ādēre ādēbam āsī āsit āserat āsum āsūrus"),
+    ("cui", 1, "que dam quam libet"),
+    ("huic", 1, "ine"),
+    ("Eurōp", 2, "{first} ē ēn ēs"[..]),
+  ] {
+    for ending in endings.words() {
+      word = language.divide(stem + ending)
+      expect word.syllables.size == count + language.divide(ending).syllables.size
+    }
+  }
+}
