@@ -32,7 +32,7 @@ fn main() {
 ```
 
 `import local/syllables/samples` has fuller descriptions, `samples.spanish` and `samples.latin`.
-They misdivide some words whose spelling doesn't show their sound, such as *construía* and *lingua*.
+They misdivide some words whose spelling doesn't show their sound, as [Limits](#limits) says.
 demo/main.stet is a longer program to start from.
 
 | Call | What it does |
@@ -88,6 +88,22 @@ just after a bracketed group, so `lingu|a` has three syllables.
   is reported.
 - The Spanish sample needs a bar in *construía*, as `constru|ía`. Without one it gives cons·ˈtruí·a,
   and no report.
+- The Latin sample only knows that gu, su, ui or eu is one sound in *anguis*, *lingua*, *pinguis*,
+  *sanguis*, *unguentum*, *persuādeō*, *suāvis*, *cui*, *huic*, *Eurōpa*, *heu* and *seu*, in their
+  inflected forms, and in words that begin the same way. Elsewhere it reads two sounds, with no
+  report, so *languor* is ˈlan·gu·or. To add a word, add its beginning, with enough letters to tell
+  it from other words. A long vowel needs its own entry:
+
+```stet
+import local/syllables { Description, Language }
+import local/syllables/samples { latin }
+
+fn main() {
+  fixed_sounds = "{latin.fixed_sounds} lan[gu]o lan[gu]ō"
+  language = Language(Description { ..latin, fixed_sounds })
+  Console.print(language.mark("languor languōris"))  // ˈlan·guor lan·ˈguō·ris
+}
+```
 
 ## What's proved and what's tested
 The proofs hold for any `Language`. They start from what it holds once your description has been

@@ -25,8 +25,8 @@ pub const spanish: Description = Description {
   default_stress: :from_end(1),
 }
 
-// For text that has its macrons, and writes j and v for the consonants. It reads every other u as
-// a vowel, apart from the one in qu, so it gives lingua three syllables.
+// For text that has its macrons, and writes j and v for the consonants. Spelling doesn't show where
+// gu, su, ui or eu is one sound, so it only knows that of the common words in `fixed_sounds`.
 pub const latin: Description = Description {
   vowels: "a e i o u y ë",
   long_vowels: "ā ē ī ō ū ȳ",
@@ -37,6 +37,11 @@ pub const latin: Description = Description {
   closing_only: "x z",
   word_openings: "gn mn ps pt sc sch scr sm sp sph spl spr squ st str x z",
   fixed_boundaries: "ab|l ab|r ob|l ob|r per|h post|h sub|l sub|r",
+  fixed_sounds: """
+    an[gu]e an[gu]ē an[gu]i an[gu]ī lin[gu]a lin[gu]ā lin[gu]ī
+    pin[gu]e pin[gu]ē pin[gu]i pin[gu]ī san[gu]e san[gu]i san[gu]ī un[gu]ent
+    per[su]ā [su]āv c[ui] h[ui] [eu]r h[eu] s[eu]
+    """,
   stress_rules: [:if_heavy(:from_end(2))],
   default_stress: :from_end(3),
 }

@@ -103,3 +103,9 @@ test "those Latin words keep their one sound in each inflected form" {
     }
   }
 }
+
+test "a word can be added to the Latin sample, as README.md shows" {
+  fixed_sounds = "{latin.fixed_sounds} lan[gu]o lan[gu]ō"
+  expect_marked(latin, "ˈlan·gu·or")
+  expect_marked(Description { ..latin, fixed_sounds }, "ˈlan·guor lan·ˈguō·ris ˈlin·gua")
+}
