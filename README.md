@@ -115,9 +115,13 @@ Proved of what `divide` returns:
   least one problem.
 - Every typed bar is kept as a boundary. So is each boundary of the longest described beginning that
   fits, unless a bar that's typed inside that beginning overrides it.
-- Between fixed boundaries, letters are read from the left as the longest pair or group, and a
-  syllabic consonant is a core just when no other core is next to it. The exception is when all the
-  consonants before the first vowel make a permitted opening, and then none of them is.
+- The bracketed letters of the longest entry of `fixed_sounds` that fits are one sound, unless a
+  fixed boundary is inside them or just after a bracketed group. Then the word has no fixed sound.
+- Between fixed boundaries, and on each side of a fixed sound, letters are read from the left as the
+  longest pair or group.
+- A syllabic consonant is a core just when no other core is next to it in its part of the word. The
+  exception is when all the consonants before the part's first vowel make a permitted opening, and
+  then none of them is.
 - Every syllable has exactly one core.
 - Between two cores with no fixed boundary, the later syllable takes the longest permitted opening.
 - If a word has accented letters, just the syllables that have one are stressed, wherever it is in
@@ -139,7 +143,9 @@ Proved of marks and of running text:
 
 Only tested, by examples and mostly against a plain model too, on made-up languages, words and
 running text (tests/agreement.tests):
-- Reading a description, and finding its mistakes.
+- Reading a description, and finding its mistakes. That includes whether a fixed sound is a pair or
+  a group, and that an unlisted group may open a syllable alone and is in no cluster or closing.
+- The two samples.
 - That a typed bar overrides a described boundary just when there's no core between them.
 - Splitting a word into letters, and that case and separately typed accents make no difference.
 - That a word in a text does end at a space, a digit or punctuation, and that it keeps a stray

@@ -39,6 +39,8 @@ pub fn Boundaries.new(
   fixed_sounds: FixedSounds,
   clusters: Clusters,
 ) -> Boundaries {
+  proved require fixed_sounds.fit(alphabet)
+
   var boundaries = Boundaries {}
   for entry in entries("fixed_boundaries", described.fixed_boundaries, allows_bars: true) {
     boundaries.add(entry, alphabet, fixed_sounds, clusters)
@@ -54,6 +56,8 @@ fn Boundaries.add(
   fixed_sounds: FixedSounds,
   clusters: Clusters,
 ) {
+  proved require fixed_sounds.fit(alphabet)
+
   pieces = entry.text.split(bar).map(piece => letters.of(piece, alphabet.casing))
   if pieces.size < 2 or pieces[..pieces.size - 1].any(piece => piece.is_empty()) {
     fail entry.error(:no_boundary)
@@ -63,8 +67,8 @@ fn Boundaries.add(
     fail entry.error(:unknown_letter)
   }
 
-  beginning = pieces.flat_map(piece => letters.keys(piece))
-  prove beginning.size == pieces.sum(piece => piece.size)
+  beginning = letters.keys(pieces.flat_map(piece => piece))
+  prove beginning == joined(pieces).map(letter => letter.key)
   var cuts = Cuts { plain: cuts_between(pieces, none, alphabet, clusters), with_sound: Map() }
   for sound in fixed_sounds.possible_in(beginning) {
     if cuts.plain.any(cut => sound.gives_way_to(cut.after)) { continue }
@@ -75,23 +79,42 @@ fn Boundaries.add(
   if @cuts.get_or_insert(beginning, cuts) != cuts { fail entry.error(:two_ways) }
 }
 
+spec fn joined(pieces: [List<Letter>]) -> [Letter] { pieces.flat_map(piece => piece) }
+
 fn cuts_between(
   pieces: [List<Letter>],
   fixed: FixedSound?,
   alphabet: Alphabet,
   clusters: Clusters,
 ) -> List<Cut> {
-  claim are_within(result, pieces.sum(piece => piece.size))
+  proved require if fixed is some(sound) {
+    alphabet.can_fix(joined(pieces).map(letter => letter.key), sound)
+  }
+
+  claim are_within(result, joined(pieces).size)
 
   var runs = List<List<Sound>>(), size: Size = 0
-  for piece in pieces {
-    runs.push(alphabet.read_spoken(piece, fixed?.in_part(size, piece.size), clusters))
+  for at, piece in pieces {
+    invariant size == joined(pieces[..at]).size
+
+    prove pieces == pieces[..at] + [piece] + pieces[at + 1..]
+    prove joined(pieces) == joined(pieces[..at]) + piece + joined(pieces[at + 1..])
+    placed = fixed?.in_part(size, piece.size)
+    proof sounds.placed_sound_fits(
+      alphabet,
+      joined(pieces[..at]),
+      piece,
+      joined(pieces[at + 1..]),
+      fixed,
+      placed,
+    )
+    runs.push(alphabet.read_spoken(piece, placed, clusters))
     size += piece.size
   }
 
   var cuts = List<Cut>(), after: Size = 0
   for at in 1..pieces.size {
-    invariant after == pieces[..at - 1].sum(piece => piece.size) and are_within(cuts, size)
+    invariant after == joined(pieces[..at - 1]).size and are_within(cuts, size)
 
     after += pieces[at - 1].size
     prove after <= size

@@ -34,6 +34,18 @@ spec fn are_cut_after(parts: [Part], count: Int) -> Bool {
   any whole in 0..=parts.size { letters_of(parts[..whole]).size == count }
 }
 
+// The index of the part that has the letter with `count` others before it.
+pub spec fn part_with_letter(parts: [Part], count: Int) -> Int {
+  claim if 0 <= count < letters_of(parts).size {
+    0 <= result < parts.size
+      and letters_of(parts[..result]).size <= count < letters_of(parts[..result + 1]).size
+  }
+
+  if parts.size == 0 { return 0 }
+  earlier = parts[..parts.size - 1]
+  if letters_of(earlier).size <= count { earlier.size } else { part_with_letter(earlier, count) }
+}
+
 // Whether `typed` is a word cut at just its typed bars.
 spec fn are_typed(written: [u8], casing: Casing, typed: [Part]) -> Bool {
   spellings(typed) == between_bars(written) and every part in typed {

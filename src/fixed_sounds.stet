@@ -9,14 +9,24 @@ const brackets = ascii_set("[]")
 
 // `sounds` finds an entry by the keys of its letters. `longest` is the most letters that one has.
 pub type FixedSounds { sounds: Map<List<Text>, FixedSound> = Map(), longest: Size = 0 }
+  claim every keys, sound in @sounds { sound.end <= keys.size <= @longest }
+
+// Whether no bracketed group hides an accent.
+pub spec fn FixedSounds.fit(self, alphabet: Alphabet) -> Bool {
+  every keys, sound in @sounds { alphabet.can_fix(keys, sound) }
+}
 
 pub fn FixedSounds.new(described: Description, alphabet: Alphabet) -> FixedSounds {
+  claim if succeeds { result.fit(alphabet) }
+
   var fixed = FixedSounds {}
   for entry in entries("fixed_sounds", described.fixed_sounds) { fixed.add(entry, alphabet) }
   fixed
 }
 
 fn FixedSounds.add(edit self, entry: Entry, alphabet: Alphabet) {
+  claim if (old self).fit(alphabet) { @fit(alphabet) }
+
   pieces =
     entry.text.split_in(brackets).map(piece => letters.keys(letters.of(piece, alphabet.casing)))
   [before, inside, after] = pieces else fail entry.error(:no_sound)
@@ -47,6 +57,12 @@ pub fn FixedSounds.groups(self) -> List<Text> {
 
 // The sounds that may be fixed among these letters, in some word that begins with them.
 pub fn FixedSounds.possible_in(self, beginning: [Text]) -> List<FixedSound> {
+  claim every alphabet: Alphabet {
+    if @fit(alphabet) {
+      every sound in result { alphabet.can_fix(beginning, sound) }
+    }
+  }
+
   @sounds.filter_map((keys, sound) => {
     shared = min(keys.size, beginning.size)
     if sound.end <= shared and keys[..shared] == beginning[..shared] { sound } else { none }
@@ -55,18 +71,21 @@ pub fn FixedSounds.possible_in(self, beginning: [Text]) -> List<FixedSound> {
 
 // The sound of the longest entry that these keys begin with.
 spec fn FixedSounds.sound_for(self, keys: [Text]) -> FixedSound? {
+  claim result is none or any size in 0..=keys.size { @sounds.get(keys[..size]) == result }
+
   if keys.size == 0 { return none }
   @sounds.get(keys) else @sound_for(keys[..keys.size - 1])
 }
 
-// A word's fixed sound. It has none if a part starts inside the brackets, or just after a group.
+// Whether a boundary after `count` letters is inside the brackets, or just after a bracketed group.
+spec fn wins_over(sound: FixedSound, count: Int) -> Bool {
+  sound.start < count and if sound.is_pair { count < sound.end } else { count <= sound.end }
+}
+
+// A word's fixed sound. Each part starts at a boundary, so one at the word's end doesn't count.
 pub spec fn FixedSounds.sound_in(self, parts: [Part]) -> FixedSound? {
   sound = try @sound_for(letters_of(parts).map(letter => letter.key))
-  is_overridden = any at in 0..parts.size {
-    before = letters_of(parts[..at]).size
-    sound.start < before < sound.end or (before == sound.end and not sound.is_pair)
-  }
-
+  is_overridden = any at in 0..parts.size { wins_over(sound, letters_of(parts[..at]).size) }
   if is_overridden { none } else { sound }
 }
 
@@ -76,9 +95,14 @@ pub fn FixedSounds.find(self, parts: [Part]) -> FixedSound? {
 
   if @sounds.is_empty() { return none }
 
-  sound = try @longest_entry(parts.flat_map(part => letters.keys(part.letters)))
+  keys = parts.flat_map(part => letters.keys(part.letters))
+  prove keys == letters_of(parts).map(letter => letter.key)
+  sound = try @longest_entry(keys)
   var before = 0
-  for part in parts {
+  for at, part in parts {
+    invariant before == letters_of(parts[..at]).size
+    invariant every earlier in 0..at { not wins_over(sound, letters_of(parts[..earlier]).size) }
+
     if sound.gives_way_to(before) { return none }
     before += part.letters.size
   }
@@ -87,9 +111,62 @@ pub fn FixedSounds.find(self, parts: [Part]) -> FixedSound? {
 }
 
 fn FixedSounds.longest_entry(self, keys: [Text]) -> FixedSound? {
+  claim result == @sound_for(keys)
+
+  proof no_entry_is_longer(self, keys)
   for size in reverse 1..=min(@longest, keys.size) {
+    invariant @sound_for(keys) == @sound_for(keys[..size])
+
     if @sounds.get(keys[..size]) is some(found) { return found }
   }
 
   none
+}
+
+proof fn no_entry_is_longer(fixed: FixedSounds, keys: [Text]) {
+  claim fixed.sound_for(keys) == fixed.sound_for(keys[..min(keys.size, fixed.longest)])
+  decreases keys.size
+
+  if keys.size > fixed.longest { no_entry_is_longer(fixed, keys[..keys.size - 1]) }
+}
+
+// Whether `found` is where the word's fixed sound is in the part at `at`, or none if it isn't
+// there.
+pub spec fn FixedSounds.is_in_part(self, parts: [Part], at: Int, found: FixedSound?) -> Bool {
+  0 <= at < parts.size
+    and sounds.is_placed(
+      @sound_in(parts),
+      letters_of(parts[..at]).size,
+      parts[at].letters.size,
+      found,
+    )
+}
+
+pub proof fn sound_fits_its_part(
+  fixed: FixedSounds,
+  alphabet: Alphabet,
+  parts: [Part],
+  at: Int,
+  found: FixedSound?,
+) {
+  require fixed.fit(alphabet), fixed.is_in_part(parts, at, found)
+  claim if found is some(sound) {
+    alphabet.can_fix(parts[at].letters.map(letter => letter.key), sound)
+  }
+
+  prove parts == parts[..at] + [parts[at]] + parts[at + 1..]
+  prove letters_of(parts)
+    == letters_of(parts[..at]) + parts[at].letters + letters_of(parts[at + 1..])
+  prove if fixed.sound_in(parts) is some(sound) {
+    alphabet.can_fix(letters_of(parts).map(letter => letter.key), sound)
+  }
+
+  sounds.placed_sound_fits(
+    alphabet,
+    letters_of(parts[..at]),
+    parts[at].letters,
+    letters_of(parts[at + 1..]),
+    fixed.sound_in(parts),
+    found,
+  )
 }

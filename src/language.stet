@@ -6,7 +6,7 @@ part readings
 import ./boundaries { Boundaries, Part, without_bars }
 import ./clusters { Clusters }
 import ./description { Description, DescriptionError, bar }
-import ./fixed_sounds { FixedSounds }
+import ./fixed_sounds { FixedSounds, sound_fits_its_part }
 import ./marks { MarkInText, Marks }
 import ./passages { Piece, Report }
 import ./problems { Problem, Undivided }
@@ -23,6 +23,7 @@ pub type Language {
   boundaries: Boundaries,
   stress: Stress,
 }
+  claim @fixed_sounds.fit(@alphabet)
 
 pub fn Language.new(described: Description) -> Language fails DescriptionError {
   alphabet = Alphabet(described)
@@ -53,6 +54,7 @@ pub fn Language.divide(self, written: Str) -> Word fails Undivided {
       and if succeeds {
         result.is_made_of(shapes_of(readings), @stress)
           and @stresses_each_accent(shapes_of(readings), result)
+          and @keeps_fixed_sound(readings)
       }
   }
 
@@ -67,10 +69,13 @@ pub fn Language.divide(self, written: Str) -> Word fails Undivided {
     invariant found.size > 0 or sounds.bytes_of(sounds_of(word)) == boundaries.bytes_of(parts[..at])
     invariant parts_of(done) == parts[..at] and word == shapes_of(done)
     invariant every reading in done { @is_right(reading) }
+    invariant before == boundaries.letters_of(parts[..at]).size
+    invariant every i, reading in done { @fixed_sounds.is_in_part(parts, i, reading.fixed) }
     invariant (found.size == 0) == @accounts_for(done)
     invariant found.size > 0 or every shape in word { @has_accent(shape) == shape.core.is_accented }
 
     fixed = fixed_in_word?.in_part(before, part.letters.size)
+    proof sound_fits_its_part(@fixed_sounds, @alphabet, parts, at, fixed)
     before += part.letters.size
     run = @alphabet.read_spoken(part.letters, fixed, @clusters)
     shared = shapes.share_out(run, @clusters)
@@ -89,6 +94,7 @@ pub fn Language.divide(self, written: Str) -> Word fails Undivided {
 
   if not found.is_empty() { fail Undivided { written, problems: found } }
   divided = Word(written, word, @stress)
+  proof fixed_sound_is_kept(self, written, done)
   proof bars_are_kept(self, written, done, divided)
   divided
 }

@@ -12,6 +12,9 @@ spec fn shapes_of(readings: [Reading]) -> [Shape] { readings.flat_map(reading =>
 // shared out so that its syllables take the longest permitted openings.
 spec fn Language.reads_as(self, written: [u8], readings: [Reading]) -> Bool {
   @boundaries.are_parts(written, @alphabet.casing, @fixed_sounds, parts_of(readings))
+    and (every at, reading in readings {
+      @fixed_sounds.is_in_part(parts_of(readings), at, reading.fixed)
+    })
     and every reading in readings { @is_right(reading) }
 }
 
@@ -43,6 +46,39 @@ proof fn accents_are_in_cores(language: Language, reading: Reading) {
   claim every shape in reading.shapes { language.has_accent(shape) == shape.core.is_accented } by {
     prove every sound in shape.opening + [shape.core] + shape.closing { reading.run.has(sound) }
   }
+}
+
+// Whether the word's bracketed letters, if it has any, are exactly one of its sounds.
+spec fn Language.keeps_fixed_sound(self, readings: [Reading]) -> Bool {
+  parts = parts_of(readings)
+  fixed = @fixed_sounds.sound_in(parts) else return true
+  any at, reading in readings {
+    has_sound(reading.run, boundaries.letters_of(parts[..at]).size, fixed)
+  }
+}
+
+// Whether `fixed` is one of the sounds of `run`, which comes after `before` letters of its word.
+spec fn has_sound(run: [Sound], before: Int, fixed: FixedSound) -> Bool {
+  any at, sound in run {
+    before + sounds.letters_of(run[..at]).size == fixed.start
+      and sound.letters.size == fixed.end - fixed.start
+      and (sound.kind == :vowel_pair) == fixed.is_pair
+  }
+}
+
+proof fn fixed_sound_is_kept(language: Language, written: [u8], readings: [Reading]) {
+  require language.reads_as(written, readings)
+  claim language.keeps_fixed_sound(readings)
+
+  parts = parts_of(readings)
+  fixed = language.fixed_sounds.sound_in(parts) else return
+  prove fixed.end <= boundaries.letters_of(parts).size
+
+  // No part starts inside the brackets, so the one with their first letter has them all.
+  at = boundaries.part_with_letter(parts, fixed.start)
+  prove fixed.end <= boundaries.letters_of(parts[..at + 1]).size
+  prove readings[at].fixed is not none
+  prove has_sound(readings[at].run, boundaries.letters_of(parts[..at]).size, fixed)
 }
 
 spec fn keeps_each_bar(written: [u8], word: Word) -> Bool {

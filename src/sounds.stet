@@ -25,10 +25,6 @@ pub data Sound {
 // The letters from `start` up to `end` make a vowel pair or else a letter group, listed or not.
 pub data FixedSound { start: Size, end: Size, is_pair: Bool } where start < end
 
-pub fn FixedSound.kind(self) -> Kind {
-  if @is_pair { :vowel_pair } else { :consonant }
-}
-
 // Whether a boundary after `count` letters wins over the sound.
 pub fn FixedSound.gives_way_to(self, count: Int) -> Bool {
   @start < count < @end or (count == @end and not @is_pair)
@@ -38,6 +34,18 @@ pub fn FixedSound.gives_way_to(self, count: Int) -> Bool {
 pub fn FixedSound.in_part(self, before: Size, size: Size) -> FixedSound? {
   if @start < before or @end > before + size { return none }
   FixedSound { ..self, start: @start - before, end: @end - before }
+}
+
+// Whether `found` is where a word's `fixed` sound is in such a part, or none if it isn't there.
+pub spec fn is_placed(fixed: FixedSound?, before: Int, size: Int, found: FixedSound?) -> Bool {
+  if fixed is some(sound) and before <= sound.start and sound.end <= before + size {
+    found is some(placed)
+      and placed.is_pair == sound.is_pair
+      and before + placed.start == sound.start
+      and before + placed.end == sound.end
+  } else {
+    found is none
+  }
 }
 
 pub spec fn letters_of(sounds: [Sound]) -> [Letter] { sounds.flat_map(sound => sound.letters) }
@@ -100,14 +108,16 @@ spec fn Alphabet.takes_longest(self, written: [Letter], sizes: [Int]) -> Bool {
   }
 }
 
+// A consonant may have become syllabic since, and `is_syllabic_at` says when.
+spec fn was_read_as(sound: Sound, kind: Kind) -> Bool {
+  sound.kind == kind or (sound.kind == :syllabic and kind == :consonant)
+}
+
 // Whether `run` reads some letters by the description's lists alone.
 spec fn Alphabet.follows_lists(self, written: [Letter], run: [Sound]) -> Bool {
   letters_of(run) == written
     and @takes_longest(written, run.map(sound => sound.letters.size))
-    and every sound in run {
-      sound.kind == @kind_of(sound.letters)
-        or (sound.kind == :syllabic and @kind_of(sound.letters) == :consonant)
-    }
+    and every sound in run { was_read_as(sound, @kind_of(sound.letters)) }
 }
 
 // Whether `run[at]` is the fixed sound, and the letters on each side of it are read on their own.
@@ -121,7 +131,7 @@ spec fn Alphabet.is_fixed_at(
   0 <= at < run.size
     and fixed.end <= written.size
     and run[at].letters == written[fixed.start..fixed.end]
-    and run[at].kind == fixed.kind()
+    and was_read_as(run[at], if fixed.is_pair { :vowel_pair } else { :consonant })
     and @follows_lists(written[..fixed.start], run[..at])
     and @follows_lists(written[fixed.end..], run[at + 1..])
 }
@@ -130,6 +140,25 @@ spec fn Alphabet.is_fixed_at(
 pub spec fn Alphabet.can_fix(self, keys: [Text], fixed: FixedSound) -> Bool {
   fixed.end <= keys.size
     and (fixed.is_pair or every at in fixed.start..fixed.end { not @accented.has(keys[at]) })
+}
+
+pub proof fn placed_sound_fits(
+  alphabet: Alphabet,
+  before: [Letter],
+  part: [Letter],
+  after: [Letter],
+  fixed: FixedSound?,
+  found: FixedSound?,
+) {
+  require is_placed(fixed, before.size, part.size, found)
+  require if fixed is some(sound) {
+    alphabet.can_fix((before + part + after).map(letter => letter.key), sound)
+  }
+
+  claim if found is some(sound) { alphabet.can_fix(part.map(letter => letter.key), sound) }
+
+  keys = (before + part + after).map(letter => letter.key)
+  prove every at in 0..part.size { part[at].key == keys[before.size + at] }
 }
 
 // How many sounds come before the first vowel, if they may open a word, and otherwise 0.
@@ -288,10 +317,19 @@ pub fn Alphabet.read(self, written: [Letter]) -> List<Sound> {
 
 // Each side is read on its own, so that no listed pair or group reaches into the fixed sound.
 fn Alphabet.read_around(self, written: [Letter], fixed: FixedSound) -> List<Sound> {
+  proved require @can_fix(written.map(letter => letter.key), fixed)
+  claim letters_of(result) == written and bytes_of(result) == letters.bytes_of(written)
+  claim every sound in result { @describes(sound) and sound.kind != :syllabic }
+  claim any at in 0..result.size { @is_fixed_at(written, fixed, result, at) }
+
   inside = written[fixed.start..fixed.end]
+  prove written == written[..fixed.start] + inside + written[fixed.end..]
   var sounds = @read(written[..fixed.start])
-  sounds.push(@sound(inside, letters.keys(inside), fixed.kind()))
+  spec position = sounds.size
+  kind: Kind = if fixed.is_pair { :vowel_pair } else { :consonant }
+  sounds.push(@sound(inside, letters.keys(inside), kind))
   sounds.append(@read(written[fixed.end..]))
+  prove @is_fixed_at(written, fixed, sounds, position)
   sounds
 }
 
@@ -316,6 +354,8 @@ pub fn Alphabet.read_spoken(
       (sound.kind == :syllabic) == (i < at and @is_syllabic_at(sounds, opening, i))
     }
 
+    invariant only_adds_syllabics(plain, sounds)
+
     if sounds[at].kind != :consonant { continue }
     follows_core = at > 0 and sounds[at - 1].kind.is_core
     precedes_core = at + 1 < sounds.size and sounds[at + 1].kind.is_core
@@ -328,7 +368,50 @@ pub fn Alphabet.read_spoken(
   prove sounds.find_where(sound => sound.kind is :vowel | :vowel_pair)
     == plain.find_where(sound => sound.kind is :vowel | :vowel_pair)
   prove sounds[..vowel].map(sound => sound.key) == plain[..vowel].map(sound => sound.key)
+  proof if fixed is some(sound) {
+    syllabics_leave_it_fixed(self, written, sound, plain, sounds)
+  }
+
   sounds
+}
+
+spec fn only_adds_syllabics(plain: [Sound], run: [Sound]) -> Bool {
+  run.size == plain.size and every at, sound in run {
+    sound.letters == plain[at].letters and was_read_as(sound, plain[at].kind)
+  }
+}
+
+proof fn syllabics_follow_lists(
+  alphabet: Alphabet,
+  written: [Letter],
+  plain: [Sound],
+  run: [Sound],
+) {
+  require only_adds_syllabics(plain, run), alphabet.follows_lists(written, plain)
+  claim alphabet.follows_lists(written, run)
+
+  prove run.map(sound => sound.letters.size) == plain.map(sound => sound.letters.size)
+  prove letters_of(run) == letters_of(plain)
+}
+
+proof fn syllabics_leave_it_fixed(
+  alphabet: Alphabet,
+  written: [Letter],
+  fixed: FixedSound,
+  plain: [Sound],
+  run: [Sound],
+) {
+  require only_adds_syllabics(plain, run)
+  claim every at in 0..run.size {
+    if alphabet.is_fixed_at(written, fixed, plain, at) {
+      alphabet.is_fixed_at(written, fixed, run, at)
+    }
+  } by {
+    if alphabet.is_fixed_at(written, fixed, plain, at) {
+      syllabics_follow_lists(alphabet, written[..fixed.start], plain[..at], run[..at])
+      syllabics_follow_lists(alphabet, written[fixed.end..], plain[at + 1..], run[at + 1..])
+    }
+  }
 }
 
 // Reads an entry of the description, in which an unknown letter is a mistake.
