@@ -68,7 +68,6 @@ fn Boundaries.add(
   }
 
   beginning = letters.keys(pieces.flat_map(piece => piece))
-  prove beginning == joined(pieces).map(letter => letter.key)
   var cuts = Cuts { plain: cuts_between(pieces, none, alphabet, clusters), with_sound: Map() }
   for sound in fixed_sounds.possible_in(beginning) {
     if cuts.plain.any(cut => sound.gives_way_to(cut.after)) { continue }
@@ -97,17 +96,8 @@ fn cuts_between(
   for at, piece in pieces {
     invariant size == joined(pieces[..at]).size
 
-    prove pieces == pieces[..at] + [piece] + pieces[at + 1..]
     prove joined(pieces) == joined(pieces[..at]) + piece + joined(pieces[at + 1..])
     placed = fixed?.in_part(size, piece.size)
-    proof sounds.placed_sound_fits(
-      alphabet,
-      joined(pieces[..at]),
-      piece,
-      joined(pieces[at + 1..]),
-      fixed,
-      placed,
-    )
     runs.push(alphabet.read_spoken(piece, placed, clusters))
     size += piece.size
   }
@@ -117,7 +107,6 @@ fn cuts_between(
     invariant after == joined(pieces[..at - 1]).size and are_within(cuts, size)
 
     after += pieces[at - 1].size
-    prove after <= size
     earliest = after - letters_before_core(runs[at - 1].reversed())
     latest = after + letters_before_core(runs[at])
     var rivals = List<Size>()

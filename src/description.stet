@@ -48,8 +48,7 @@ pub data Description {
   fixed_boundaries: Text = "",
 
   // The beginnings of words, with square brackets around letters that make one sound there, such as
-  // "lin[gu]a [eu]r". It's a vowel pair if its first letter is a vowel, and otherwise a letter
-  // group.
+  // "lin[gu]a [eu]r". It's a vowel pair if its first letter is a vowel, and otherwise a group.
   fixed_sounds: Text = "",
 
   // A syllable is heavy if it has any of these.

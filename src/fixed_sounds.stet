@@ -130,16 +130,17 @@ proof fn no_entry_is_longer(fixed: FixedSounds, keys: [Text]) {
   if keys.size > fixed.longest { no_entry_is_longer(fixed, keys[..keys.size - 1]) }
 }
 
-// Whether `found` is where the word's fixed sound is in the part at `at`, or none if it isn't
-// there.
+// Whether `found` is the fixed sound's place in the part at `at`, or none if it isn't in that part.
 pub spec fn FixedSounds.is_in_part(self, parts: [Part], at: Int, found: FixedSound?) -> Bool {
-  0 <= at < parts.size
-    and sounds.is_placed(
-      @sound_in(parts),
-      letters_of(parts[..at]).size,
-      parts[at].letters.size,
-      found,
-    )
+  part = parts.get(at) else return false
+  before = letters_of(parts[..at]).size
+  sound = @sound_in(parts) else return found is none
+  if sound.start < before or sound.end > before + part.letters.size { return found is none }
+
+  found is some(placed)
+    and placed.is_pair == sound.is_pair
+    and before + placed.start == sound.start
+    and before + placed.end == sound.end
 }
 
 pub proof fn sound_fits_its_part(
@@ -154,19 +155,6 @@ pub proof fn sound_fits_its_part(
     alphabet.can_fix(parts[at].letters.map(letter => letter.key), sound)
   }
 
-  prove parts == parts[..at] + [parts[at]] + parts[at + 1..]
   prove letters_of(parts)
     == letters_of(parts[..at]) + parts[at].letters + letters_of(parts[at + 1..])
-  prove if fixed.sound_in(parts) is some(sound) {
-    alphabet.can_fix(letters_of(parts).map(letter => letter.key), sound)
-  }
-
-  sounds.placed_sound_fits(
-    alphabet,
-    letters_of(parts[..at]),
-    parts[at].letters,
-    letters_of(parts[at + 1..]),
-    fixed.sound_in(parts),
-    found,
-  )
 }

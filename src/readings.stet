@@ -72,13 +72,10 @@ proof fn fixed_sound_is_kept(language: Language, written: [u8], readings: [Readi
 
   parts = parts_of(readings)
   fixed = language.fixed_sounds.sound_in(parts) else return
-  prove fixed.end <= boundaries.letters_of(parts).size
 
   // No part starts inside the brackets, so the one with their first letter has them all.
   at = boundaries.part_with_letter(parts, fixed.start)
-  prove fixed.end <= boundaries.letters_of(parts[..at + 1]).size
   prove readings[at].fixed is not none
-  prove has_sound(readings[at].run, boundaries.letters_of(parts[..at]).size, fixed)
 }
 
 spec fn keeps_each_bar(written: [u8], word: Word) -> Bool {

@@ -36,18 +36,6 @@ pub fn FixedSound.in_part(self, before: Size, size: Size) -> FixedSound? {
   FixedSound { ..self, start: @start - before, end: @end - before }
 }
 
-// Whether `found` is where a word's `fixed` sound is in such a part, or none if it isn't there.
-pub spec fn is_placed(fixed: FixedSound?, before: Int, size: Int, found: FixedSound?) -> Bool {
-  if fixed is some(sound) and before <= sound.start and sound.end <= before + size {
-    found is some(placed)
-      and placed.is_pair == sound.is_pair
-      and before + placed.start == sound.start
-      and before + placed.end == sound.end
-  } else {
-    found is none
-  }
-}
-
 pub spec fn letters_of(sounds: [Sound]) -> [Letter] { sounds.flat_map(sound => sound.letters) }
 pub spec fn bytes_of(sounds: [Sound]) -> [u8] { sounds.flat_map(sound => sound.text.bytes) }
 
@@ -140,25 +128,6 @@ spec fn Alphabet.is_fixed_at(
 pub spec fn Alphabet.can_fix(self, keys: [Text], fixed: FixedSound) -> Bool {
   fixed.end <= keys.size
     and (fixed.is_pair or every at in fixed.start..fixed.end { not @accented.has(keys[at]) })
-}
-
-pub proof fn placed_sound_fits(
-  alphabet: Alphabet,
-  before: [Letter],
-  part: [Letter],
-  after: [Letter],
-  fixed: FixedSound?,
-  found: FixedSound?,
-) {
-  require is_placed(fixed, before.size, part.size, found)
-  require if fixed is some(sound) {
-    alphabet.can_fix((before + part + after).map(letter => letter.key), sound)
-  }
-
-  claim if found is some(sound) { alphabet.can_fix(part.map(letter => letter.key), sound) }
-
-  keys = (before + part + after).map(letter => letter.key)
-  prove every at in 0..part.size { part[at].key == keys[before.size + at] }
 }
 
 // How many sounds come before the first vowel, if they may open a word, and otherwise 0.
@@ -323,13 +292,10 @@ fn Alphabet.read_around(self, written: [Letter], fixed: FixedSound) -> List<Soun
   claim any at in 0..result.size { @is_fixed_at(written, fixed, result, at) }
 
   inside = written[fixed.start..fixed.end]
-  prove written == written[..fixed.start] + inside + written[fixed.end..]
   var sounds = @read(written[..fixed.start])
-  spec position = sounds.size
   kind: Kind = if fixed.is_pair { :vowel_pair } else { :consonant }
   sounds.push(@sound(inside, letters.keys(inside), kind))
   sounds.append(@read(written[fixed.end..]))
-  prove @is_fixed_at(written, fixed, sounds, position)
   sounds
 }
 
@@ -353,8 +319,6 @@ pub fn Alphabet.read_spoken(
     invariant every i, sound in sounds {
       (sound.kind == :syllabic) == (i < at and @is_syllabic_at(sounds, opening, i))
     }
-
-    invariant only_adds_syllabics(plain, sounds)
 
     if sounds[at].kind != :consonant { continue }
     follows_core = at > 0 and sounds[at - 1].kind.is_core
@@ -408,6 +372,7 @@ proof fn syllabics_leave_it_fixed(
     }
   } by {
     if alphabet.is_fixed_at(written, fixed, plain, at) {
+      // Each side of the fixed sound is still read by the lists.
       syllabics_follow_lists(alphabet, written[..fixed.start], plain[..at], run[..at])
       syllabics_follow_lists(alphabet, written[fixed.end..], plain[at + 1..], run[at + 1..])
     }
