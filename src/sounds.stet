@@ -286,6 +286,7 @@ pub fn Alphabet.read(self, written: [Letter]) -> List<Sound> {
 
 // Each side is read on its own, so that no listed pair or group reaches into the fixed sound.
 fn Alphabet.read_around(self, written: [Letter], fixed: FixedSound) -> List<Sound> {
+  require fixed.end <= written.size
   proved require @can_fix(written.map(letter => letter.key), fixed)
   claim letters_of(result) == written and bytes_of(result) == letters.bytes_of(written)
   claim every sound in result { @describes(sound) and sound.kind != :syllabic }
