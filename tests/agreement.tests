@@ -84,6 +84,29 @@ test "every word of up to five letters agrees with the model" {
   }
 }
 
+// The word has a vowel in a group, a syllabic consonant and a pair, which brackets can all change.
+test "every way to bracket, describe and bar one word agrees with the model" {
+  word = "aqurtae"
+  start = each(0..word.size - 1)
+  end = each(start + 2..word.size + 1)
+  cut = each(1..word.size + 1)
+  described = Description {
+    ..samples.latin,
+    consonants: "q {samples.latin.consonants}",
+    syllabic_consonants: "r",
+    fixed_sounds: "{word[..start]}[{word[start..end]}]{word[end..]}",
+    fixed_boundaries: "{word[..cut]}|{word[cut..]}",
+  }
+
+  language = Language(described)
+  var barred: List<Text> = [""]
+  for c in word.chars {
+    barred = barred.flat_map(typed => ["{typed}{c}", "{typed}{c}|"])
+  }
+
+  for typed in barred { expect_agreement(described, language, typed_plainly(typed)) }
+}
+
 fn expect_text_to_agree(described: Description, letters: [Typed]) {
   language = Language(described)
   text = model.text_of(letters)
