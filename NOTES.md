@@ -1,7 +1,12 @@
 # Notes
 
 ## Open questions about the spec
-None.
+- Is a digit that my description lists as a letter, such as the Squamish 7, a digit in a scan? For
+  now it isn't in a divided word, or few lines of such a language would have a count.
+- Should removing a scan's marks also drop the bars of an undivided word? For now it doesn't: that
+  word is left just as I wrote it, as `mark_and_report` leaves it.
+- Does "accented or not" cover an accent on the first vowel of hia, hie, hue or hui? For now it
+  does, so the Spanish sample doesn't join "oh Híades", though that í is a full vowel.
 
 ## Rules that always hold
 1. Removing the marks gives me back my word, just as I wrote it, less any bars that I typed in it.
@@ -9,14 +14,20 @@ None.
 3. Each syllable takes the longest opening cluster that I permitted, unless I fixed a boundary.
 4. A boundary that I fixed is always kept, unless I override it with a longer entry or a typed bar.
 5. A written accent always gets the stress. A word without one has exactly one stressed syllable,
-   which my rules choose.
+   which my rules choose. Only in a scan, a weak word has none, unless it's the last of its line.
 6. A cluster that my description can't account for is reported, and never guessed at.
 7. Every word of my text is marked or reported, and none is cut in two.
 8. Letters that I bracketed are one sound in each word that my entry applies to, unless a boundary
    that I fixed wins. Any other word is read as if I had fixed no sounds.
+9. In a scan, every syllable of every divided word is in exactly one sung syllable, in order, and
+   two syllables of one word never share one.
+10. Removing a scan's marks gives me back my text, with its line breaks, less any bars that I typed
+    inside its divided words.
+11. A line with an undivided word or a digit has neither a count nor a measure.
+12. What I describe for verse changes no answer but a scan's. To any other call, ‿ is punctuation.
 
 ## Other rules that a user would notice
-- A word of one syllable is stressed, even one such as "el" that's weak in speech.
+- Outside a scan, a word of one syllable is stressed, even one such as "el" that's weak in speech.
 - If a word has two written accents, as the Greek άνθρωπός does, both are stressed.
 - A stress rule is passed over if the word is too short to have its place. The default place moves
   to the nearest syllable instead.
@@ -54,3 +65,12 @@ None.
   at the end, and is reported as an unknown letter.
 - An entry of a description can't have a comma or a semicolon in it, and a letter group, listed or
   bracketed, can't have an accented vowel.
+- Only a line feed and a carriage return end a line. Any other white space, such as a no-break space
+  or a form feed, lets two words join. A zero-width space isn't white space.
+- A digit is a decimal digit of any script. Signs such as ², ½ and Ⅳ are punctuation in a scan.
+- A line's last word may be an undivided one, but not a number. So "de" is weak in "de whisky", and
+  stressed in "de 3".
+- A letter group counts as one consonant in `silent_letters`, and a silent h doesn't silence "ch".
+- The lists for verse are matched by letters, so "hue" doesn't match "hué", and "c" begins "chica".
+  A word or a beginning in them may have a letter that the description only has in a letter group.
+- The lists for joins are checked even if `joins_words` is off.
