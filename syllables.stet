@@ -7,6 +7,7 @@ import ./src/language
 import ./src/marks
 import ./src/passages
 import ./src/problems
+import ./src/scans
 import ./src/words
 
 pub type Ordinal = description.Ordinal
@@ -27,6 +28,8 @@ pub type Piece = passages.Piece
 pub type Undivided = problems.Undivided
 pub type Problem = problems.Problem
 pub type Reason = problems.Reason
+pub type Line = scans.Line
+pub type SungSyllable = scans.SungSyllable
 
 // Showing it.
 pub type Marks = marks.Marks

@@ -10,6 +10,7 @@ import ./fixed_sounds { FixedSounds, sound_fits_its_part }
 import ./marks { MarkInText, Marks }
 import ./passages { Piece, Report }
 import ./problems { Problem, Undivided }
+import ./scans { Line }
 import ./shapes { Shape, sounds_of }
 import ./sounds { Alphabet, FixedSound, Sound }
 import ./stress { Stress }
@@ -115,5 +116,8 @@ pub fn Language.mark_and_report(self, text: Str, marks: Marks = Marks {}) -> Rep
     fails MarkInText {
   passages.mark(self, text, marks)
 }
+
+// Scans each line of a text as it's sung. A line ends at a line feed, a carriage return or both.
+pub fn Language.scan(self, text: Str) -> List<Line> { scans.scan(self, text) }
 
 internal fn Language.uses_sign(self, sign: Str) -> Bool { @alphabet.uses_sign(sign) }

@@ -1,0 +1,50 @@
+// Scans lines of verse as they're sung.
+
+import unicode
+import ./language { Language }
+import ./lines
+import ./passages { Piece }
+import ./problems { Undivided }
+import ./words { Syllable }
+
+// The written syllables that are sung on one note.
+pub data SungSyllable { syllables: List<Syllable> }
+
+pub fn SungSyllable.is_stressed(self) -> Bool { @syllables.any(syllable => syllable.is_stressed) }
+
+// `written` is without its line break. There's no `count` if the line has an undivided word or a
+// digit, since `sung` then has only a part of what's sung.
+pub data Line {
+  written: Text,
+  sung: List<SungSyllable>,
+  count: Int?,
+  undivided: List<Undivided>,
+  has_digit: Bool,
+}
+
+pub fn scan(language: Language, text: Str) -> List<Line> {
+  lines.of(text).map(line => scan_line(language, line.text))
+}
+
+fn scan_line(language: Language, written: Str) -> Line {
+  pieces = language.divide_text(written)
+  sung = sing(pieces)
+  undivided = pieces.filter_map(piece => if piece is :undivided(word) { word } else { none })
+
+  // In a divided word, a digit is one of the description's letters.
+  has_digit = pieces.any(piece => piece is not :word(_) and contains_digit(piece.written()))
+  is_counted = undivided.is_empty() and not has_digit
+  Line { written, sung, count: if is_counted { sung.size } else { none }, undivided, has_digit }
+}
+
+fn contains_digit(text: Str) -> Bool { text.chars.any(c => unicode.is_digit(c)) }
+
+fn sing(pieces: [Piece]) -> List<SungSyllable> {
+  var sung = List<SungSyllable>()
+  for piece in pieces {
+    :word(word) = piece else continue
+    for syllable in word.syllables { sung.push(SungSyllable { syllables: [syllable] }) }
+  }
+
+  sung
+}

@@ -1,0 +1,54 @@
+import syllables { Description, Language, Line }
+import ../samples { latin, spanish }
+
+fn scanned(text: Str, described: Description = spanish) -> Line {
+  [line] = Language(described).scan(text) else panic("the text is one line")
+  line
+}
+
+fn lines_of(text: Str) -> List<Text> { Language(spanish).scan(text).map(line => line.written) }
+
+// Each sung syllable, with a + between the written ones that make it.
+fn sung(line: Line) -> Text {
+  line.sung.map(note => note.syllables.map(syllable => syllable.text()).join("+")).join(" ")
+}
+
+test "a line ends at a line feed, a carriage return or the pair of them" {
+  expect lines_of("uno\ndos\rtres\r\ncuatro") == ["uno", "dos", "tres", "cuatro"]
+  expect lines_of("uno\n\rdos\r\r\ntres") == ["uno", "", "dos", "", "tres"]
+  expect lines_of("\u{feff}uno\u{c}dos\u{2028}tres") == ["\u{feff}uno\u{c}dos\u{2028}tres"]
+}
+
+test "a final line break starts no new line" {
+  line_break = each("\n", "\r", "\r\n")
+  expect lines_of("sol{line_break}") == ["sol"]
+  expect lines_of(line_break) == [""]
+  expect lines_of("") == []
+}
+
+test "each line has its own count" {
+  expect Language(spanish).scan("la casa\r\n\r\nalta\n").map(line => line.count) == [3, 0, 2]
+  expect scanned("vīta aeterna est", latin).count == 6
+  expect scanned(" ¡...! | ").count == 0
+}
+
+test "a line with an undivided word lists it and has no count, but its other words are scanned" {
+  line = scanned("mi whisky añejo")
+  expect line.undivided.map(word => word.written) == ["whisky"]
+  expect line.count is none and not line.has_digit
+  expect sung(line) == "mi a ñe jo"
+}
+
+test "a line with a digit of any script has no count, but its words are scanned" {
+  line = scanned("tengo {each("3", "٣", "३", "３", "𝟛", "3\u{fe0f}\u{20e3}")} años")
+  expect line.has_digit and line.count is none and line.undivided == []
+  expect sung(line) == "ten go a ños"
+  expect scanned("1999").count is none
+}
+
+test "only a decimal digit that isn't a letter of a divided word is a digit" {
+  expect scanned("sol {each("²", "½", "Ⅳ")}").count == 1
+  with_seven = Description { ..spanish, consonants: "7 {spanish.consonants}" }
+  expect scanned("ma7a", with_seven).count == 2
+  expect scanned("ma7a {each("77", "8")}", with_seven).has_digit
+}
