@@ -23,6 +23,13 @@ pub const spanish: Description = Description {
   fixed_boundaries: "ab|rog sub|lin sub|lun sub|ray sub|rog ab|róg sub|lín sub|lún sub|ráy sub|róg",
   stress_rules: [:if_word_ends_in("a e i o u an en in on un as es is os us", :from_end(2))],
   default_stress: :from_end(1),
+  weak_words: """
+    el la lo los las al del
+    a ante bajo con contra de desde durante en entre hacia hasta mediante para por sin sobre tras
+    y e ni o u que pero mas sino aunque porque pues si como cuando donde mientras conque
+    me te se nos os le les quien quienes cuanto cuanta cuantos cuantas cuyo cuya cuyos cuyas
+    mi mis tu tus su sus nuestro nuestra nuestros nuestras vuestro vuestra vuestros vuestras
+    """,
 }
 
 // For text that has its macrons, and writes j and v for the consonants. Spelling doesn't show where

@@ -8,6 +8,7 @@ import ./src/marks
 import ./src/passages
 import ./src/problems
 import ./src/scans
+import ./src/singing
 import ./src/words
 
 pub type Ordinal = description.Ordinal
@@ -29,7 +30,7 @@ pub type Undivided = problems.Undivided
 pub type Problem = problems.Problem
 pub type Reason = problems.Reason
 pub type Line = scans.Line
-pub type SungSyllable = scans.SungSyllable
+pub type SungSyllable = singing.SungSyllable
 
 // Showing it.
 pub type Marks = marks.Marks

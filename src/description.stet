@@ -59,6 +59,11 @@ pub data Description {
 
   // Where the stress falls if no rule applies. A word that's too short takes the nearest syllable.
   default_stress: Place,
+
+  // The rest only matter to a scan.
+
+  // Words that have no stress unless they end a line, such as "el de que". None has an accent.
+  weak_words: Text = "",
 }
 
 pub type Weight = long_vowel | vowel_pair | closing
@@ -94,6 +99,7 @@ pub table Mistake     | message: Str {
   two_ways            | "divides the same letters as an earlier entry, but differently"
   no_sound            | "needs exactly one pair of brackets, around two or more letters"
   two_sounds          | "brackets the same letters as an earlier entry, but differently"
+  weak_with_accent    | "has an accented vowel, and a written accent is always stressed"
 }
 
 DescriptionError is Shown {

@@ -14,6 +14,7 @@ import ./scans { Line }
 import ./shapes { Shape, sounds_of }
 import ./sounds { Alphabet, FixedSound, Sound }
 import ./stress { Stress }
+import ./verse { Verse }
 import ./words { Word }
 
 // A description that has been checked. Make it once, and use it for any number of words.
@@ -23,6 +24,7 @@ pub type Language {
   clusters: Clusters,
   boundaries: Boundaries,
   stress: Stress,
+  internal verse: Verse,
 }
   claim @fixed_sounds.fit(@alphabet)
 
@@ -36,6 +38,7 @@ pub fn Language.new(described: Description) -> Language fails DescriptionError {
     clusters,
     boundaries: Boundaries(described, alphabet, fixed_sounds, clusters),
     stress: Stress(described, alphabet),
+    verse: Verse(described, alphabet),
   }
 }
 

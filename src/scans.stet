@@ -3,14 +3,8 @@
 import unicode
 import ./language { Language }
 import ./lines
-import ./passages { Piece }
 import ./problems { Undivided }
-import ./words { Syllable }
-
-// The written syllables that are sung on one note.
-pub data SungSyllable { syllables: List<Syllable> }
-
-pub fn SungSyllable.is_stressed(self) -> Bool { @syllables.any(syllable => syllable.is_stressed) }
+import ./singing { SungSyllable, sung_pieces, sung_syllables }
 
 // `written` is without its line break. There's no `count` if the line has an undivided word or a
 // digit, since `sung` then has only a part of what's sung.
@@ -28,7 +22,7 @@ pub fn scan(language: Language, text: Str) -> List<Line> {
 
 fn scan_line(language: Language, written: Str) -> Line {
   pieces = language.divide_text(written)
-  sung = sing(pieces)
+  sung = sung_syllables(sung_pieces(language.verse, pieces))
   undivided = pieces.filter_map(piece => if piece is :undivided(word) { word } else { none })
 
   // In a divided word, a digit is one of the description's letters.
@@ -38,13 +32,3 @@ fn scan_line(language: Language, written: Str) -> Line {
 }
 
 fn contains_digit(text: Str) -> Bool { text.chars.any(c => unicode.is_digit(c)) }
-
-fn sing(pieces: [Piece]) -> List<SungSyllable> {
-  var sung = List<SungSyllable>()
-  for piece in pieces {
-    :word(word) = piece else continue
-    for syllable in word.syllables { sung.push(SungSyllable { syllables: [syllable] }) }
-  }
-
-  sung
-}

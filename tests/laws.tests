@@ -107,6 +107,7 @@ fn with_each_list(described: Description, list: Text) -> List<(Text, Description
     ("closings", Description { ..described, closings: list }),
     ("fixed_boundaries", Description { ..described, fixed_boundaries: list }),
     ("fixed_sounds", Description { ..described, fixed_sounds: list }),
+    ("weak_words", Description { ..described, weak_words: list }),
     (
       "stress_rules",
       Description { ..described, stress_rules: [:if_word_ends_in(list, :from_end(1))] },

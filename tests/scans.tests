@@ -1,4 +1,4 @@
-import syllables { Description, Language, Line }
+import syllables { Description, DescriptionError, Language, Line, Mistake }
 import ../samples { latin, spanish }
 
 fn scanned(text: Str, described: Description = spanish) -> Line {
@@ -11,6 +11,16 @@ fn lines_of(text: Str) -> List<Text> { Language(spanish).scan(text).map(line => 
 // Each sung syllable, with a + between the written ones that make it.
 fn sung(line: Line) -> Text {
   line.sung.map(note => note.syllables.map(syllable => syllable.text()).join("+")).join(" ")
+}
+
+// The positions of the stressed sung syllables, counting from 1.
+fn stresses(line: Line) -> List<Int> {
+  List.filled_by(line.sung.size, at => at + 1).filter(nth => line.sung[nth - 1].is_stressed())
+}
+
+fn expect_refused(described: Description, field: Text, entry: Text, mistake: Mistake) {
+  expect Language(described) fails DescriptionError(error)
+    and error == DescriptionError { field, entry, mistake }
 }
 
 test "a line ends at a line feed, a carriage return or the pair of them" {
@@ -51,4 +61,38 @@ test "only a decimal digit that isn't a letter of a divided word is a digit" {
   with_seven = Description { ..spanish, consonants: "7 {spanish.consonants}" }
   expect scanned("ma7a", with_seven).count == 2
   expect scanned("ma7a {each("77", "8")}", with_seven).has_digit
+}
+
+test "a weak word has no stress, whatever its case or its bars" {
+  expect stresses(scanned("en tu balcón sus nidos a colgar,")) == [4, 6, 10]
+  expect stresses(scanned("{each("para", "PARA", "pa|ra", "|Pa||ra|")} ti")) == [3]
+  expect stresses(scanned("parar té")) == [2, 3]
+}
+
+test "a weak word is stressed if it's the last word of its line" {
+  expect stresses(scanned("no sé para{each("", "...", " 3")}")) == [1, 2, 3]
+  expect stresses(scanned("de whisky")) == []
+  expect Language(spanish).scan("de la\nde la").map(line => stresses(line)) == [[2], [2]]
+}
+
+test "a weak word matches however its accents are typed, and in the language's own casing" {
+  listed = each("dē", "DE\u{304}")
+  typed = each("DĒ", "de\u{304}")
+  expect stresses(scanned("{typed} de rē", Description { ..latin, weak_words: listed })) == [2, 3]
+
+  turkish = Description { ..latin, vowels: "a e i ı", vowel_pairs: "", weak_words: "MI" }
+  described = Description { ..turkish, fixed_boundaries: "", fixed_sounds: "" }
+  expect stresses(scanned("mı MI mi Mİ ne", described)) == [3, 4, 5]
+}
+
+test "mistakes in weak words" {
+  (weak_words, entry, mistake) = each(
+    ("él", "él", Mistake.weak_with_accent),
+    ("de E\u{301}L", "E\u{301}L", Mistake.weak_with_accent),
+    ("de, la", "de,", Mistake.has_comma),
+    ("pa|ra", "pa|ra", Mistake.has_bar),
+    ("ça", "ça", Mistake.unknown_letter),
+  )
+
+  expect_refused(Description { ..spanish, weak_words }, "weak_words", entry, mistake)
 }
