@@ -30,6 +30,7 @@ pub const spanish: Description = Description {
     me te se nos os le les quien quienes cuanto cuanta cuantos cuantas cuyo cuya cuyos cuyas
     mi mis tu tus su sus nuestro nuestra nuestros nuestras vuestro vuestra vuestros vuestras
     """,
+  count_past_stress: 1,
 }
 
 // For text that has its macrons, and writes j and v for the consonants. Spelling doesn't show where

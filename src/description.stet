@@ -64,6 +64,10 @@ pub data Description {
 
   // Words that have no stress unless they end a line, such as "el de que". None has an accent.
   weak_words: Text = "",
+
+  // A line's measure is the position of its last stressed sung syllable, plus this. If it's left
+  // out, the measure is the line's count.
+  count_past_stress: Size? = none,
 }
 
 pub type Weight = long_vowel | vowel_pair | closing

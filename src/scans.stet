@@ -6,12 +6,13 @@ import ./lines
 import ./problems { Undivided }
 import ./singing { SungSyllable, sung_pieces, sung_syllables }
 
-// `written` is without its line break. There's no `count` if the line has an undivided word or a
-// digit, since `sung` then has only a part of what's sung.
+// `written` is without its line break. There's no `count` or `measure` if the line has an undivided
+// word or a digit, since `sung` then has only a part of what's sung.
 pub data Line {
   written: Text,
   sung: List<SungSyllable>,
   count: Int?,
+  measure: Int?,
   undivided: List<Undivided>,
   has_digit: Bool,
 }
@@ -28,7 +29,22 @@ fn scan_line(language: Language, written: Str) -> Line {
   // In a divided word, a digit is one of the description's letters.
   has_digit = pieces.any(piece => piece is not :word(_) and contains_digit(piece.written()))
   is_counted = undivided.is_empty() and not has_digit
-  Line { written, sung, count: if is_counted { sung.size } else { none }, undivided, has_digit }
+  Line {
+    written,
+    sung,
+    count: if is_counted { sung.size } else { none },
+    measure: if is_counted { measure(sung, language.verse.count_past_stress) } else { none },
+    undivided,
+    has_digit,
+  }
+}
+
+fn measure(sung: [SungSyllable], count_past_stress: Size?) -> Int {
+  past = count_past_stress else return sung.size
+
+  // A line's last word keeps its stress, so only a line with no words has none.
+  last = sung.find_last_where(syllable => syllable.is_stressed()) else return 0
+  last + 1 + past
 }
 
 fn contains_digit(text: Str) -> Bool { text.chars.any(c => unicode.is_digit(c)) }

@@ -8,11 +8,15 @@ import ./words { Word }
 // The keys of some letters, which don't depend on their case or on how their accents are typed.
 type Spelling = List<Text>
 
-pub type Verse { casing: Casing, weak: Set<Spelling> }
+pub type Verse { casing: Casing, weak: Set<Spelling>, pub readonly count_past_stress: Size? }
 
 pub fn Verse.new(described: Description, alphabet: Alphabet) -> Verse {
   weak = entries("weak_words", described.weak_words).map(entry => read_weak(entry, alphabet))
-  Verse { casing: alphabet.casing, weak: Set.of(weak) }
+  Verse {
+    casing: alphabet.casing,
+    weak: Set.of(weak),
+    count_past_stress: described.count_past_stress,
+  }
 }
 
 fn read_weak(entry: Entry, alphabet: Alphabet) -> Spelling {

@@ -45,13 +45,13 @@ test "each line has its own count" {
 test "a line with an undivided word lists it and has no count, but its other words are scanned" {
   line = scanned("mi whisky añejo")
   expect line.undivided.map(word => word.written) == ["whisky"]
-  expect line.count is none and not line.has_digit
+  expect line.count is none and line.measure is none and not line.has_digit
   expect sung(line) == "mi a ñe jo"
 }
 
 test "a line with a digit of any script has no count, but its words are scanned" {
   line = scanned("tengo {each("3", "٣", "३", "３", "𝟛", "3\u{fe0f}\u{20e3}")} años")
-  expect line.has_digit and line.count is none and line.undivided == []
+  expect line.has_digit and line.count is none and line.measure is none and line.undivided == []
   expect sung(line) == "ten go a ños"
   expect scanned("1999").count is none
 }
@@ -95,4 +95,23 @@ test "mistakes in weak words" {
   )
 
   expect_refused(Description { ..spanish, weak_words }, "weak_words", entry, mistake)
+}
+
+test "the measure counts past the last stress, if the description says how far" {
+  (count_past_stress, sharp, dactylic) = each((some(1), 11, 4), (some(0), 10, 3), (none, 10, 5))
+  described = Description { ..spanish, count_past_stress }
+  line = scanned("en tu balcón sus nidos a colgar,", described)
+  expect line.count == 10 and line.measure == sharp
+  bird = scanned("son mil pájaros", described)
+  expect bird.count == 5 and bird.measure == dactylic
+  expect scanned("vīta aeterna est", latin).measure == 6
+}
+
+test "a line with no words or digits measures 0" {
+  expect Language(spanish).scan("\n¡...!\nde").map(line => line.measure) == [0, 0, 2]
+}
+
+test "the measure can count any distance past the stress" {
+  expect scanned("sol", Description { ..spanish, count_past_stress: 1 << 56 }).measure
+    == (1 << 56) + 1
 }
