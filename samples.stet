@@ -23,6 +23,10 @@ pub const spanish: Description = Description {
   fixed_boundaries: "ab|rog sub|lin sub|lun sub|ray sub|rog ab|róg sub|lín sub|lún sub|ráy sub|róg",
   stress_rules: [:if_word_ends_in("a e i o u an en in on un as es is os us", :from_end(2))],
   default_stress: :from_end(1),
+  joins_words: true,
+  silent_letters: "h",
+  unjoined_beginnings: "hia hiá hía hie hié híe hue hué húe hui huí húi",
+  linking_words: "y e o u",
   weak_words: """
     el la lo los las al del
     a ante bajo con contra de desde durante en entre hacia hasta mediante para por sin sobre tras

@@ -62,6 +62,19 @@ pub data Description {
 
   // The rest only matter to a scan.
 
+  // Whether a word's last syllable is sung with the next word's first, where their vowels meet.
+  joins_words: Bool = false,
+
+  // The consonants and letter groups that don't keep two words' vowels apart, such as "h".
+  silent_letters: Text = "",
+
+  // The beginnings of words that never join the word before them, such as "hie hue". One with an
+  // accent, such as "hié", needs its own entry.
+  unjoined_beginnings: Text = "",
+
+  // Words that don't join the word before them when they join the one after, such as "y o".
+  linking_words: Text = "",
+
   // Words that have no stress unless they end a line, such as "el de que". None has an accent.
   weak_words: Text = "",
 

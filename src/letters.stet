@@ -44,6 +44,8 @@ pub fn first(text: Str) -> Str {
 
 pub fn count(text: Str) -> Int { unicode.grapheme_count(text) }
 
+pub fn has_digit(text: Str) -> Bool { text.chars.any(c => unicode.is_digit(c)) }
+
 pub fn key_of(letter: Str, casing: Casing) -> Text {
   if letter.bytes.is_ascii() and letter != "I" { return letter.lower_ascii() }
 

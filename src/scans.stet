@@ -1,7 +1,7 @@
 // Scans lines of verse as they're sung.
 
-import unicode
 import ./language { Language }
+import ./letters
 import ./lines
 import ./problems { Undivided }
 import ./singing { SungSyllable, sung_pieces, sung_syllables }
@@ -27,7 +27,7 @@ fn scan_line(language: Language, written: Str) -> Line {
   undivided = pieces.filter_map(piece => if piece is :undivided(word) { word } else { none })
 
   // In a divided word, a digit is one of the description's letters.
-  has_digit = pieces.any(piece => piece is not :word(_) and contains_digit(piece.written()))
+  has_digit = pieces.any(piece => piece is not :word(_) and letters.has_digit(piece.written()))
   is_counted = undivided.is_empty() and not has_digit
   Line {
     written,
@@ -46,5 +46,3 @@ fn measure(sung: [SungSyllable], count_past_stress: Size?) -> Int {
   last = sung.find_last_where(syllable => syllable.is_stressed()) else return 0
   last + 1 + past
 }
-
-fn contains_digit(text: Str) -> Bool { text.chars.any(c => unicode.is_digit(c)) }

@@ -4,8 +4,8 @@ import ./passages { Piece }
 import ./verse { Verse }
 import ./words { Syllable }
 
-// A piece of a line. Only a divided word can be weak.
-pub data SungPiece { piece: Piece, is_weak: Bool }
+// A piece of a line. Only a divided word can be weak, or joined to the next word.
+pub data SungPiece { piece: Piece, is_weak: Bool, is_joined: Bool }
 
 // The written syllables that are sung on one note.
 pub data SungSyllable { syllables: List<Syllable> }
@@ -14,10 +14,24 @@ pub fn SungSyllable.is_stressed(self) -> Bool { @syllables.any(syllable => sylla
 
 pub fn sung_pieces(verse: Verse, pieces: [Piece]) -> List<SungPiece> {
   last_word = pieces.find_last_where(piece => piece is not :gap(_))
+  joined = find_joins(verse, pieces)
   List.filled_by(pieces.size, at => SungPiece {
     piece: pieces[at],
     is_weak: at != last_word and pieces[at] is :word(word) and verse.lists_as_weak(word),
+    is_joined: joined[at],
   })
+}
+
+// This goes from the right, since a linking word's join to the next word comes first.
+fn find_joins(verse: Verse, pieces: [Piece]) -> List<Bool> {
+  var joined = List.filled(pieces.size, false)
+  for at in reverse 0..pieces.size {
+    [:word(first), :gap(gap), :word(second), ..] = pieces[at..] else continue
+    is_taken = joined[at + 2] and verse.lists_as_linking(second)
+    joined[at] = verse.may_join(first, gap, second) and not is_taken
+  }
+
+  joined
 }
 
 // A divided word's syllables, stressed as they're sung. Any other piece has none.
@@ -30,10 +44,23 @@ pub fn SungPiece.syllables(self) -> List<Syllable> {
 }
 
 pub fn sung_syllables(pieces: [SungPiece]) -> List<SungSyllable> {
-  var sung = List<SungSyllable>()
+  var sung = List<SungSyllable>(), is_tied = false
   for piece in pieces {
-    for syllable in piece.syllables() { sung.push(SungSyllable { syllables: [syllable] }) }
+    if piece.piece is :gap(_) { continue }
+    add_word(edit sung, piece.syllables(), is_tied)
+    is_tied = piece.is_joined
   }
 
   sung
+}
+
+// If `is_tied`, the word's first syllable is sung with the one before it.
+fn add_word(edit sung: List<SungSyllable>, syllables: [Syllable], is_tied: Bool) {
+  for at, syllable in syllables {
+    if at == 0 and is_tied {
+      sung[sung.size - 1].syllables.push(syllable)
+    } else {
+      sung.push(SungSyllable { syllables: [syllable] })
+    }
+  }
 }

@@ -8,15 +8,36 @@ import ./words { Word }
 // The keys of some letters, which don't depend on their case or on how their accents are typed.
 type Spelling = List<Text>
 
-pub type Verse { casing: Casing, weak: Set<Spelling>, pub readonly count_past_stress: Size? }
+pub type Verse {
+  casing: Casing,
+  joins_words: Bool,
+  silent: Set<Spelling>,
+  unjoined: List<Spelling>,
+  linking: Set<Spelling>,
+  weak: Set<Spelling>,
+  pub readonly count_past_stress: Size?,
+}
 
 pub fn Verse.new(described: Description, alphabet: Alphabet) -> Verse {
-  weak = entries("weak_words", described.weak_words).map(entry => read_weak(entry, alphabet))
+  silent = entries("silent_letters", described.silent_letters)
+  unjoined = entries("unjoined_beginnings", described.unjoined_beginnings)
+  linking = entries("linking_words", described.linking_words)
+  weak = entries("weak_words", described.weak_words)
   Verse {
     casing: alphabet.casing,
-    weak: Set.of(weak),
+    joins_words: described.joins_words,
+    silent: Set.of(silent.map(entry => read_silent(entry, alphabet))),
+    unjoined: unjoined.map(entry => read_letters(entry, alphabet)),
+    linking: Set.of(linking.map(entry => read_letters(entry, alphabet))),
+    weak: Set.of(weak.map(entry => read_weak(entry, alphabet))),
     count_past_stress: described.count_past_stress,
   }
+}
+
+fn read_silent(entry: Entry, alphabet: Alphabet) -> Spelling {
+  [sound] = alphabet.read_entry(entry) else fail entry.error(:not_one_consonant)
+  if sound.kind != :consonant { fail entry.error(:not_one_consonant) }
+  spelling_of(entry.text, alphabet.casing)
 }
 
 fn read_weak(entry: Entry, alphabet: Alphabet) -> Spelling {
@@ -38,4 +59,28 @@ fn spelling_of(written: Str, casing: Casing) -> Spelling {
 
 pub fn Verse.lists_as_weak(self, word: Word) -> Bool {
   @weak.has(spelling_of(word.written, @casing))
+}
+
+pub fn Verse.lists_as_linking(self, word: Word) -> Bool {
+  @linking.has(spelling_of(word.written, @casing))
+}
+
+// Whether two words are joined across a gap, unless the second is a linking word that's taken.
+pub fn Verse.may_join(self, first: Word, gap: Str, second: Word) -> Bool {
+  @joins_words
+    and @is_silent(first.syllables[first.syllables.size - 1].closing)
+    and @is_silent(second.syllables[0].opening)
+    and gap.chars.any(c => c.is_space())
+    and not gap.has(bar)
+    and not letters.has_digit(gap)
+    and not @begins_unjoined(second)
+}
+
+fn Verse.is_silent(self, consonants: Str) -> Bool {
+  consonants.is_empty() or @silent.has(spelling_of(consonants, @casing))
+}
+
+fn Verse.begins_unjoined(self, word: Word) -> Bool {
+  spelling = spelling_of(word.written, @casing)
+  @unjoined.any(beginning => spelling.first_items(beginning.size) == beginning)
 }

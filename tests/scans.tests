@@ -102,7 +102,7 @@ test "the measure counts past the last stress, if the description says how far" 
   described = Description { ..spanish, count_past_stress }
   line = scanned("en tu balcón sus nidos a colgar,", described)
   expect line.count == 10 and line.measure == sharp
-  bird = scanned("son mil pájaros", described)
+  bird = scanned("canta el pájaro", described)
   expect bird.count == 5 and bird.measure == dactylic
   expect scanned("vīta aeterna est", latin).measure == 6
 }
@@ -114,4 +114,100 @@ test "a line with no words or digits measures 0" {
 test "the measure can count any distance past the stress" {
   expect scanned("sol", Description { ..spanish, count_past_stress: 1 << 56 }).measure
     == (1 << 56) + 1
+}
+
+test "vowels that meet across two words are one sung syllable" {
+  line = scanned("Puedo escribir los versos más tristes esta noche.")
+  expect sung(line) == "Pue do+es cri bir los ver sos más tris tes es ta no che"
+  expect line.count == 14 and line.measure == 14 and stresses(line) == [1, 4, 6, 8, 9, 11, 13]
+}
+
+test "a joined syllable is stressed if any of its written ones is" {
+  line = scanned("EL té es pa|ra él")
+  expect sung(line) == "EL té+es pa ra+él"
+  expect line.count == 4 and line.measure == 5 and stresses(line) == [2, 4]
+}
+
+test "joins chain through words of one syllable" {
+  line = scanned("Volvió a Europa")
+  expect sung(line) == "Vol vió+a+Eu ro pa" and line.count == 4 and stresses(line) == [2, 3]
+}
+
+test "words are only joined if the description says so" {
+  expect sung(scanned("vīta aeterna est", latin)) == "vī ta ae ter na est"
+  expect sung(scanned("la hora", Description { ..spanish, joins_words: false })) == "la ho ra"
+}
+
+test "only a single silent consonant may stand on each side of a join" {
+  expect sung(scanned("la Hora")) == "la+Ho ra"
+  expect sung(scanned("OH alma, oh hora")) == "OH+al ma+oh+ho ra"
+  expect scanned(each("la chica", "hoy es ya", "el alma")).count == 3
+
+  described = Description { ..spanish, silent_letters: "H ll s", closings: none }
+  expect sung(scanned("la llama", described)) == "la+lla ma"
+  expect scanned(each("la lana", "ohh alma", "ohs alma"), described).count == 3
+}
+
+test "a gap needs white space for a join, and punctuation doesn't stop one" {
+  expect scanned("en tierra, en humo, en polvo, en sombra, en nada.").count == 11
+  expect sung(scanned("la{each("\t", "\u{a0}", "\u{2028}", "» —¿", "' '")}ola")) == "la+o la"
+  expect sung(scanned("po-e{each("-", ",", "\u{200b}")}a")) == "po e a"
+}
+
+test "a bar, a digit, an undivided word or a line break stops a join" {
+  gap = each(" | ", "| ", " |", " 3 ", "٣ ", " whisky ", " ça ")
+  expect sung(scanned("la{gap}ola")) == "la o la"
+  expect Language(spanish).scan("la {each("\n", "\r")} ola").map(line => line.count) == [1, 2]
+}
+
+test "an unjoined beginning keeps a word from the one before it, and not from the one after" {
+  word =
+    each("hierba", "HIÉRVELO", "hie\u{301}rvelo", "hi|ato", "huerta", "huésped", "huía", "hiato")
+  expect scanned("la {word}").count == 1 + Language(spanish).divide(word).syllables.size
+  expect sung(scanned("la hierba alta")) == "la hier ba+al ta"
+  expect sung(scanned("la hija, la hu")) == "la+hi ja la+hu"
+}
+
+test "a linking word joins the word after it if it can, and otherwise the one before" {
+  expect sung(scanned("tierra y sol")) == "tie rra+y sol"
+  expect sung(scanned("tierra Y agua")) == "tie rra Y+a gua"
+  expect sung(scanned("tierra y | agua")) == "tie rra+y a gua"
+  expect sung(scanned("tierra y hierba")) == "tie rra+y hier ba"
+  expect sung(scanned("tierra y o agua")) == "tie rra+y o+a gua"
+  expect sung(scanned("tierra oh agua")) == "tie rra+oh+a gua"
+
+  described = Description { ..spanish, linking_words: "AÚN ahí" }
+  expect sung(scanned("va a|hi\u{301} algo", described)) == "va a hi\u{301}+al go"
+}
+
+test "mistakes in the lists for joins, whether or not words are joined" {
+  described = Description { ..spanish, joins_words: each(true, false) }
+  expect_refused(
+    Description { ..described, linking_words: "ç" },
+    "linking_words",
+    "ç",
+    :unknown_letter,
+  )
+
+  for (entry, mistake) in [("hi|e", Mistake.has_bar), ("hç", Mistake.unknown_letter)] {
+    changed = Description { ..described, unjoined_beginnings: entry }
+    expect_refused(changed, "unjoined_beginnings", entry, mistake)
+  }
+
+  for entry in "a ai hr ç".words() {
+    mistake: Mistake = if entry == "ç" { :unknown_letter } else { :not_one_consonant }
+    expect_refused(
+      Description { ..described, silent_letters: entry },
+      "silent_letters",
+      entry,
+      mistake,
+    )
+  }
+}
+
+test "a listed word or beginning may have a letter that's only in a group" {
+  described = Description { ..latin, joins_words: true, silent_letters: "qu", weak_words: "que" }
+  expect sung(scanned("ea quae", described)) == "e a+quae"
+  expect sung(scanned("ea quae", Description { ..described, unjoined_beginnings: "q" }))
+    == "e a quae"
 }
