@@ -34,5 +34,6 @@ pub type SungSyllable = singing.SungSyllable
 
 // Showing it.
 pub type Marks = marks.Marks
+pub type ScanMarks = marks.ScanMarks
 pub type Report = passages.Report
 pub type MarkInText = marks.MarkInText

@@ -7,7 +7,7 @@ import ./boundaries { Boundaries, Part, without_bars }
 import ./clusters { Clusters }
 import ./description { Description, DescriptionError, bar }
 import ./fixed_sounds { FixedSounds, sound_fits_its_part }
-import ./marks { MarkInText, Marks }
+import ./marks { MarkInText, Marks, ScanMarks }
 import ./passages { Piece, Report }
 import ./problems { Problem, Undivided }
 import ./scans { Line }
@@ -122,5 +122,11 @@ pub fn Language.mark_and_report(self, text: Str, marks: Marks = Marks {}) -> Rep
 
 // Scans each line of a text as it's sung. A line ends at a line feed, a carriage return or both.
 pub fn Language.scan(self, text: Str) -> List<Line> { scans.scan(self, text) }
+
+// Marks a text as `scan` finds that it's sung, and lists the words that can't be divided.
+pub fn Language.mark_scan(self, text: Str, marks: ScanMarks = ScanMarks {}) -> Report
+    fails MarkInText {
+  scans.mark(self, text, marks)
+}
 
 internal fn Language.uses_sign(self, sign: Str) -> Bool { @alphabet.uses_sign(sign) }

@@ -51,3 +51,27 @@ internal fn Marks.add_before_syllable(self, edit marked: Text, is_first: Bool, i
   proof utf8_push(marked, Int(@stress))
   if is_stressed { marked.push_char(@stress) }
 }
+
+// The marks of a scan. `join` goes directly after a word that's sung with the next, as in la‿
+// ˈho·ra.
+pub data ScanMarks { boundary: Char = '·', stress: Char = 'ˈ', join: Char = '‿' }
+
+internal fn ScanMarks.in_words(self) -> Marks { Marks { boundary: @boundary, stress: @stress } }
+
+fn ScanMarks.has(self, c: Char) -> Bool { c == @boundary or c == @stress or c == @join }
+
+// Gives back the text whose scan was marked.
+pub fn ScanMarks.remove(self, marked: Str) -> Text {
+  var text = ""
+  for c in marked.chars {
+    if not @has(c) { text.push_char(c) }
+  }
+
+  text
+}
+
+internal fn ScanMarks.require_absent(self, text: Str) fails MarkInText {
+  for c in text.chars {
+    if @has(c) { fail MarkInText { mark: c } }
+  }
+}

@@ -3,8 +3,11 @@
 import ./language { Language }
 import ./letters
 import ./lines
+import ./marks { MarkInText, ScanMarks }
+import ./passages { Report }
 import ./problems { Undivided }
-import ./singing { SungSyllable, sung_pieces, sung_syllables }
+import ./singing { SungPiece, SungSyllable, sung_pieces, sung_syllables }
+import ./words
 
 // `written` is without its line break. There's no `count` or `measure` if the line has an undivided
 // word or a digit, since `sung` then has only a part of what's sung.
@@ -45,4 +48,28 @@ fn measure(sung: [SungSyllable], count_past_stress: Size?) -> Int {
   // A line's last word keeps its stress, so only a line with no words has none.
   last = sung.find_last_where(syllable => syllable.is_stressed()) else return 0
   last + 1 + past
+}
+
+pub fn mark(language: Language, text: Str, marks: ScanMarks) -> Report fails MarkInText {
+  marks.require_absent(text)
+
+  var marked = "", undivided = List<Undivided>()
+  for line in lines.of(text) {
+    for sung in sung_pieces(language.verse, language.divide_text(line.text)) {
+      marked.add(mark_piece(sung, marks))
+      if sung.piece is :undivided(word) { undivided.push(word) }
+    }
+
+    marked.add(line.line_break)
+  }
+
+  Report { marked, undivided }
+}
+
+fn mark_piece(sung: SungPiece, marks: ScanMarks) -> Text fails MarkInText {
+  if sung.piece is not :word(_) { return sung.piece.written() }
+
+  var marked = words.mark(sung.syllables(), marks.in_words())
+  if sung.is_joined { marked.push_char(marks.join) }
+  marked
 }

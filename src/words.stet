@@ -115,16 +115,26 @@ pub fn Word.marked(self, marks: Marks = Marks {}) -> Text fails MarkInText {
     is_utf8(without_bars(@written)) and marks.unmarked(result) == utf8_chars(without_bars(@written))
   }
 
+  mark(@syllables, marks)
+}
+
+pub fn mark(syllables: [Syllable], marks: Marks) -> Text fails MarkInText {
+  claim if succeeds { utf8_chars(result) == with_marks(syllables, marks) }
+  claim succeeds == marks.are_absent(bytes_of(syllables))
+  claim if succeeds {
+    is_utf8(bytes_of(syllables)) and marks.unmarked(result) == utf8_chars(bytes_of(syllables))
+  }
+
   var marked = ""
-  for at, syllable in @syllables {
-    invariant marks.unmarked(marked) == utf8_chars(bytes_of(@syllables[..at]))
-    invariant marks.are_absent(bytes_of(@syllables[..at]))
-    invariant utf8_chars(marked) == with_marks(@syllables[..at], marks)
+  for at, syllable in syllables {
+    invariant marks.unmarked(marked) == utf8_chars(bytes_of(syllables[..at]))
+    invariant marks.are_absent(bytes_of(syllables[..at]))
+    invariant utf8_chars(marked) == with_marks(syllables[..at], marks)
 
     text = syllable.text()
-    spec before = bytes_of(@syllables[..at])
-    spec after = bytes_of(@syllables[at + 1..])
-    prove without_bars(@written) == before + text.bytes + after
+    spec before = bytes_of(syllables[..at])
+    spec after = bytes_of(syllables[at + 1..])
+    prove bytes_of(syllables) == before + text.bytes + after
     proof utf8_chars_join(before, text)
     proof utf8_join(before, text)
     proof utf8_chars_join(before + text.bytes, after)
