@@ -5,6 +5,7 @@ import syllables { Description, Language, Marks, Report, Undivided }
 import ../samples
 import ./made_up { Made, Sign, Spot, typed_anyhow, typed_plainly }
 import ./model { Typed }
+import ./verse_model
 
 fn expect_agreement(described: Description, language: Language, letters: [Typed]) {
   written = model.text_of(letters)
@@ -146,4 +147,25 @@ test "running text in any language agrees with the model" (made: Made, seed: Int
   var rng = random.new(seed)
   plain = made_up.passage(edit rng, made.described())
   expect_text_to_agree(made.described(), typed_anyhow(edit rng, plain))
+}
+
+fn expect_poem_to_agree(described: Description, seed: Int) {
+  var rng = random.new(seed)
+  (rules, plain) = made_up.poem(edit rng, described)
+  letters = typed_anyhow(edit rng, plain)
+  text = model.text_of(letters)
+  (lines, marked) = verse_model.scan(rules, letters)
+  undivided = lines.flat_map(line => line.undivided)
+  for language in [Language(rules), Language(made_up.retyped(rules))] {
+    expect language.scan(text) == lines
+    expect language.mark_scan(text) == Report { marked, undivided }
+  }
+}
+
+test "a scan in any language agrees with the model" (made: Made, seed: Int) {
+  expect_poem_to_agree(made.described(), seed)
+}
+
+test "scans of made-up Spanish and Latin poems agree with the model" {
+  expect_poem_to_agree(each(samples.spanish, samples.latin), each(0..100))
 }

@@ -191,6 +191,50 @@ pub fn passage(edit rng: Rng, described: Description) -> Text {
   plain
 }
 
+fn some_of(edit rng: Rng, entries: [Text]) -> Text {
+  entries.filter(_ => rng.chance(0.3)).join(" ")
+}
+
+// Rules for verse, and a poem. Both draw on the same few words, so that the rules often apply.
+pub fn poem(edit rng: Rng, described: Description) -> (Description, Text) {
+  var vocabulary = List<Text>()
+  for _ in 0..4 {
+    vocabulary.push(word(edit rng, described))
+    edges =
+      List.filled_by(2, _ => if rng.chance(0.3) { one_of(edit rng, "h r s sh hh") } else { "" })
+    vocabulary.push(edges.join(one_of(edit rng, "a i ai aha a|sa isi")))
+  }
+
+  listable = vocabulary.map(it => it.replace("|", "")).filter(it => not it.contains("ж"))
+  accents = described.accented_vowels.words().list()
+  consonants = "{described.consonants} {described.syllabic_consonants} {described.letter_groups}"
+  rules = Description {
+    ..described,
+    joins_words: rng.chance(0.9),
+    silent_letters: some_of(edit rng, consonants.words().map(it => Text(it))),
+    unjoined_beginnings: some_of(
+      edit rng,
+      listable.map(it => Text(unicode.first_graphemes(it, 3))),
+    ),
+    linking_words: some_of(edit rng, listable),
+    weak_words: some_of(
+      edit rng,
+      listable.filter(it => not accents.any(vowel => it.contains(vowel))),
+    ),
+    count_past_stress: if rng.chance(0.7) { rng.below(3) } else { none },
+  }
+
+  signs = "\r\n\n{model.separators}{model.joiners}".char_list()
+  var plain = ""
+  for _ in 0..rng.below(30) {
+    if rng.chance(0.9) { plain.add(vocabulary[rng.below(vocabulary.size)]) }
+    while rng.chance(0.3) { plain.push_char(signs[rng.below(signs.size)]) }
+    if rng.chance(0.9) { plain.add(" ") }
+  }
+
+  (rules, plain)
+}
+
 fn typed_by(plain: Str, type_letter: fn(Text) -> Text) -> List<Typed> {
   var letters = List<Typed>(), at = 0
   for c in plain.chars {
@@ -233,6 +277,10 @@ pub fn retyped(described: Description) -> Description {
       :if_word_ends_in(endings, place) => StressRule.if_word_ends_in(shouted(endings), place)
       else => rule
     }),
+    silent_letters: shouted(described.silent_letters),
+    unjoined_beginnings: shouted(described.unjoined_beginnings),
+    linking_words: shouted(described.linking_words),
+    weak_words: shouted(described.weak_words),
   }
 }
 
