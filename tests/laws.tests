@@ -1,8 +1,9 @@
 // What a user relies on, put without the package's rules, which the model and the claims restate.
 
 import random
-import syllables { Description, DescriptionError, Language }
+import syllables { Description, DescriptionError, Language, ScanMarks }
 import unicode
+import ../samples
 import ./made_up { Made, Vowel }
 
 fn openings(language: Language, word: Str) -> List<Text> {
@@ -127,4 +128,52 @@ test "no list takes a separator for a letter" (made: Made, before: Vowel?, after
       and error.entry == entry
       and error.mistake.message.contains(name)
   }
+}
+
+fn expect_scan_to_lose_nothing(language: Language, text: Str) {
+  var written = List<Text>(), owners = List<Int>(), kept = ""
+  for at, piece in language.divide_text(text) {
+    kept.add(if piece is :word(word) { word.written.replace("|", "") } else { piece.written() })
+    :word(word) = piece else continue
+    for syllable in word.syllables {
+      written.push(syllable.text())
+      owners.push(at)
+    }
+  }
+
+  var done = 0
+  for sung in language.scan(text).flat_map(line => line.sung) {
+    end = done + sung.syllables.size
+    expect end > done and sung.syllables.map(syllable => syllable.text()) == written[done..end]
+    expect Set.of(owners[done..end]).size == sung.syllables.size
+    expect sung.syllables.all(syllable => syllable.is_stressed or not syllable.is_accented)
+    done = end
+  }
+
+  expect done == written.size
+  report = language.mark_scan(text) catch found {
+    expect "·ˈ‿".char_list().has(found.mark) and text.char_list().has(found.mark)
+    return
+  }
+
+  expect ScanMarks {}.remove(report.marked) == kept
+  expect report.undivided == language.mark_and_report(text).undivided
+}
+
+test "a scan loses no syllable, accent or character of a poem" (made: Made, seed: Int) {
+  var rng = random.new(seed)
+  (described, poem) = made_up.poem(edit rng, made.described())
+  expect_scan_to_lose_nothing(Language(described), poem)
+}
+
+test "a scan loses nothing, whatever is between the words" (gaps: List<Text>) {
+  expect_scan_to_lose_nothing(Language(samples.spanish), gaps.join(" la ho|ra él "))
+}
+
+test "the rules for verse change no other call's answer" (made: Made, seed: Int) {
+  var rng = random.new(seed)
+  (described, poem) = made_up.poem(edit rng, made.described())
+  (verse, prose) = (Language(described), Language(made.described()))
+  expect verse.divide_text(poem) == prose.divide_text(poem)
+  expect verse.mark_and_report("{poem}‿") == prose.mark_and_report("{poem}‿")
 }

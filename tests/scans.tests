@@ -211,3 +211,9 @@ test "a listed word or beginning may have a letter that's only in a group" {
   expect sung(scanned("ea quae", Description { ..described, unjoined_beginnings: "q" }))
     == "e a quae"
 }
+
+test "a long chain of joins, a long run of linking words and a long poem" {
+  expect scanned("a ".repeat(20_000)).count == 1
+  expect scanned("y ".repeat(20_000)).count == 10_000
+  expect Language(spanish).scan("la hora\r".repeat(10_000)).sum(line => line.sung.size) == 20_000
+}
