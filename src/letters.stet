@@ -44,7 +44,25 @@ pub fn first(text: Str) -> Str {
 
 pub fn count(text: Str) -> Int { unicode.grapheme_count(text) }
 
-pub fn has_digit(text: Str) -> Bool { text.chars.any(c => unicode.is_digit(c)) }
+spec fn is_digit_code(code: Int) -> Bool {
+  any c: Char { Int(c) == code and unicode.is_digit(c) }
+}
+
+pub spec fn includes_digit(text: [u8]) -> Bool {
+  any code in utf8_chars(text) { is_digit_code(code) }
+}
+
+pub fn has_digit(text: Str) -> Bool {
+  claim result == includes_digit(text)
+
+  for c in text.chars {
+    invariant includes_digit(text) == includes_digit(_rest)
+
+    if unicode.is_digit(c) { return true }
+  }
+
+  false
+}
 
 pub fn key_of(letter: Str, casing: Casing) -> Text {
   if letter.bytes.is_ascii() and letter != "I" { return letter.lower_ascii() }
