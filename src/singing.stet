@@ -72,8 +72,19 @@ fn find_joins(verse: Verse, pieces: [Piece]) -> List<Bool> {
   joined
 }
 
+// A weak word only loses a stress that isn't written.
+pub spec fn SungPiece.spoken(self) -> [Syllable] {
+  :word(word) = @piece else return []
+  word.syllables.map(syllable => Syllable {
+    ..syllable,
+    is_stressed: syllable.is_accented or (syllable.is_stressed and not @is_weak),
+  })
+}
+
 // A divided word's syllables, stressed as they're sung. Any other piece has none.
 pub fn SungPiece.syllables(self) -> List<Syllable> {
+  claim result == @spoken()
+
   :word(word) = @piece else return []
   if not @is_weak { return word.syllables }
 
@@ -81,12 +92,44 @@ pub fn SungPiece.syllables(self) -> List<Syllable> {
   word.syllables.map(syllable => Syllable { ..syllable, is_stressed: syllable.is_accented })
 }
 
+pub spec fn spoken_in(pieces: [SungPiece]) -> [Syllable] {
+  pieces.flat_map(piece => piece.spoken())
+}
+
+pub spec fn written_in(sung: [SungSyllable]) -> [Syllable] { sung.flat_map(note => note.syllables) }
+
+// For each written syllable, whether it's sung with the one before it.
+spec fn ties_in(sung: [SungSyllable]) -> [Bool] {
+  sung.flat_map(note => range_list(0, note.syllables.size).map(nth => nth > 0))
+}
+
+// Only a word's first syllable may be tied, so two syllables of one word are never sung as one.
+spec fn word_ties(count: Int, is_tied: Bool) -> [Bool] {
+  range_list(0, count).map(nth => nth == 0 and is_tied)
+}
+
+spec fn ties_for(pieces: [SungPiece]) -> [Bool] {
+  last = pieces.last() else return []
+  follows_join = pieces.size >= 3 and pieces[pieces.size - 3].is_joined
+  ties_for(pieces[..pieces.size - 1]) + word_ties(last.spoken().size, follows_join)
+}
+
+// Whether `sung` has each of the pieces' syllables once, in order, and ties them at just the joins.
+pub spec fn sings(sung: [SungSyllable], pieces: [SungPiece]) -> Bool {
+  written_in(sung) == spoken_in(pieces)
+    and ties_in(sung) == ties_for(pieces)
+    and every note in sung { note.syllables.size > 0 }
+}
+
 pub fn sung_syllables(pieces: [SungPiece]) -> List<SungSyllable> {
-  var sung = List<SungSyllable>(), is_tied = false
-  for piece in pieces {
-    if piece.piece is :gap(_) { continue }
-    add_word(edit sung, piece.syllables(), is_tied)
-    is_tied = piece.is_joined
+  claim sings(result, pieces)
+
+  var sung = List<SungSyllable>()
+  for at, piece in pieces {
+    invariant sings(sung, pieces[..at])
+
+    // A gap is between a joined word and the next.
+    add_word(edit sung, piece.syllables(), at >= 2 and pieces[at - 2].is_joined)
   }
 
   sung
@@ -94,11 +137,47 @@ pub fn sung_syllables(pieces: [SungPiece]) -> List<SungSyllable> {
 
 // If `is_tied`, the word's first syllable is sung with the one before it.
 fn add_word(edit sung: List<SungSyllable>, syllables: [Syllable], is_tied: Bool) {
+  proved require every note in sung { note.syllables.size > 0 }
+  claim every note in sung { note.syllables.size > 0 }
+  claim written_in(sung) == written_in(old sung) + syllables
+  claim ties_in(sung) == ties_in(old sung) + word_ties(syllables.size, is_tied)
+
   for at, syllable in syllables {
+    invariant every note in sung { note.syllables.size > 0 }
+    invariant written_in(sung) == written_in(old sung) + syllables[..at]
+    invariant ties_in(sung) == ties_in(old sung) + word_ties(at, is_tied)
+
     if at == 0 and is_tied {
       sung[sung.size - 1].syllables.push(syllable)
     } else {
       sung.push(SungSyllable { syllables: [syllable] })
     }
   }
+}
+
+pub proof fn accents_stay_stressed(pieces: [SungPiece]) {
+  claim every syllable in spoken_in(pieces) { syllable.is_stressed or not syllable.is_accented }
+
+  if pieces.size > 0 { accents_stay_stressed(pieces[..pieces.size - 1]) }
+}
+
+pub spec fn has_stress(syllables: [Syllable]) -> Bool {
+  any syllable in syllables { syllable.is_stressed }
+}
+
+// The last word is never weak, so a line whose words are all divided has a stress or no syllables.
+pub proof fn a_line_has_a_stress(verse: Verse, pieces: [Piece], sung: [SungSyllable]) {
+  require sings(sung, as_sung(verse, pieces)), every piece in pieces { piece is not :undivided(_) }
+  claim sung.size == 0 or any note in sung { has_stress(note.syllables) }
+
+  all = as_sung(verse, pieces)
+  last = pieces.find_last_where(piece => piece is not :gap(_)) else {
+    prove spoken_in(all).size == 0
+    return
+  }
+
+  prove not all[last].is_weak
+  prove has_stress(all[last].spoken())
+  prove spoken_in(all) == spoken_in(all[..last]) + all[last].spoken() + spoken_in(all[last + 1..])
+  prove has_stress(written_in(sung))
 }
