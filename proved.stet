@@ -2,7 +2,7 @@
 
 import ./src/boundaries { without_bars }
 import ./src/passages { undivided_in, with_marks }
-import ./syllables { Language, Marks, Undivided }
+import ./syllables { Language, Marks, ScanMarks, Undivided }
 
 // Removing the marks gives back the word, less any bars that fixed its boundaries.
 pub proof fn unmarking_gives_back_the_word(language: Language, written: Str, marks: Marks) {
@@ -52,4 +52,12 @@ pub proof fn mark_fails_at_an_undivided_word(language: Language, text: Str, mark
 // A text is only refused if it has one of the marks.
 pub proof fn any_text_without_marks_gets_a_report(language: Language, text: Str, marks: Marks) {
   claim if language.mark_and_report(text, marks) fails { not marks.are_absent(text) }
+}
+
+// Removing a scan's marks gives back a text in which no boundary was fixed, with its line breaks.
+pub proof fn unmarking_a_scan_gives_back_the_text(language: Language, text: Str, marks: ScanMarks) {
+  require not text.has('|')
+  claim if language.mark_scan(text, marks) returns report { marks.remove(report.marked) == text }
+
+  if language.mark_scan(text, marks) returns report { utf8_back(marks.remove(report.marked), text) }
 }

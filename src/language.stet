@@ -7,6 +7,7 @@ import ./boundaries { Boundaries, Part, without_bars }
 import ./clusters { Clusters }
 import ./description { Description, DescriptionError, bar }
 import ./fixed_sounds { FixedSounds, sound_fits_its_part }
+import ./marked_scans
 import ./marks { MarkInText, Marks, ScanMarks }
 import ./passages { Piece, Report }
 import ./problems { Problem, Undivided }
@@ -126,7 +127,7 @@ pub fn Language.scan(self, text: Str) -> List<Line> { scans.scan(self, text) }
 // Marks a text as `scan` finds that it's sung, and lists the words that can't be divided.
 pub fn Language.mark_scan(self, text: Str, marks: ScanMarks = ScanMarks {}) -> Report
     fails MarkInText {
-  scans.mark(self, text, marks)
+  marked_scans.mark(self, text, marks)
 }
 
 internal fn Language.uses_sign(self, sign: Str) -> Bool { @alphabet.uses_sign(sign) }

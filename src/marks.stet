@@ -58,12 +58,37 @@ pub data ScanMarks { boundary: Char = '·', stress: Char = 'ˈ', join: Char = '�
 
 internal fn ScanMarks.in_words(self) -> Marks { Marks { boundary: @boundary, stress: @stress } }
 
+// The characters of a text that aren't marks.
+pub spec fn ScanMarks.unmarked(self, text: [u8]) -> [Int] {
+  @in_words().unmarked(text).filter(c => c != Int(@join))
+}
+
+pub spec fn ScanMarks.are_absent(self, text: [u8]) -> Bool {
+  @in_words().are_absent(text) and Marks { boundary: @join, stress: @join }.are_absent(text)
+}
+
+internal proof fn nothing_to_remove(marks: ScanMarks, text: [u8]) {
+  require marks.are_absent(text)
+  claim marks.unmarked(text) == utf8_chars(text)
+}
+
+internal proof fn unmarking_in_parts(marks: ScanMarks, first: [u8], second: [u8]) {
+  require is_utf8(first)
+  claim marks.unmarked(first + second) == marks.unmarked(first) + marks.unmarked(second)
+
+  utf8_chars_join(first, second)
+}
+
 fn ScanMarks.has(self, c: Char) -> Bool { c == @boundary or c == @stress or c == @join }
 
 // Gives back the text whose scan was marked.
 pub fn ScanMarks.remove(self, marked: Str) -> Text {
+  claim utf8_chars(result) == @unmarked(marked)
+
   var text = ""
   for c in marked.chars {
+    invariant utf8_chars(text) + @unmarked(_rest) == @unmarked(marked)
+
     if not @has(c) { text.push_char(c) }
   }
 
@@ -71,6 +96,8 @@ pub fn ScanMarks.remove(self, marked: Str) -> Text {
 }
 
 internal fn ScanMarks.require_absent(self, text: Str) fails MarkInText {
+  claim succeeds == @are_absent(text)
+
   for c in text.chars {
     if @has(c) { fail MarkInText { mark: c } }
   }

@@ -41,6 +41,17 @@ pub spec fn undivided_in(pieces: [Piece]) -> [Undivided] {
   pieces.flat_map(piece => if piece is :undivided(word) { [word] } else { [] })
 }
 
+pub fn undivided_words(pieces: [Piece]) -> List<Undivided> {
+  claim result == undivided_in(pieces)
+
+  var undivided = List<Undivided>()
+  for piece in pieces {
+    if piece is :undivided(word) { undivided.push(word) }
+  }
+
+  undivided
+}
+
 pub spec fn with_marks(pieces: [Piece], marks: Marks) -> [Int] {
   pieces.flat_map(piece => match piece {
     :word(word) => words.with_marks(word.syllables, marks)
@@ -62,7 +73,7 @@ spec fn is_whole(piece: Piece, after: [u8]) -> Bool {
   if piece is :gap(gap) { not edges.has_letter(gap) } else { not edges.continues_a_word(after) }
 }
 
-spec fn bytes_of(pieces: [Piece]) -> [u8] { pieces.flat_map(piece => piece.written().bytes) }
+pub spec fn bytes_of(pieces: [Piece]) -> [u8] { pieces.flat_map(piece => piece.written().bytes) }
 
 // Cuts a text into pieces, which spell it when they're put together again.
 pub fn divide(language: Language, text: Str) -> List<Piece> {
@@ -123,7 +134,7 @@ pub fn mark(language: Language, text: Str, marks: Marks) -> Report fails MarkInT
   Report { marked, undivided }
 }
 
-proof fn dropping_bars_adds_no_mark(written: [u8], marks: Marks) {
+pub proof fn dropping_bars_adds_no_mark(written: [u8], marks: Marks) {
   require is_utf8(written), marks.are_absent(written)
   claim marks.are_absent(without_bars(written))
   decreases written.size

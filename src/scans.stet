@@ -3,11 +3,9 @@
 import ./language { Language }
 import ./letters
 import ./lines
-import ./marks { MarkInText, ScanMarks }
-import ./passages { Piece, Report, pieces_of, undivided_in }
+import ./passages { Piece, pieces_of, undivided_in, undivided_words }
 import ./problems { Undivided }
-import ./singing { SungPiece, SungSyllable, as_sung, has_stress, sung_pieces, sung_syllables }
-import ./words
+import ./singing { SungSyllable, as_sung, has_stress, sung_pieces, sung_syllables }
 
 // `written` is without its line break. There's no `count` or `measure` if the line has an undivided
 // word or a digit, since `sung` then has only a part of what's sung.
@@ -87,17 +85,6 @@ fn scan_line(language: Language, written: Str) -> Line {
   }
 }
 
-fn undivided_words(pieces: [Piece]) -> List<Undivided> {
-  claim result == undivided_in(pieces)
-
-  var undivided = List<Undivided>()
-  for piece in pieces {
-    if piece is :undivided(word) { undivided.push(word) }
-  }
-
-  undivided
-}
-
 fn measure(sung: [SungSyllable], count_past_stress: Size?) -> Int {
   proved require sung.size == 0 or any note in sung { has_stress(note.syllables) }
   claim is_measure(result, sung, count_past_stress)
@@ -107,28 +94,4 @@ fn measure(sung: [SungSyllable], count_past_stress: Size?) -> Int {
   // A line's last word keeps its stress, so only a line with no words has none.
   last = sung.find_last_where(syllable => syllable.is_stressed()) else return 0
   last + 1 + past
-}
-
-pub fn mark(language: Language, text: Str, marks: ScanMarks) -> Report fails MarkInText {
-  marks.require_absent(text)
-
-  var marked = "", undivided = List<Undivided>()
-  for line in lines.of(text) {
-    for sung in sung_pieces(language.verse, language.divide_text(line.text)) {
-      marked.add(mark_piece(sung, marks))
-      if sung.piece is :undivided(word) { undivided.push(word) }
-    }
-
-    marked.add(line.line_break)
-  }
-
-  Report { marked, undivided }
-}
-
-fn mark_piece(sung: SungPiece, marks: ScanMarks) -> Text fails MarkInText {
-  if sung.piece is not :word(_) { return sung.piece.written() }
-
-  var marked = words.mark(sung.syllables(), marks.in_words())
-  if sung.is_joined { marked.push_char(marks.join) }
-  marked
 }
