@@ -56,8 +56,6 @@ pub fn has_digit(text: Str) -> Bool {
   claim result == includes_digit(text)
 
   for c in text.chars {
-    invariant includes_digit(text) == includes_digit(_rest)
-
     if unicode.is_digit(c) { return true }
   }
 

@@ -27,7 +27,6 @@ pub fn of(text: Str) -> List<WrittenLine> {
   var lines = List<WrittenLine>(), rest = text
   while not rest.is_empty() {
     decreases rest.size
-    invariant bytes_of(lines) + rest.bytes == text.bytes
     invariant every at, found in lines { is_whole(found, bytes_of(lines[at + 1..]) + rest.bytes) }
 
     line = first(rest)

@@ -75,8 +75,6 @@ internal proof fn nothing_to_remove(marks: ScanMarks, text: [u8]) {
 internal proof fn unmarking_in_parts(marks: ScanMarks, first: [u8], second: [u8]) {
   require is_utf8(first)
   claim marks.unmarked(first + second) == marks.unmarked(first) + marks.unmarked(second)
-
-  utf8_chars_join(first, second)
 }
 
 fn ScanMarks.has(self, c: Char) -> Bool { c == @boundary or c == @stress or c == @join }

@@ -59,7 +59,6 @@ fn find_joins(verse: Verse, pieces: [Piece]) -> List<Bool> {
 
   var joined = List.filled(pieces.size, false)
   for at in reverse 0..pieces.size {
-    invariant joined.size == pieces.size
     invariant every i, is_joined in joined {
       is_joined == (i >= at and is_joined_at(verse, pieces, i))
     }
@@ -126,8 +125,6 @@ pub fn sung_syllables(pieces: [SungPiece]) -> List<SungSyllable> {
 
   var sung = List<SungSyllable>()
   for at, piece in pieces {
-    invariant sings(sung, pieces[..at])
-
     // A gap is between a joined word and the next.
     add_word(edit sung, piece.syllables(), at >= 2 and pieces[at - 2].is_joined)
   }

@@ -127,7 +127,6 @@ pub fn mark(syllables: [Syllable], marks: Marks) -> Text fails MarkInText {
 
   var marked = ""
   for at, syllable in syllables {
-    invariant marks.unmarked(marked) == utf8_chars(bytes_of(syllables[..at]))
     invariant marks.are_absent(bytes_of(syllables[..at]))
     invariant utf8_chars(marked) == with_marks(syllables[..at], marks)
 
