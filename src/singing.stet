@@ -10,7 +10,15 @@ pub data SungPiece { piece: Piece, is_weak: Bool, is_joined: Bool }
 // The written syllables that are sung on one note.
 pub data SungSyllable { syllables: List<Syllable> }
 
-pub fn SungSyllable.is_stressed(self) -> Bool { @syllables.any(syllable => syllable.is_stressed) }
+pub spec fn has_stress(syllables: [Syllable]) -> Bool {
+  any syllable in syllables { syllable.is_stressed }
+}
+
+pub fn SungSyllable.is_stressed(self) -> Bool {
+  claim result == has_stress(@syllables)
+
+  @syllables.any(syllable => syllable.is_stressed)
+}
 
 // Whether the piece at `at` is a word that's joined to the next.
 spec fn is_joined_at(verse: Verse, pieces: [Piece], at: Int) -> Bool {
@@ -156,10 +164,6 @@ pub proof fn accents_stay_stressed(pieces: [SungPiece]) {
   claim every syllable in spoken_in(pieces) { syllable.is_stressed or not syllable.is_accented }
 
   if pieces.size > 0 { accents_stay_stressed(pieces[..pieces.size - 1]) }
-}
-
-pub spec fn has_stress(syllables: [Syllable]) -> Bool {
-  any syllable in syllables { syllable.is_stressed }
 }
 
 // The last word is never weak, so a line whose words are all divided has a stress or no syllables.
