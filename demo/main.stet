@@ -1,17 +1,14 @@
-// A tour of the package: it marks a verse, scans a line, and describes a language of its own.
+// A tour of the package: it scans a verse, weighs some syllables, and describes a language of its
+// own.
 
 import syllables { Description, Language, Marks }
 import ../samples
 
 // A lyric editor shows each line with its marks, and how many syllables there are to sing.
 fn show_verse(spanish: Language, verse: Str) {
-  for line in verse.lines() {
-    count = spanish.divide_text(line).sum(piece => match piece {
-      :word(word) => word.syllables.size
-      :undivided(_) | :gap(_) => 0
-    })
-
-    Console.print("{spanish.mark(line)} ({count})")
+  for line in spanish.scan(verse) {
+    count = line.count.map(sung => "{sung}") else "?"
+    Console.print("{spanish.mark_scan(line.written).marked} ({count})")
   }
 }
 

@@ -5,8 +5,8 @@ test "the demo prints its tour" {
   code = with Console = edit stdout, Log = FakeLog.new() { main() }
   expect code == 0
   expect stdout.out.utf8_lossy().lines() == [
-    "Ca·mi·ˈnan·te, ˈson ˈtus ˈhue·llas (8)",
-    "ˈel ca·ˈmi·no ˈy ˈna·da ˈmás (8)",
+    "Ca·mi·ˈnan·te, ˈson tus ˈhue·llas (8)",
+    "el ca·ˈmi·no‿ y ˈna·da ˈmás (7)",
     "a·ˈmī·cus: light heavy heavy",
     "ˈdo·mi·nus: light light heavy",
     "ma·ˈgis·ter: light heavy heavy",
