@@ -2,7 +2,7 @@
 Marks syllables and stress in words, for languages whose spelling follows their sound. You describe
 a language's vowels, consonant clusters and stress rules. The package finds each syllable's core,
 shares out the consonants between cores and places the stress, and it reports any cluster that your
-description can't account for.
+description can't account for. It also [scans verse](#scanning-verse) as it's sung.
 
 ## Using it
 Add it to your program with `stet add PATH/TO/THIS/FOLDER local/syllables`.
@@ -42,11 +42,63 @@ demo/main.stet is a longer program to start from.
 | `language.mark_and_report(text)` | Marks the words that it can, and lists the others. |
 | `language.divide(word)` | Returns a `Word`, whose syllables each have an `opening`, a `core`, a `closing`, `is_heavy`, `is_accented` and `is_stressed`. Or it fails with each cluster that doesn't fit, its byte offset in the word, and why. |
 | `language.divide_text(text)` | Returns a text's pieces in order: each is a `:word`, an `:undivided` word or a `:gap`. |
+| `language.scan(text)` | Returns a text's lines as they're sung, each as a `Line`. |
+| `language.mark_scan(text)` | Marks a text as it's sung, and lists the words that it can't divide. |
 | `word.marked()` | Marks a divided word. |
 | `Marks {}.remove(marked)` | Takes the marks out again. |
+| `ScanMarks {}.remove(marked)` | Takes a scan's marks out again. |
 
 The calls that mark also take other marks, such as `Marks { boundary: '-', stress: '\'' }`. They
 refuse a text that already has one of the marks, since it couldn't be told from theirs.
+
+## Scanning verse
+```stet
+import local/syllables { Language }
+import local/syllables/samples { spanish }
+
+const stanza = """
+  En tanto que de rosa y azucena
+  se muestra la color en vuestro gesto,
+  y que vuestro mirar ardiente, honesto,
+  enciende al corazón y lo refrena
+  """
+
+fn main() {
+  language = Language(spanish)
+  Console.print(language.mark_scan(stanza).marked)
+  // En ˈtan·to que de ˈro·sa y‿ a·zu·ˈce·na
+  // se ˈmues·tra la co·ˈlor en vues·tro ˈges·to,
+  // y que vues·tro mi·ˈrar ar·ˈdien·te‿, ho·ˈnes·to,
+  // en·ˈcien·de‿ al co·ra·ˈzón y lo re·ˈfre·na
+
+  for line in language.scan(stanza) {
+    measure = line.measure else continue
+    beats = line.sung.map(syllable => if syllable.is_stressed() { "/" } else { "x" })
+    Console.print("{beats.join("")} {measure}")  // The first line is x/xxx/xxx/x 11.
+  }
+}
+```
+
+A line ends at a line feed, a carriage return or the pair of them, and a final one starts no line.
+
+| A `Line` has | What it is |
+|-|-|
+| `written` | The line, without its line break. |
+| `sung` | Its sung syllables. Each has the written `syllables` that make it, and `is_stressed()` if any of those is. |
+| `count` | How many sung syllables it has. |
+| `measure` | The position of the last stressed one, counting from 1, plus `count_past_stress`. Without that, it's the count. Both are 0 for a line with no words or digits. |
+| `undivided`, `has_digit` | Its undivided words, and whether it has a digit of any script. With either, `count` and `measure` are `none`, and `sung` has just the divided words. |
+
+With `joins_words`, a word's last syllable and the next word's first are sung as one if:
+- both words are divided, and are on the same line
+- the closing and the opening that meet are each empty, or one of `silent_letters`
+- the gap between them has white space, and no bar or digit, so punctuation doesn't stop a join
+- the second word doesn't begin with one of `unjoined_beginnings`
+- the second word isn't one of `linking_words` that's itself joined to the word after it.
+
+Joins chain through words of one syllable, as in Vol·ˈvió‿ a‿ Eu·ˈro·pa. `mark_scan` puts ‿ directly
+after each joined word, and leaves an undivided word as it was written. It takes other marks, such
+as `ScanMarks { join: '_' }`, and refuses a text that has one of the three.
 
 ## Describing a language
 Each list is a text with spaces between its entries, and a comma or a semicolon in one is refused.
@@ -69,9 +121,15 @@ Case doesn't matter, and nor does whether an accent is typed as part of its lett
 | `heavy_with` | What makes a syllable heavy: any of `:long_vowel`, `:vowel_pair` and `:closing`. All three, by default. |
 | `stress_rules` | `:if_heavy(place)`, `:if_word_ends_in(endings, place)`, `:first_heavy` and `:last_heavy`. The first that applies wins. |
 | `default_stress` | The place if no rule applies: `:from_start(n)` or `:from_end(n)`, counting from 1. |
+| `joins_words` | Whether a scan joins vowels across words. It's off by default. |
+| `silent_letters` | Single consonants or letter groups that don't stop a join, such as `h`. |
+| `unjoined_beginnings` | Beginnings of words that never join the word before, such as `hie`. `hié` needs its own entry. |
+| `linking_words` | Words that don't join the word before when they join the one after, such as `y`. |
+| `weak_words` | Words that have no stress in a scan, unless they're the last of their line. None may have an accented vowel. |
+| `count_past_stress` | How many syllables a line's measure counts after its last stress, from 0 up. |
 
 Letters are read from the left, taking the longest pair or group each time. Words are divided one
-by one, so vowels that are sung together across two words count as two syllables.
+by one, and only a scan joins vowels that are sung together across two words.
 
 A fixed sound is a vowel pair if its first letter is a vowel, and otherwise a letter group. It's
 weighed and accented as a listed one would be, and no other pair or group reaches into its brackets.
@@ -80,6 +138,11 @@ longest entry that a word begins with applies. A fixed boundary wins if it's ins
 just after a bracketed group, so `lingu|a` has three syllables.
 
 ## Limits
+- A poet's hiatus needs a bar. A scan joins every two words that it may, so *río de oro* has four
+  sung syllables, and `río de | oro` has five. Inside a word, write `su|ave`.
+- A scan knows a weak word by its spelling alone, so the verb *para* is weak like the preposition.
+  So are *como*, *sobre*, *bajo* and *nuestro* where speech would stress them.
+- A scan holds a whole line's words at once, which takes over a hundred times the line's size.
 - In a text, a bar between letters is always a fixed boundary, so a table's `uno|dos` is marked as
   one word and loses its bar. A hyphen ends a word, so each piece of *ca-mi-no* is a word.
 - Only the longest entry of `fixed_boundaries` that a word begins with applies. With `des|` and
@@ -141,11 +204,28 @@ Proved of marks and of running text:
   `mark` fails at the first undivided word.
 - Dividing and marking never loop forever.
 
-Only tested, by examples and mostly against a plain model too, on made-up languages, words and
-running text (tests/agreement.tests):
+Proved of a scan, given the words and gaps that `divide_text` finds in each line:
+- The lines and their breaks spell the text. Each ends at its first line feed, carriage return or
+  pair of them, and a final break starts no line.
+- Every syllable of every divided word is in exactly one sung syllable, in order, and two syllables
+  of one word never share one.
+- Two words with a gap between them are joined just when the five conditions above hold. Finding a
+  word, a beginning or a consonant in the lists, whatever its case, bars or accents, is only tested.
+- A syllable keeps its stress unless its word is weak and isn't its line's last. A written accent
+  is always stressed, and so is a sung syllable just when one of its written ones is.
+- A line lists its undivided words. It has no count or measure just when it has one of those, or a
+  digit outside its divided words. Otherwise they're as the table above says.
+- `mark_scan` marks just those syllables, stresses and joins, lists the undivided words, and only
+  refuses a text that has one of its marks. Removing them gives back the text, less any bars inside
+  its divided words.
+- Scanning and marking a scan never loop forever.
+
+Only tested, by examples and mostly against a plain model too, on made-up languages, words,
+running text and poems (tests/agreement.tests):
 - Reading a description, and finding its mistakes. That includes whether a fixed sound is a pair or
   a group, and that an unlisted group may open a syllable alone and is in no cluster or closing.
 - The two samples.
+- That the fields for verse change no answer but a scan's.
 - That a typed bar overrides a described boundary just when there's no core between them.
 - Splitting a word into letters, and that case and separately typed accents make no difference.
 - That a word in a text does end at a space, a digit or punctuation, and that it keeps a stray

@@ -1,7 +1,7 @@
 // The expected answers are the ones that dictionaries and school grammars give.
 
 import unicode
-import ./syllables { Language, Marks }
+import ./syllables { Language, Marks, ScanMarks }
 
 fn expect_marked(described: Description, words: Str) {
   language = Language(described)
@@ -108,4 +108,41 @@ test "a word can be added to the Latin sample, as README.md shows" {
   fixed_sounds = "{latin.fixed_sounds} lan[gu]o lan[gu]ō"
   expect_marked(latin, "ˈlan·gu·or")
   expect_marked(Description { ..latin, fixed_sounds }, "ˈlan·guor lan·ˈguō·ris ˈlin·gua")
+}
+
+test "a Spanish stanza scans as README.md shows" {
+  marked = """
+    En ˈtan·to que de ˈro·sa y‿ a·zu·ˈce·na
+    se ˈmues·tra la co·ˈlor en vues·tro ˈges·to,
+    y que vues·tro mi·ˈrar ar·ˈdien·te‿, ho·ˈnes·to,
+    en·ˈcien·de‿ al co·ra·ˈzón y lo re·ˈfre·na
+    """
+
+  language = Language(spanish)
+  stanza = ScanMarks {}.remove(marked)
+  expect language.mark_scan(stanza).marked == marked
+  expect language.scan(stanza).map(line => line.measure) == [11, 11, 11, 11]
+}
+
+test "a poet's hiatus needs a bar, and the verb para is weak" {
+  language = Language(spanish)
+  expect language.scan("río de oro\nrío de | oro\nsuave\nsu|ave").map(line => line.count)
+    == [4, 5, 2, 3]
+  expect language.mark_scan("el tren para ya").marked == "el ˈtren pa·ra ˈya"
+}
+
+test "Spanish hia, hie, hue and hui are unjoined, with an accent on either vowel or on none" {
+  [first, second] = each("ia", "ie", "ue", "ui").char_list() else panic("each is two vowels")
+  (early, late) = each(("", ""), ("\u{301}", ""), ("", "\u{301}"))
+  word = "h{first}{early}{second}{late}la"
+  expect not Language(spanish).mark_scan("la {word}").marked.contains("‿")
+}
+
+test "the Spanish linking words, and the commonest weak ones" {
+  language = Language(spanish)
+  linking = each("y", "e", "o", "u")
+  expect language.mark_scan("una {linking} otra").marked == "ˈu·na {linking}‿ ˈo·tra"
+
+  weak = "el la lo los las al del a con de en por sin que ni si me te se nos le mi tus su"
+  expect language.mark_scan("{weak} sol").marked.count("ˈ") == 1
 }
