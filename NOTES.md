@@ -1,12 +1,11 @@
 # Notes
 
 ## Open questions about the spec
-- Is a digit that my description lists as a letter, such as the Squamish 7, a digit in a scan? For
-  now it isn't in a divided word, or few lines of such a language would have a count.
-- Should removing a scan's marks also drop the bars of an undivided word? For now it doesn't: that
-  word is left just as I wrote it, as `mark_and_report` leaves it.
-- Does "accented or not" cover an accent on the first vowel of hia, hie, hue or hui? For now it
-  does, so the Spanish sample doesn't join "oh Híades", though that í is a full vowel.
+- Should a word with no written accent keep the stress of my other rules beside its ending's? For
+  now it doesn't, since rule 5 gives it exactly one. The ending takes that one, so with "amente"
+  listed, lentamente is len·ˈta·men·te.
+- Should a listed ending stress a weak word in a scan? For now it doesn't, since rule 5 gives that
+  word no stress. So with "ante" listed, durante still has none, unless it's the last of its line.
 
 ## Rules that always hold
 1. Removing the marks gives me back my word, just as I wrote it, less any bars that I typed in it.
@@ -14,7 +13,8 @@
 3. Each syllable takes the longest opening cluster that I permitted, unless I fixed a boundary.
 4. A boundary that I fixed is always kept, unless I override it with a longer entry or a typed bar.
 5. A written accent always gets the stress. A word without one has exactly one stressed syllable,
-   which my rules choose. Only in a scan, a weak word has none, unless it's the last of its line.
+   which my rules choose, and a listed ending comes first among them. Only in a scan, a weak word
+   has none, unless it's the last of its line.
 6. A cluster that my description can't account for is reported, and never guessed at.
 7. Every word of my text is marked or reported, and none is cut in two.
 8. Letters that I bracketed are one sound in each word that my entry applies to, unless a boundary
@@ -25,6 +25,10 @@
     inside its divided words.
 11. A line with an undivided word or a digit has neither a count nor a measure.
 12. What I describe for verse changes no answer but a scan's. To any other call, ‿ is punctuation.
+13. The syllable with the first vowel of a word's longest listed ending is stressed, beside any
+    written accent, unless rule 5 makes the word weak. A word with no listed ending is stressed as
+    if I had listed none.
+14. An ending never changes where a word is divided, or whether it's reported.
 
 ## Other rules that a user would notice
 - Outside a scan, a word of one syllable is stressed, even one such as "el" that's weak in speech.
@@ -33,6 +37,9 @@
   to the nearest syllable instead.
 - If a description has ı or İ among its vowels, I is the capital of ı, as in Turkish, and not of i.
 - A rule's ending is matched by letters, so "a" doesn't match "á", and "h" does match "ch".
+- A stressed ending's first vowel is its first letter that's listed as a vowel, even inside a pair
+  or a letter group, as the u of "que" is. A syllabic consonant isn't one, so Spanish refuses "y".
+- A stressed ending may have a letter that the description only has in a letter group.
 - A listed opening keeps a syllabic consonant from being a core only at the start of a word or after
   a fixed boundary. So with "lh" listed, zamlha is za·ml·ha, and oblhat needs a bar to be ob·lhat.
 - A word with a cluster that the description can't account for is reported and left unmarked.
@@ -68,6 +75,8 @@
 - Only a line feed and a carriage return end a line. Any other white space, such as a no-break space
   or a form feed, lets two words join. A zero-width space isn't white space.
 - A digit is a decimal digit of any script. Signs such as ², ½ and Ⅳ are punctuation in a scan.
+- A digit that the description lists as a letter, such as the Squamish 7, isn't a digit in a divided
+  word.
 - A line's last word may be an undivided one, but not a number. So "de" is weak in "de whisky", and
   stressed in "de 3".
 - A letter group counts as one consonant in `silent_letters`, and a silent h doesn't silence "ch".
