@@ -25,7 +25,7 @@ pub const spanish: Description = Description {
   default_stress: :from_end(1),
   joins_words: true,
   silent_letters: "h",
-  unjoined_beginnings: "hia hiá hía hie hié híe hue hué húe hui huí húi",
+  unjoined_beginnings: "hia hiá hie hié hue hué hui huí",
   linking_words: "y e o u",
   weak_words: """
     el la lo los las al del

@@ -131,11 +131,18 @@ test "a poet's hiatus needs a bar, and the verb para is weak" {
   expect language.mark_scan("el tren para ya").marked == "el ˈtren pa·ra ˈya"
 }
 
-test "Spanish hia, hie, hue and hui are unjoined, with an accent on either vowel or on none" {
+test "Spanish hia, hie, hue and hui are unjoined, unless an accent makes the first a full vowel" {
   [first, second] = each("ia", "ie", "ue", "ui").char_list() else panic("each is two vowels")
   (early, late) = each(("", ""), ("\u{301}", ""), ("", "\u{301}"))
   word = "h{first}{early}{second}{late}la"
-  expect not Language(spanish).mark_scan("la {word}").marked.contains("‿")
+  expect Language(spanish).mark_scan("la {word}").marked.contains("‿") == (early != "")
+}
+
+test "oh Híades is joined, and la hiena isn't" {
+  language = Language(spanish)
+  expect language.mark_scan("oh Híades\nla hiena").marked == "ˈoh‿ ˈHí·a·des\nla ˈhie·na"
+  expect language.scan("oh Híades\nla hiena").map(line => (line.count, line.measure))
+    == [(3, 2), (3, 3)]
 }
 
 test "the Spanish linking words, and the commonest weak ones" {
