@@ -23,6 +23,7 @@ pub const spanish: Description = Description {
   fixed_boundaries: "ab|rog sub|lin sub|lun sub|ray sub|rog ab|róg sub|lín sub|lún sub|ráy sub|róg",
   stress_rules: [:if_word_ends_in("a e i o u an en in on un as es is os us", :from_end(2))],
   default_stress: :from_end(1),
+  stressed_endings: "mente",
   joins_words: true,
   silent_letters: "h",
   unjoined_beginnings: "hia hiá hie hié hue hué hui huí",

@@ -60,6 +60,10 @@ pub data Description {
   // Where the stress falls if no rule applies. A word that's too short takes the nearest syllable.
   default_stress: Place,
 
+  // Endings that stress the syllable with their first vowel, such as "mente". Only the longest that
+  // fits applies. It takes the place of the stress rules, but a written accent is stressed too.
+  stressed_endings: Text = "",
+
   // The rest only matter to a scan.
 
   // Whether a word's last syllable is sung with the next word's first, where their vowels meet.

@@ -1,11 +1,12 @@
 // Puts the steps together: a word is cut at its fixed boundaries, each part's letters become
-// sounds, the sounds become syllables, and one of those is stressed.
+// sounds, the sounds become syllables, and those are stressed.
 
 part readings
 
 import ./boundaries { Boundaries, Part, without_bars }
 import ./clusters { Clusters }
 import ./description { Description, DescriptionError, bar }
+import ./endings { Endings }
 import ./fixed_sounds { FixedSounds, sound_fits_its_part }
 import ./marked_scans
 import ./marks { MarkInText, Marks, ScanMarks }
@@ -25,6 +26,7 @@ pub type Language {
   clusters: Clusters,
   boundaries: Boundaries,
   stress: Stress,
+  endings: Endings,
   internal verse: Verse,
 }
   claim @fixed_sounds.fit(@alphabet)
@@ -39,6 +41,7 @@ pub fn Language.new(described: Description) -> Language fails DescriptionError {
     clusters,
     boundaries: Boundaries(described, alphabet, fixed_sounds, clusters),
     stress: Stress(described, alphabet),
+    endings: Endings(described, alphabet),
     verse: Verse(described, alphabet),
   }
 }
@@ -98,7 +101,7 @@ pub fn Language.divide(self, written: Str) -> Word fails Undivided {
   }
 
   if not found.is_empty() { fail Undivided { written, problems: found } }
-  divided = Word(written, word, @stress)
+  divided = Word(written, word, @stress, @endings.find(parts, word, @alphabet))
   proof fixed_sound_is_kept(self, written, done)
   proof bars_are_kept(self, written, done, divided)
   divided

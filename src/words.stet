@@ -30,9 +30,10 @@ pub type Word { pub readonly written: Text, pub readonly syllables: List<Syllabl
   // The syllables spell the word.
   claim bytes_of(@syllables) == without_bars(@written)
 
-  // A written accent overrides the rules, and a word without one has exactly one stress.
+  // A written accent is stressed, and only an ending adds to it. Any other word has one stress.
   claim if @syllables.any(syllable => syllable.is_accented) {
-    every syllable in @syllables { syllable.is_stressed == syllable.is_accented }
+    (every syllable in @syllables { syllable.is_stressed or not syllable.is_accented })
+      and @syllables.count(syllable => syllable.is_stressed and not syllable.is_accented) <= 1
   } else {
     @syllables.count(syllable => syllable.is_stressed) == 1
   }
@@ -71,20 +72,21 @@ internal proof fn shapes_end_at_boundaries(
   if count > 0 { shapes_end_at_boundaries(word, shapes, stress, count - 1) }
 }
 
-internal fn Word.new(written: Str, shapes: [Shape], stress: Stress) -> Word {
+// `by_ending` is the syllable that the word's ending stresses, if it has a listed one.
+internal fn Word.new(written: Str, shapes: [Shape], stress: Stress, by_ending: Size?) -> Word {
   require not shapes.is_empty()
   proved require sounds.bytes_of(sounds_of(shapes)) == without_bars(written)
   claim result.written == written and result.is_made_of(shapes, stress)
 
   has_accent = shapes.any(shape => shape.core.is_accented)
-  by_rules = stress.by_rules(shapes)
+  chosen = if has_accent or by_ending is not none { by_ending } else { stress.by_rules(shapes) }
   var syllables = List<Syllable>()
   for at, shape in shapes {
     invariant syllables.size == at
     invariant bytes_of(syllables) == sounds.bytes_of(sounds_of(shapes[..at]))
     invariant every i, syllable in syllables {
       shows(syllable, shapes[i], stress)
-        and syllable.is_stressed == if has_accent { syllable.is_accented } else { i == by_rules }
+        and syllable.is_stressed == (syllable.is_accented or i == chosen)
     }
 
     syllables.push(Syllable {
@@ -93,7 +95,7 @@ internal fn Word.new(written: Str, shapes: [Shape], stress: Stress) -> Word {
       closing: spelled(shape.closing),
       is_heavy: stress.is_heavy(shape),
       is_accented: shape.core.is_accented,
-      is_stressed: if has_accent { shape.core.is_accented } else { at == by_rules },
+      is_stressed: shape.core.is_accented or at == chosen,
     })
   }
 

@@ -108,6 +108,7 @@ fn with_each_list(described: Description, list: Text) -> List<(Text, Description
     ("closings", Description { ..described, closings: list }),
     ("fixed_boundaries", Description { ..described, fixed_boundaries: list }),
     ("fixed_sounds", Description { ..described, fixed_sounds: list }),
+    ("stressed_endings", Description { ..described, stressed_endings: list }),
     ("silent_letters", Description { ..described, silent_letters: list }),
     ("unjoined_beginnings", Description { ..described, unjoined_beginnings: list }),
     ("linking_words", Description { ..described, linking_words: list }),
