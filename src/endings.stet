@@ -26,7 +26,12 @@ fn read_ending(entry: Entry, alphabet: Alphabet) -> List<Text> {
 pub fn Endings.find(self, parts: [Part], word: [Shape], alphabet: Alphabet) -> Size? {
   if @listed.is_empty() { return none }
 
-  written = parts.flat_map(part => part.letters)
+  // Most words are one part, whose letters needn't be copied.
+  if parts is [whole] { return @find_in(whole.letters, word, alphabet) }
+  @find_in(parts.flat_map(part => part.letters), word, alphabet)
+}
+
+fn Endings.find_in(self, written: [Letter], word: [Shape], alphabet: Alphabet) -> Size? {
   start = try @longest_start(written)
   vowel = written[start..].find_where(letter => alphabet.is_vowel(letter.key))
     else panic("an ending has a vowel")
