@@ -63,6 +63,20 @@ test "Spanish and Latin words agree with the model, with made-up fixed sounds" {
   )
 }
 
+test "words agree with the model in a language with stressed endings" (made: Made, seed: Int) {
+  var rng = random.new(seed)
+  described = made_up.with_fixed_sounds(edit rng, made.described())
+  expect_words_to_agree(made_up.with_endings(edit rng, described), seed)
+}
+
+test "Spanish and Latin words and poems agree with the model, with made-up endings" {
+  seed = each(0..25)
+  var rng = random.new(seed)
+  described = made_up.with_endings(edit rng, each(samples.spanish, samples.latin))
+  expect_words_to_agree(described, seed)
+  expect_poem_to_agree(described, seed)
+}
+
 test "every word of up to five letters agrees with the model" {
   made = Made {
     pairs: [(:a, :i), (:i, :accented)],

@@ -1,7 +1,7 @@
 // What a user relies on, put without the package's rules, which the model and the claims restate.
 
 import random
-import syllables { Description, DescriptionError, Language, ScanMarks }
+import syllables { Description, DescriptionError, Language, ScanMarks, Syllable, Undivided }
 import unicode
 import ../samples
 import ./made_up { Made, Vowel }
@@ -75,6 +75,31 @@ test "fixed sounds change no word that doesn't begin with an entry" (made: Made,
 
     expect fixed.mark_and_report(word) == plain.mark_and_report(word)
   }
+}
+
+test "an ending changes only stresses, and only in a word that has it" (made: Made, seed: Int) {
+  var rng = random.new(seed)
+  described = made_up.with_endings(edit rng, made.described())
+  (listed, plain) = (Language(described), Language(made.described()))
+  for _ in 0..40 {
+    word = made_up.word(edit rng, described)
+    before = plain.divide(word) catch undivided {
+      expect listed.divide(word) fails Undivided(same) and same == undivided
+      continue
+    }
+
+    after = listed.divide(word).syllables
+    expect unstressed(after) == unstressed(before.syllables)
+    expect after.all(syllable => syllable.is_stressed or not syllable.is_accented)
+    expect after.any(syllable => syllable.is_accented)
+      or after.count(syllable => syllable.is_stressed) == 1
+    expect after == before.syllables
+      or described.stressed_endings.words().any(ending => word.replace("|", "").ends_with(ending))
+  }
+}
+
+fn unstressed(word: [Syllable]) -> List<Syllable> {
+  word.map(syllable => Syllable { ..syllable, is_stressed: false })
 }
 
 test "any small letter that's described is known by its capital" {

@@ -152,7 +152,30 @@ pub fn word(edit rng: Rng, described: Description) -> Text {
     }
   }
 
+  if not described.stressed_endings.is_empty() and rng.chance(0.5) {
+    for letter in one_of(edit rng, described.stressed_endings).chars {
+      if rng.chance(0.1) { plain.add("|") }
+      plain.push_char(letter)
+    }
+  }
+
   plain
+}
+
+// Lists the ends of some made-up words, so that they often start inside a pair or a group, and one
+// is often the end of another.
+pub fn with_endings(edit rng: Rng, described: Description) -> Description {
+  vowels = "{described.vowels} {described.long_vowels} {described.accented_vowels}".char_list()
+  var endings = List<Text>()
+  for _ in 0..4 {
+    letters = word(edit rng, described).char_list().filter(c => c is not '|' | 'ж')
+    for _ in 0..2 {
+      ending = letters.last_items(rng.between(1, 6))
+      if ending.any(c => vowels.has(c)) { endings.push(ending.map(c => "{c}").join("")) }
+    }
+  }
+
+  Description { ..described, stressed_endings: endings.join(" ") }
 }
 
 pub fn without_brackets(entry: Str) -> Text { entry.replace("[", "").replace("]", "") }
@@ -277,6 +300,7 @@ pub fn retyped(described: Description) -> Description {
       :if_word_ends_in(endings, place) => StressRule.if_word_ends_in(shouted(endings), place)
       else => rule
     }),
+    stressed_endings: shouted(described.stressed_endings),
     silent_letters: shouted(described.silent_letters),
     unjoined_beginnings: shouted(described.unjoined_beginnings),
     linking_words: shouted(described.linking_words),

@@ -249,9 +249,22 @@ fn stressed_by_rules(described: Description, word: [Typed], heavy: [Bool]) -> In
   index(described.default_stress, heavy.size).clamp(0, heavy.size - 1)
 }
 
+// The first vowel of the longest listed ending that a word has.
+fn ending_vowel(described: Description, word: [Typed]) -> Typed? {
+  letters = take_out_bars(word).0
+  for start in 0..letters.size {
+    if lists(described.stressed_endings, letters[start..]) {
+      return letters[start..].first_where(letter => is_vowel(described, [letter]))
+    }
+  }
+
+  none
+}
+
 // Divides a word that has no problems.
 pub fn divide(described: Description, word: [Typed]) -> List<Syllable> {
-  var found = runs(described, word).flat_map(run => shapes(described, run)).map(shape => Syllable {
+  shared = runs(described, word).flat_map(run => shapes(described, run))
+  var found = shared.map(shape => Syllable {
     opening: text_of(letters_of(shape.opening)),
     core: text_of(shape.core.letters),
     closing: text_of(letters_of(shape.closing)),
@@ -260,7 +273,13 @@ pub fn divide(described: Description, word: [Typed]) -> List<Syllable> {
     is_stressed: shape.core.has_one_of(described.accented_vowels),
   })
 
-  if not word.any(letter => lists(described.accented_vowels, [letter])) {
+  if ending_vowel(described, word) is some(vowel) {
+    for at, shape in shared {
+      if letters_of(shape.opening + [shape.core] + shape.closing).has(vowel) {
+        found[at].is_stressed = true
+      }
+    }
+  } else if not word.any(letter => lists(described.accented_vowels, [letter])) {
     at = stressed_by_rules(described, word, found.map(syllable => syllable.is_heavy))
     found[at].is_stressed = true
   }
