@@ -61,6 +61,7 @@ pub fn Language.divide(self, written: Str) -> Word fails Undivided {
       and succeeds == (readings.size > 0 and @accounts_for(readings))
       and if succeeds {
         result.is_made_of(shapes_of(readings), @stress)
+          and @is_rightly_stressed(readings, result)
           and @stresses_each_accent(shapes_of(readings), result)
           and @keeps_fixed_sound(readings)
       }

@@ -29,6 +29,15 @@ spec fn Language.accounts_for(self, readings: [Reading]) -> Bool {
   }
 }
 
+// Whether a word is stressed by its accents and its longest listed ending, or else by the rules.
+spec fn Language.is_rightly_stressed(self, readings: [Reading], word: Word) -> Bool {
+  written = boundaries.letters_of(parts_of(readings))
+  any by_ending: Size? {
+    @endings.choose(written, shapes_of(readings), @alphabet, by_ending)
+      and word.is_stressed_by(shapes_of(readings), @stress, by_ending)
+  }
+}
+
 // Whether any of a syllable's letters has a written accent, in its core or not.
 spec fn Language.has_accent(self, shape: Shape) -> Bool {
   any sound in shape.opening + [shape.core] + shape.closing {

@@ -46,13 +46,26 @@ spec fn shows(syllable: Syllable, shape: Shape, stress: Stress) -> Bool {
     and syllable.is_accented == shape.core.is_accented
 }
 
-// Whether the syllables are these shapes, weighed, and stressed by the rules if none has an accent.
+// Whether the syllables are these shapes, weighed.
 internal spec fn Word.is_made_of(self, shapes: [Shape], stress: Stress) -> Bool {
   @syllables.size == shapes.size
-    and (every at, syllable in @syllables { shows(syllable, shapes[at], stress) })
-    and any at, syllable in @syllables {
-      syllable.is_accented or (syllable.is_stressed and stress.chooses(shapes, at))
+    and every at, syllable in @syllables { shows(syllable, shapes[at], stress) }
+}
+
+// Whether just the accents and the ending are stressed, or else the syllable that the rules choose.
+internal spec fn Word.is_stressed_by(
+  self,
+  shapes: [Shape],
+  stress: Stress,
+  by_ending: Size?,
+) -> Bool {
+  if by_ending is not none or any syllable in @syllables { syllable.is_accented } {
+    every at, syllable in @syllables {
+      syllable.is_stressed == (syllable.is_accented or at == by_ending)
     }
+  } else {
+    any at, syllable in @syllables { syllable.is_stressed and stress.chooses(shapes, at) }
+  }
 }
 
 // Whether `start` is spelled by some whole syllables at the start of the word.
@@ -76,7 +89,9 @@ internal proof fn shapes_end_at_boundaries(
 internal fn Word.new(written: Str, shapes: [Shape], stress: Stress, by_ending: Size?) -> Word {
   require not shapes.is_empty()
   proved require sounds.bytes_of(sounds_of(shapes)) == without_bars(written)
+  proved require if by_ending is some(at) { at < shapes.size }
   claim result.written == written and result.is_made_of(shapes, stress)
+  claim result.is_stressed_by(shapes, stress, by_ending)
 
   has_accent = shapes.any(shape => shape.core.is_accented)
   chosen = if has_accent or by_ending is not none { by_ending } else { stress.by_rules(shapes) }
