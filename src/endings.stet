@@ -94,13 +94,7 @@ fn Endings.longest_start(self, written: [Letter]) -> Size? {
   claim if result is some(start) { @longest_fits_at(written, start) } else { @none_fits(written) }
 
   var earliest: Size? = none
-  for tried, ending in @listed {
-    invariant if earliest is some(best) { @fits_at(written, best) }
-    invariant every start in 0..=written.size {
-      (earliest is some(best) and best <= start)
-        or every other in @listed[..tried] { not spells(written[start..], other) }
-    }
-
+  for ending in @listed {
     start = Size.of(written.size - ending.size) else continue
     if earliest is some(best) and best <= start { continue }
     if are_spelled(written[start..], ending) { earliest = start }

@@ -77,6 +77,8 @@ pub fn Language.divide(self, written: Str) -> Word fails Undivided {
   for at, part in parts {
     invariant found.size > 0 or sounds.bytes_of(sounds_of(word)) == boundaries.bytes_of(parts[..at])
     invariant parts_of(done) == parts[..at] and word == shapes_of(done)
+
+    // Each part is read on its own, so a later one can't undo this.
     invariant every reading in done { @is_right(reading) }
     invariant before == boundaries.letters_of(parts[..at]).size
     invariant every i, reading in done { @fixed_sounds.is_in_part(parts, i, reading.fixed) }
