@@ -121,6 +121,7 @@ Case doesn't matter, and nor does whether an accent is typed as part of its lett
 | `heavy_with` | What makes a syllable heavy: any of `:long_vowel`, `:vowel_pair` and `:closing`. All three, by default. |
 | `stress_rules` | `:if_heavy(place)`, `:if_word_ends_in(endings, place)`, `:first_heavy` and `:last_heavy`. The first that applies wins. |
 | `default_stress` | The place if no rule applies: `:from_start(n)` or `:from_end(n)`, counting from 1. |
+| `stressed_endings` | Endings of words that stress the syllable with their first vowel, such as `mente`. Each needs a vowel. There are none by default. |
 | `joins_words` | Whether a scan joins vowels across words. It's off by default. |
 | `silent_letters` | Single consonants or letter groups that don't stop a join, such as `h`. |
 | `unjoined_beginnings` | Beginnings of words that never join the word before, such as `hie`. `hié` needs its own entry. |
@@ -130,6 +131,11 @@ Case doesn't matter, and nor does whether an accent is typed as part of its lett
 
 Letters are read from the left, taking the longest pair or group each time. Words are divided one
 by one, and only a scan joins vowels that are sung together across two words.
+
+A stressed ending is matched by letters, whatever the word's case or bars, so `mente` doesn't match
+*lamenté*. It may be the whole word, and only the longest that fits applies. A written accent keeps
+its stress too, as in ˈfá·cil·ˈmen·te. A word without one still has exactly one stress, which the
+ending places instead of `stress_rules` or `default_stress`. In a scan, a weak word stays weak.
 
 A fixed sound is a vowel pair if its first letter is a vowel, and otherwise a letter group. It's
 weighed and accented as a listed one would be, and no other pair or group reaches into its brackets.
@@ -142,6 +148,8 @@ just after a bracketed group, so `lingu|a` has three syllables.
   sung syllables, and `río de | oro` has five. Inside a word, write `su|ave`.
 - A scan knows a weak word by its spelling alone, so the verb *para* is weak like the preposition.
   So are *como*, *sobre*, *bajo* and *nuestro* where speech would stress them.
+- A word with no written accent has one stress, so *lentamente* is len·ta·ˈmen·te, though speech may
+  stress *len* too.
 - A scan holds a whole line's words at once, which takes over a hundred times the line's size.
 - In a text, a bar between letters is always a fixed boundary, so a table's `uno|dos` is marked as
   one word and loses its bar. A hyphen ends a word, so each piece of *ca-mi-no* is a word.
@@ -187,8 +195,9 @@ Proved of what `divide` returns:
   then none of them is.
 - Every syllable has exactly one core.
 - Between two cores with no fixed boundary, the later syllable takes the longest permitted opening.
-- If a word has accented letters, just the syllables that have one are stressed, wherever it is in
-  the core. Otherwise exactly one is: that of the first rule that applies, or else of the default.
+- A syllable with an accented letter is stressed, wherever that is in the core. So is the one with
+  the first vowel of the longest listed ending that fits, and no other. In a word with neither,
+  exactly one is: that of the first rule that applies, or else of the default.
 - A syllable is heavy exactly when it has something that the language counts: a long vowel anywhere
   in its core, a vowel pair or a closing.
 
@@ -226,6 +235,8 @@ running text and poems (tests/agreement.tests):
   a group, and that an unlisted group may open a syllable alone and is in no cluster or closing.
 - The two samples.
 - That the fields for verse change no answer but a scan's.
+- That listing an ending changes nothing but stresses. The rules of division that are proved above
+  don't depend on endings, but two descriptions are only compared by tests.
 - That a typed bar overrides a described boundary just when there's no core between them.
 - Splitting a word into letters, and that case and separately typed accents make no difference.
 - That a word in a text does end at a space, a digit or punctuation, and that it keeps a stray

@@ -124,6 +124,10 @@ test "a Spanish stanza scans as README.md shows" {
   expect language.scan(stanza).map(line => line.measure) == [11, 11, 11, 11]
 }
 
+test "a Spanish adverb has two stresses only if it has a written accent" {
+  expect_marked(spanish, "ˈfá·cil·ˈmen·te len·ta·ˈmen·te")
+}
+
 test "a poet's hiatus needs a bar, and the verb para is weak" {
   language = Language(spanish)
   expect language.scan("río de oro\nrío de | oro\nsuave\nsu|ave").map(line => line.count)
