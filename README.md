@@ -177,15 +177,18 @@ fn main() {
 ```
 
 ## What's proved and what's tested
-The proofs hold for any `Language`. They start from what it holds once your description has been
-read, and from a word's letters once they've been told apart. Both of those steps are only tested.
+The proofs hold for any `Language`, and they all share two gaps:
+- Reading your description is only tested. So is splitting a word into letters, and that case and
+  separately typed accents make no difference. The proofs start after those steps.
+- No proof rules out a panic. Some indexes and offsets are checked on every call instead, and so is
+  finding an ending's vowel in one of the word's syllables.
 
 Proved of what `divide` returns:
 - A word is divided exactly when it has letters, and each part between its fixed boundaries has a
   core, no unknown letter, and only permitted openings and closings. Otherwise it fails, with at
   least one problem.
-- Every typed bar is kept as a boundary. So is each boundary of the longest described beginning that
-  fits, unless a bar that's typed inside that beginning overrides it.
+- Every typed bar is kept as a boundary. So is each boundary of the longest entry of
+  `fixed_boundaries` that fits, unless a bar that's typed among those letters overrides it.
 - The bracketed letters of the longest entry of `fixed_sounds` that fits are one sound, unless a
   fixed boundary is inside them or just after a bracketed group. Then the word has no fixed sound.
 - Between fixed boundaries, and on each side of a fixed sound, letters are read from the left as the
@@ -195,9 +198,10 @@ Proved of what `divide` returns:
   then none of them is.
 - Every syllable has exactly one core.
 - Between two cores with no fixed boundary, the later syllable takes the longest permitted opening.
-- A syllable with an accented letter is stressed, wherever that is in the core. So is the one with
-  the first vowel of the longest listed ending that fits, and no other. In a word with neither,
-  exactly one is: that of the first rule that applies, or else of the default.
+- A syllable with a written accent is stressed. So is the syllable with the first vowel of the
+  longest entry of `stressed_endings` that fits. A word with either has no other stress.
+- Any other word has exactly one stress, placed by the first stress rule that applies, or else by
+  the default.
 - A syllable is heavy exactly when it has something that the language counts: a long vowel anywhere
   in its core, a vowel pair or a closing.
 
@@ -205,42 +209,41 @@ Proved of marks and of running text:
 - Removing the marks gives back the word, byte for byte, less any bars that were typed in it. The
   same goes for a whole text that has no bars, and a text's pieces always spell it.
 - There's a mark between each two syllables of a word and before each stressed one, and no other.
-- No letter of any script is left in a gap. A word doesn't end where a letter comes next, even with
-  bars, apostrophes, a middle dot, loose accents such as ´ or invisible characters before it, apart
-  from a zero-width space.
+- No letter of any script is left in a gap between words.
+- A word is never cut in two between letters, even where a bar, an apostrophe, a middle dot, a loose
+  accent such as ´ or an invisible character parts them. A zero-width space is the exception.
 - Each word of a text gets the answer that `divide` gives it. `mark_and_report` marks those that are
   divided and lists all the others, in order, and it only refuses a text that has one of the marks.
   `mark` fails at the first undivided word.
 - Dividing and marking never loop forever.
 
-Proved of a scan, given the words and gaps that `divide_text` finds in each line:
+Proved of a scan, given the words and gaps that `divide_text` finds in each line. Looking things up
+in `weak_words`, `linking_words`, `unjoined_beginnings` and `silent_letters` is only tested.
 - The lines and their breaks spell the text. Each ends at its first line feed, carriage return or
   pair of them, and a final break starts no line.
 - Every syllable of every divided word is in exactly one sung syllable, in order, and two syllables
   of one word never share one.
-- Two words with a gap between them are joined just when the five conditions above hold. Finding a
-  word, a beginning or a consonant in the lists, whatever its case, bars or accents, is only tested.
-- A syllable keeps its stress unless its word is weak and isn't its line's last. A written accent
-  is always stressed, and so is a sung syllable just when one of its written ones is.
+- Two words are joined just when `joins_words` is on and the five conditions under
+  [Scanning verse](#scanning-verse) hold.
+- A word keeps its stresses unless it's weak and isn't the last of its line. A written accent is
+  always stressed.
+- A sung syllable is stressed just when one of its written syllables is.
 - A line lists its undivided words. It has no count or measure just when it has one of those, or a
-  digit outside its divided words. Otherwise they're as the table above says.
+  digit outside its divided words. Otherwise they're as the table for a `Line` says.
 - `mark_scan` marks just those syllables, stresses and joins, lists the undivided words, and only
-  refuses a text that has one of its marks. Removing them gives back the text, less any bars inside
-  its divided words.
+  refuses a text that has one of its marks. Removing the marks gives back the text, less any bars
+  inside its divided words.
 - Scanning and marking a scan never loop forever.
 
 Only tested, by examples and mostly against a plain model too, on made-up languages, words,
 running text and poems (tests/agreement.tests):
 - Reading a description, and finding its mistakes. That includes whether a fixed sound is a pair or
   a group, and that an unlisted group may open a syllable alone and is in no cluster or closing.
-- The two samples.
+- The two samples. No proof says that they divide or stress a word as Spanish or Latin does.
 - That the fields for verse change no answer but a scan's.
 - That listing an ending changes nothing but stresses. The rules of division that are proved above
   don't depend on endings, but two descriptions are only compared by tests.
 - That a typed bar overrides a described boundary just when there's no core between them.
-- Splitting a word into letters, and that case and separately typed accents make no difference.
 - That a word in a text does end at a space, a digit or punctuation, and that it keeps a stray
   accent, a sign that the description uses, or one that another script writes inside words.
 - Which clusters, offsets and reasons a report gives for a word.
-
-Indexes and offsets that aren't proved to be in range are checked at run time.
