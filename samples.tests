@@ -157,3 +157,11 @@ test "the Spanish linking words, and the commonest weak ones" {
   weak = "el la lo los las al del a con de en por sin que ni si me te se nos le mi tus su"
   expect language.mark_scan("{weak} sol").marked.count("ˈ") == 1
 }
+
+test "the h of desahucio and truhan is inside a core" {
+  expect_marked(spanish, "de·ˈsahu·cio de·ˈsahu·cian de·sahu·ˈciar de·ˈsáhu·cia·lo")
+  expect_marked(spanish, "ˈtruhan ˈtruha·nes")
+  expect_marked(spanish, "re·ˈhú·so pro·hi·ˈbi·do a·hu·ˈmar a·hue·ˈcar de·sa·ˈho·go tru·ˈhán")
+  expect Language(spanish).scan("llegó el desahucio").map(line => (line.count, line.measure))
+    == [(5, 5)]
+}
