@@ -165,3 +165,28 @@ test "the h of desahucio and truhan is inside a core" {
   expect Language(spanish).scan("llegó el desahucio").map(line => (line.count, line.measure))
     == [(5, 5)]
 }
+
+test "every form of desahuciar and truhan is marked as it would be without its h" {
+  language = Language(spanish)
+  for (stem, endings) in [
+    ("desahuci", "o os a as amos áis an e es emos éis en é aste ó aron aba ábamos aría ado ándolo"),
+    ("desáhuci", "alo ala ame enlos ese"),
+    ("truhan", "a as es ear ería esco escamente"),
+  ] {
+    for ending in endings.words() {
+      for word in [stem + ending, unicode.nfd(unicode.upper(stem + ending))] {
+        expect without_h(language.mark(word)) == language.mark(without_h(word))
+      }
+    }
+  }
+}
+
+fn without_h(text: Str) -> Text { text.replace("h", "").replace("H", "") }
+
+test "in any other Spanish word, an h parts two vowels" {
+  vowels = "aeiouáéíóú".char_list()
+  (start, end) = each(("des", "go"), ("tr", "la"), ("redes", "cio"), ("atr", "n"))
+  (before, after) = (vowels[each(0..vowels.size)], vowels[each(0..vowels.size)])
+  word = Language(spanish).divide("{start}{before}h{after}{end}")
+  expect word.syllables.any(syllable => syllable.opening == "h")
+}
