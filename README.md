@@ -159,6 +159,8 @@ just after a bracketed group, so `lingu|a` has three syllables.
   is reported.
 - The Spanish sample needs a bar in *construía*, as `constru|ía`. Without one it gives cons·ˈtruí·a,
   and no report.
+- In the Spanish sample, an h parts the vowels on each side of it, as in pro·hi·ˈbi·do and a·hu·ˈmar.
+  The three are one core only in a word that begins with *desahuci*, *desáhuci* or *truhan*.
 - The Latin sample only knows that gu, su, ui or eu is one sound in *anguis*, *lingua*, *pinguis*,
   *sanguis*, *unguentum*, *persuādeō*, *suāvis*, *cui*, *huic*, *Eurōpa*, *heu* and *seu*, in their
   inflected forms, and in words that begin the same way. Elsewhere it reads two sounds, with no

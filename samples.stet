@@ -21,6 +21,7 @@ pub const spanish: Description = Description {
   word_openings: "gn mn pn ps pt tl",
   closings: "b c ch d f g h j k l m n p r s t x y z bs ck cs ds ls ms nc ngs ns ps rs st ts",
   fixed_boundaries: "ab|rog sub|lin sub|lun sub|ray sub|rog ab|róg sub|lín sub|lún sub|ráy sub|róg",
+  fixed_sounds: "des[ahu]ci des[áhu]ci tr[uha]n",
   stress_rules: [:if_word_ends_in("a e i o u an en in on un as es is os us", :from_end(2))],
   default_stress: :from_end(1),
   stressed_endings: "mente",
