@@ -190,3 +190,8 @@ test "in any other Spanish word, an h parts two vowels" {
   word = Language(spanish).divide("{start}{before}h{after}{end}")
   expect word.syllables.any(syllable => syllable.opening == "h")
 }
+
+test "Spanish ieu, iéu and iáu are each one core, as iau is" {
+  expect_marked(spanish, "an·tieu·ro·ˈpe·o ha·ˈliéu·ti·ca se·ˈmiáu·re·o se·miau·to·ˈmá·ti·co")
+  expect Language(spanish).scan("la haliéutica").map(line => (line.count, line.measure)) == [(4, 3)]
+}
