@@ -195,3 +195,9 @@ test "Spanish ieu, iéu and iáu are each one core, as iau is" {
   expect_marked(spanish, "an·tieu·ro·ˈpe·o ha·ˈliéu·ti·ca se·ˈmiáu·re·o se·miau·to·ˈmá·ti·co")
   expect Language(spanish).scan("la haliéutica").map(line => (line.count, line.measure)) == [(4, 3)]
 }
+
+test "the i of a Spanish prefix joins any diphthong that begins with a or e" {
+  diphthong = "{each("a", "á", "e", "é")}{each("i", "u")}"
+  word = Language(spanish).divide("{each("anti", "semi")}{diphthong}to")
+  expect word.syllables[1..].map(syllable => syllable.core) == ["i{diphthong}", "o"]
+}
