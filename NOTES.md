@@ -1,11 +1,9 @@
 # Notes
 
 ## Open questions about the spec
-- Should a word with no written accent keep the stress of my other rules beside its ending's? For
-  now it doesn't, since rule 5 gives it exactly one. The ending takes that one, so with "amente"
-  listed, lentamente is len·ˈta·men·te.
-- Should a listed ending stress a weak word in a scan? For now it doesn't, since rule 5 gives that
-  word no stress. So with "ante" listed, durante still has none, unless it's the last of its line.
+- Should every Spanish strong vowel between two weak ones make a triphthong? For now only those that
+  the sample lists do, since other answers were to stay as they were. So the rare iou, ueu, uoi, uou,
+  iói, uáu, uéu and uói are each two cores, and guáu is ˈguá·u.
 
 ## Rules that always hold
 1. Removing the marks gives me back my word, just as I wrote it, less any bars that I typed in it.

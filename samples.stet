@@ -11,7 +11,7 @@ pub const spanish: Description = Description {
   vowel_pairs: """
     ai au ei eu oi ou ia ie io iu ua ue ui uo üe üi
     ái áu éi éu ói iá ié ió iú uá ué uí uó üé üí
-    iai iau iei ioi uai uau uei üei iái iéi uái uéi üéi
+    iai iau iei ieu ioi uai uau uei üei iái iáu iéi iéu uái uéi üéi
     uia uie uio uiai uiei uiá uié uió uiái uiéi
     """,
   consonants: "b c d f g h j k l m n ñ p q r s t v w x z",
