@@ -1,5 +1,6 @@
-import syllables { Description, Language, MarkInText, Marks, Undivided }
+import syllables { Description, Language, MarkInText, Marks, Problem, Undivided }
 import unicode
+import ../samples
 
 const sample = Description {
   vowels: "a e i o u",
@@ -146,4 +147,24 @@ test "a long text, a long word and a long cluster" {
   expect language.mark("sobre ".repeat(20_000)) == "ˈso·bre ".repeat(20_000)
   expect language.divide("bra".repeat(20_000)).syllables.size == 20_000
   expect language.mark("a{"b".repeat(50_000)}ra") == "ˈa{"b".repeat(49_999)}·bra"
+}
+
+test "an invisible character doesn't spoil the letter before it" {
+  x = each("\u{200c}", "\u{200d}", "\u{fe0f}", "\u{34f}", "\u{ad}")
+  spanish = Language(samples.spanish)
+  expect spanish.mark("casa{x} {x}casa{x}") == "ˈca·sa{x} {x}ˈca·sa{x}"
+  expect Marks {}.remove(spanish.mark("casa{x} {x}casa{x}")) == "casa{x} {x}casa{x}"
+  expect spanish.mark_scan("la casa{x} alta").marked == "la ˈca·sa‿{x} ˈal·ta"
+  expect spanish.scan("la casa{x} alta").map(line => (line.count, line.measure)) == [(4, 4)]
+  expect spanish.mark("ca{x}sa") fails Undivided(word)
+    and word.problems == [Problem { cluster: x, at: 2, reason: :unknown_letter }]
+
+  german = Language(Description {
+    vowels: "a e u",
+    vowel_pairs: "au",
+    consonants: "f g l {x}",
+    default_stress: :from_start(1),
+  })
+
+  expect german.mark("Auf{x}lage") == "ˈAuf{x}·la·ge"
 }
