@@ -293,7 +293,7 @@ pub fn marked(word: [Syllable]) -> Text {
 
 // The made-up texts have just these signs, and letters.
 pub const separators = " -,7\u{200b}"
-pub const joiners = "|'’\u{ad}\u{2060}"
+pub const joiners = "|'’\u{ad}\u{2060}\u{200d}\u{3164}"
 
 // A word, or all that lies between two.
 pub data Stretch { is_word: Bool, letters: List<Typed> }

@@ -45,6 +45,10 @@ fn chars_with(property: Str) -> List<Char> {
   chars
 }
 
+fn invisibles() -> List<Char> {
+  chars_with("Default_Ignorable_Code_Point").filter(c => c != '\u{200b}')
+}
+
 fn pieces_of(language: Language, text: Str) -> List<Text> {
   language.divide_text(text).map(piece => Text(piece.written()))
 }
@@ -61,7 +65,7 @@ test "no letter of any script cuts a word in two" {
 
 test "no invisible character cuts a word in two, apart from a zero-width space" {
   language = Language(sample)
-  for c in chars_with("Default_Ignorable_Code_Point").filter(c => c != '\u{200b}') {
+  for c in invisibles() {
     expect language.mark_and_report("sa{c}ma").undivided.map(word => word.written) == ["sa{c}ma"]
   }
 }
@@ -167,4 +171,42 @@ test "an invisible character doesn't spoil the letter before it" {
   })
 
   expect german.mark("Auf{x}lage") == "ˈAuf{x}·la·ge"
+}
+
+test "every invisible character is punctuation around a word, and is reported inside one" {
+  language = Language(sample)
+  for x in invisibles() {
+    expect language.mark("{x}sal{x} {x} {x}{x}mire\u{301}{x}{x}")
+      == "{x}ˈsal{x} {x} {x}{x}mi·ˈre\u{301}{x}{x}"
+    expect language.mark("sa{x}ma") fails Undivided(word)
+      and word.problems == [Problem { cluster: "{x}", at: 2, reason: :unknown_letter }]
+  }
+}
+
+test "every invisible character can be described, alone or in a group" {
+  for x in invisibles() {
+    alone = Description { ..sample, consonants: "b r {x}" }
+    expect Language(alone).mark("{x}ab{x}ra{x}a") == "{x}ab{x}·ˈra·{x}a"
+
+    grouped = Description { ..sample, letter_groups: "s{x}", fixed_boundaries: "a|s{x}a" }
+    expect Language(grouped).mark("as{x}a as{x}|a") == "ˈa·s{x}a ˈas{x}·a"
+  }
+}
+
+test "whatever is beside an invisible character, it's treated as a soft hyphen is" {
+  language = Language(sample)
+
+  // Unicode has a different rule for attaching each of these to its neighbors.
+  signs = "a |'\u{301}\u{93e}\u{600}\u{1100}\u{11a8}🌙".char_list()
+  for x in "\u{200c}\u{200d}\u{fe0f}\u{115f}\u{1160}\u{3164}\u{e0061}".chars {
+    for before in signs {
+      for after in signs {
+        found = language.mark_and_report("sa{before}{x}{after}")
+        soft = language.mark_and_report("sa{before}\u{ad}{after}")
+        expect found.marked == soft.marked.replace("\u{ad}", "{x}")
+        expect found.undivided.map(word => "{word}")
+          == soft.undivided.map(word => "{word}".replace("\u{ad}", "{x}"))
+      }
+    }
+  }
 }
