@@ -6,7 +6,8 @@
   iói, uáu, uéu and uói are each two cores, and guáu is ˈguá·u.
 
 ## Rules that always hold
-1. Removing the marks gives me back my word, just as I wrote it, less any bars that I typed in it.
+1. Removing the marks gives me back my word or my text, just as I wrote it, with every invisible
+   character where I had it, less any bars that I typed inside divided words.
 2. Every syllable has exactly one core.
 3. Each syllable takes the longest opening cluster that I permitted, unless I fixed a boundary.
 4. A boundary that I fixed is always kept, unless I override it with a longer entry or a typed bar.
@@ -64,6 +65,8 @@
   it's reported unless it's described. Those are the apostrophes ' ’ ‘ ‛ ′ ＇, accents that stand
   alone such as ´ and ^, middle dots, the marks that Armenian and Hebrew write inside a word, and
   invisible and private-use characters. At either end of a word, they're punctuation.
+- An invisible character is one that Unicode calls default-ignorable, even a Hangul filler. It's
+  never part of the letter beside it, so to describe the two as one sound, list a group or a pair.
 - Two words with only a joining sign between them, as in SENATVS·POPVLVS, are reported as one. Any
   other sign ends a word with no report, so each piece of l*na or lin[gu]a is taken for a word.
 - In a text, a separately typed accent that follows a bar or a joining sign stays in its word, even

@@ -132,6 +132,10 @@ Case doesn't matter, and nor does whether an accent is typed as part of its lett
 Letters are read from the left, taking the longest pair or group each time. Words are divided one
 by one, and only a scan joins vowels that are sung together across two words.
 
+An invisible character, such as a soft hyphen or U+200C, is a consonant if you list it as one. If you
+don't describe it, it's punctuation at either end of a word in a text, and is reported between
+letters. The exception is a zero-width space, which then ends a word.
+
 A stressed ending is matched by letters, whatever the word's case or bars, so `mente` doesn't match
 *lamenté*. It may be the whole word, and only the longest that fits applies. A written accent keeps
 its stress too, as in ˈfá·cil·ˈmen·te. A word without one still has exactly one stress, which the
@@ -211,7 +215,7 @@ Proved of marks and of running text:
 - Removing the marks gives back the word, byte for byte, less any bars that were typed in it. The
   same goes for a whole text that has no bars, and a text's pieces always spell it.
 - There's a mark between each two syllables of a word and before each stressed one, and no other.
-- No letter of any script is left in a gap between words.
+- No visible letter of any script is left in a gap between words.
 - A word is never cut in two between letters, even where a bar, an apostrophe, a middle dot, a loose
   accent such as ´ or an invisible character parts them. A zero-width space is the exception.
 - Each word of a text gets the answer that `divide` gives it. `mark_and_report` marks those that are

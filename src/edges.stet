@@ -8,7 +8,9 @@ import ./letters
 // The claims say for themselves what a letter and a joiner are, so that a slip in `is_letter` or
 // `is_joiner` breaks them.
 spec fn is_letter_code(code: Int) -> Bool {
-  any c: Char { Int(c) == code and unicode.is_letter(c) }
+  any c: Char {
+    Int(c) == code and unicode.is_letter(c) and not unicode.is_default_ignorable(c)
+  }
 }
 
 spec fn is_joiner_code(code: Int) -> Bool {
@@ -91,7 +93,10 @@ fn is_letter(language: Language, grapheme: Str) -> Bool {
   for c in grapheme.chars {
     invariant has_letter(grapheme) == has_letter(_rest)
 
-    if unicode.is_letter(c) or c == lost_letter { return true }
+    // Unicode counts the Hangul fillers as letters, though they're invisible.
+    if (unicode.is_letter(c) and not unicode.is_default_ignorable(c)) or c == lost_letter {
+      return true
+    }
   }
 
   language.uses_sign(grapheme)

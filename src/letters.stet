@@ -36,13 +36,44 @@ pub fn of(text: Str, casing: Casing) -> List<Letter> {
   letters
 }
 
+// A text's first grapheme, except that an invisible character always stands alone. Unicode attaches
+// some of those to their neighbors, as it does accents.
 pub fn first(text: Str) -> Str {
   claim text.starts_with(result) and (text.size == 0 or result.size > 0)
 
-  unicode.first_graphemes(text, 1)
+  // A grapheme may hold any number of invisibles, so finding its end for each would be quadratic.
+  var reach = 16
+  while reach < text.size {
+    decreases text.size - reach
+
+    start = text.first_bytes(reach)
+    letter = cut_at_invisible(unicode.first_graphemes(start, 1))
+    if letter.size < start.size { return letter }
+    reach *= 2
+  }
+
+  cut_at_invisible(unicode.first_graphemes(text, 1))
 }
 
-pub fn count(text: Str) -> Int { unicode.grapheme_count(text) }
+// What comes before a grapheme's first invisible character, or that character if nothing does.
+fn cut_at_invisible(grapheme: Str) -> Str {
+  claim grapheme.starts_with(result) and (grapheme.size == 0 or result.size > 0)
+
+  if grapheme.size == 1 { return grapheme }
+
+  var size = 0
+  for c in grapheme.chars {
+    if unicode.is_default_ignorable(c) {
+      return grapheme[..if size == 0 { c.utf8_size() } else { size }]
+    }
+
+    size += c.utf8_size()
+  }
+
+  grapheme
+}
+
+pub fn count(text: Str) -> Int { of(text, :usual).size }
 
 spec fn is_digit_code(code: Int) -> Bool {
   any c: Char { Int(c) == code and unicode.is_digit(c) }

@@ -153,6 +153,13 @@ test "a long text, a long word and a long cluster" {
   expect language.mark("a{"b".repeat(50_000)}ra") == "ˈa{"b".repeat(49_999)}·bra"
 }
 
+test "a long run of accents is one letter, unless invisible characters part them" {
+  language = Language(sample)
+  expect language.mark("a{"\u{301}".repeat(50_000)}") fails Undivided { problems: [_], .. }
+  expect language.mark("a{"\u{200d}\u{301}".repeat(50_000)}") fails Undivided(word)
+    and word.problems.size == 100_000
+}
+
 test "an invisible character doesn't spoil the letter before it" {
   x = each("\u{200c}", "\u{200d}", "\u{fe0f}", "\u{34f}", "\u{ad}")
   spanish = Language(samples.spanish)
