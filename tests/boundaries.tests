@@ -123,3 +123,19 @@ test "an entry doesn't match a word whose characters make up different letters" 
     ..,
   }
 }
+
+fn with_syllabic_l(fixed_boundaries: Str) -> Language {
+  Language(Description {
+    vowels: "a e i o u y",
+    consonants: "b h k m n p s t v z",
+    syllabic_consonants: "r l",
+    word_openings: "lh rt ht",
+    fixed_boundaries,
+    default_stress: :from_start(1),
+  })
+}
+
+test "the letters after an entry help to decide whether a consonant in it is a core" {
+  expect with_syllabic_l(each("za|lh", "za|lha")).mark("zalhat zal|hat") == "ˈza·lhat ˈzal·hat"
+  expect with_syllabic_l("za|lh").mark("zalhta zal|hta") == "ˈza·lh·ta ˈza·l·hta"
+}
