@@ -36,6 +36,29 @@ test "typing a boundary that a word already has changes nothing" (made: Made, se
   }
 }
 
+test "a bar does the same however much of the word's rest its entry spells out" (
+  made: Made,
+  seed: Int,
+) {
+  var rng = random.new(seed)
+  described = made_up.with_fixed_sounds(edit rng, made.described())
+  for _ in 0..20 {
+    letters = made_up.known_letters(edit rng, described)
+    if letters.size < 3 { continue }
+
+    size = rng.between(2, letters.size - 1)
+    cut = rng.between(1, size)
+    word = with_bar(letters, rng.between(1, size - 1))
+    short = Language(Description { ..described, fixed_boundaries: with_bar(letters[..size], cut) })
+    whole = Language(Description { ..described, fixed_boundaries: with_bar(letters, cut) })
+    expect short.divide_text(word) == whole.divide_text(word)
+  }
+}
+
+fn with_bar(letters: [Text], at: Int) -> Text {
+  "{letters[..at].join("")}|{letters[at..].join("")}"
+}
+
 test "bracketed letters stay together in a core, or else out of every core" (
   made: Made,
   seed: Int,

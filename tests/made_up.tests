@@ -162,6 +162,11 @@ pub fn word(edit rng: Rng, described: Description) -> Text {
   plain
 }
 
+// A made-up word's letters, less any that an entry couldn't have.
+pub fn known_letters(edit rng: Rng, described: Description) -> List<Text> {
+  word(edit rng, described).char_list().filter(c => c is not '|' | 'ж').map(c => "{c}")
+}
+
 // Lists the ends of some made-up words, so that they often start inside a pair or a group, and one
 // is often the end of another.
 pub fn with_endings(edit rng: Rng, described: Description) -> Description {
@@ -186,8 +191,7 @@ pub fn with_fixed_sounds(edit rng: Rng, described: Description) -> Description {
   vowels = "{described.vowels} {described.long_vowels} {described.accented_vowels}"
   var by_letters = Map<List<Text>, Text>()
   for _ in 0..8 {
-    var letters =
-      word(edit rng, described).char_list().filter(c => c is not '|' | 'ж').map(c => "{c}")
+    var letters = known_letters(edit rng, described)
     letters.truncate(rng.between(2, 7))
     if letters.size < 2 { continue }
 

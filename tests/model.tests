@@ -43,7 +43,7 @@ fn take_out_bars(word: [Typed]) -> (List<Typed>, List<Int>) {
 }
 
 // Cuts a word at its bars, and at those of the longest described beginning. One of those is left
-// out if a bar is typed inside the entry, with no core between the two.
+// out if a bar is typed inside the entry, with none of the word's cores between the two.
 fn parts(described: Description, word: [Typed]) -> List<List<Typed>> {
   (letters, typed) = take_out_bars(word)
   fitting = described.fixed_boundaries.words()
@@ -52,15 +52,13 @@ fn parts(described: Description, word: [Typed]) -> List<List<Typed>> {
     .sorted_by(entry => entry.count(letter => letter.plain != '|'))
 
   (entry, fixed) = take_out_bars(fitting.last() else [])
-  beginning = letters[..entry.size]
-  var one_sound = bracketed(described, letters, typed + fixed)
-  if not one_sound.all(letter => beginning.has(letter)) { one_sound = [] }
-  in_core = cut_at(beginning, fixed)
+  one_sound = bracketed(described, letters, typed + fixed)
+  in_core = cut_at(letters, fixed)
     .flat_map(piece => sounds(described, piece, one_sound))
     .flat_map(sound => sound.letters.map(_ => sound.is_core))
 
   kept = fixed.filter(cut => not typed.any(other => {
-    0 < other < in_core.size and not in_core[min(cut, other)..max(cut, other)].has(true)
+    0 < other < entry.size and not in_core[min(cut, other)..max(cut, other)].has(true)
   }))
 
   cut_at(letters, typed + kept)
