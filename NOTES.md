@@ -4,6 +4,8 @@
 - Should every Spanish strong vowel between two weak ones make a triphthong? For now only those that
   the sample lists do, since other answers were to stay as they were. So the rare iou, ueu, uoi, uou,
   iói, uáu, uéu and uói are each two cores, and guáu is ˈguá·u.
+- Should a bar move a described boundary across a consonant that only the move makes a core? For now
+  it does. With a syllabic l, the opening "lh" and the entry `zat|lh`, `zatl|hat` is za·tl·hat.
 
 ## Rules that always hold
 1. Removing the marks gives me back my word or my text, just as I wrote it, with every invisible
@@ -50,8 +52,8 @@
 - Of the description's fixed boundaries, only the longest entry that a word begins with applies,
   whatever bars are typed. A bar inside those letters moves one of its boundaries if there's no core
   between the two. So with `sub|ray`, `su|brayar` is su·bra·yar, and `subra|yar` is sub·ra·yar.
-  A fixed sound among the entry's letters counts in finding those cores, unless a bar or one of the
-  entry's boundaries would win over it.
+  Those cores are the ones that the whole word has without its bars. Its fixed sound counts in
+  finding them, unless a bar or one of the entry's boundaries would win over it.
 - A bar at either end of a word fixes nothing, and two in a row count as one. In a text, a bar that
   isn't between letters is kept, as punctuation.
 - A fixed boundary wins over a fixed sound if it's inside the brackets or just after a bracketed

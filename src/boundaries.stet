@@ -5,59 +5,29 @@ part cutting
 
 import ./clusters { Clusters }
 import ./description { Description, Entry, bar, entries }
-import ./fixed_sounds { FixedSounds }
+import ./fixed_sounds { FixedSounds, sound_fits_its_part }
 import ./letters { Casing, Letter }
-import ./sounds { Alphabet, FixedSound, Sound }
+import ./sounds { Alphabet }
 
-// A described boundary, which has `after` letters before it. It gives way to a bar that's typed at
-// one of its `rivals`, which are the places in its entry that have no core between them and it.
-data Cut { after: Size, rivals: List<Size> }
+// An entry of `size` letters. Each of its `cuts` is how many of them come before a boundary.
+data Beginning { size: Size, cuts: List<Size> }
 
-// An entry's boundaries. A fixed sound can add a core or take one away, and so change their rivals.
-data Cuts { plain: List<Cut>, with_sound: Map<FixedSound, List<Cut>> }
-
-fn Cuts.given(self, fixed: FixedSound?) -> [Cut] {
-  if fixed is some(sound) and @with_sound.get(sound) is some(cuts) { cuts } else { @plain }
-}
-
-// `cuts` finds an entry by the keys of its letters. `longest` is the most letters that any one has.
-pub type Boundaries { cuts: Map<List<Text>, Cuts> = Map(), longest: Size = 0 }
-  claim every keys, cuts in @cuts {
-    keys.size <= @longest and every fixed: FixedSound? { are_within(cuts.given(fixed), keys.size) }
+// `beginnings` finds an entry by the keys of its letters. `longest` is the most that any one has.
+pub type Boundaries { beginnings: Map<List<Text>, Beginning> = Map(), longest: Size = 0 }
+  claim every keys, beginning in @beginnings {
+    beginning.size == keys.size and keys.size <= @longest
   }
 
-// A bar that's typed outside an entry's letters never moves its boundaries.
-spec fn are_within(cuts: [Cut], size: Int) -> Bool {
-  every cut in cuts {
-    cut.after <= size and every rival in cut.rivals { 0 < rival < size }
-  }
-}
-
-pub fn Boundaries.new(
-  described: Description,
-  alphabet: Alphabet,
-  fixed_sounds: FixedSounds,
-  clusters: Clusters,
-) -> Boundaries {
-  proved require fixed_sounds.fit(alphabet)
-
+pub fn Boundaries.new(described: Description, alphabet: Alphabet) -> Boundaries {
   var boundaries = Boundaries {}
   for entry in entries("fixed_boundaries", described.fixed_boundaries, allows_bars: true) {
-    boundaries.add(entry, alphabet, fixed_sounds, clusters)
+    boundaries.add(entry, alphabet)
   }
 
   boundaries
 }
 
-fn Boundaries.add(
-  edit self,
-  entry: Entry,
-  alphabet: Alphabet,
-  fixed_sounds: FixedSounds,
-  clusters: Clusters,
-) {
-  proved require fixed_sounds.fit(alphabet)
-
+fn Boundaries.add(edit self, entry: Entry, alphabet: Alphabet) {
   pieces = entry.text.split(bar).map(piece => letters.of(piece, alphabet.casing))
   if pieces.size < 2 or pieces[..pieces.size - 1].any(piece => piece.is_empty()) {
     fail entry.error(:no_boundary)
@@ -67,132 +37,153 @@ fn Boundaries.add(
     fail entry.error(:unknown_letter)
   }
 
-  beginning = letters.keys(pieces.flat_map(piece => piece))
-  var cuts = Cuts { plain: cuts_between(pieces, none, alphabet, clusters), with_sound: Map() }
-  for sound in fixed_sounds.possible_in(beginning) {
-    if cuts.plain.any(cut => sound.gives_way_to(cut.after)) { continue }
-    cuts.with_sound[sound] = cuts_between(pieces, sound, alphabet, clusters)
+  var keys = letters.keys(pieces[0]), cuts = List<Size>()
+  for piece in pieces[1..] {
+    cuts.push(keys.size)
+    keys.append(letters.keys(piece))
   }
 
-  @longest = max(@longest, beginning.size)
-  if @cuts.get_or_insert(beginning, cuts) != cuts { fail entry.error(:two_ways) }
+  beginning = Beginning { size: keys.size, cuts }
+  @longest = max(@longest, keys.size)
+  if @beginnings.get_or_insert(keys, beginning) != beginning { fail entry.error(:two_ways) }
 }
 
-spec fn joined(pieces: [List<Letter>]) -> [Letter] { pieces.flat_map(piece => piece) }
-
-fn cuts_between(
-  pieces: [List<Letter>],
-  fixed: FixedSound?,
+// Leaves out each cut that a bar has moved. One that's typed among the entry's letters does that if
+// there's no core between the two.
+fn Beginning.kept_cuts(
+  self,
+  typed: [Part],
   alphabet: Alphabet,
+  fixed_sounds: FixedSounds,
   clusters: Clusters,
-) -> List<Cut> {
-  proved require if fixed is some(sound) {
-    alphabet.can_fix(joined(pieces).map(letter => letter.key), sound)
+) -> List<Size> {
+  proved require fixed_sounds.fit(alphabet)
+  claim terminates
+  claim every cut in result { @cuts.has(cut) }
+
+  // A bar that's typed outside an entry's letters never moves its boundaries.
+  claim result == @cuts or any place in 1..@size { are_cut_after(typed, place) }
+
+  var bars = List<Size>()
+  for place in 1..@size {
+    if is_cut(typed, place) { bars.push(place) }
   }
 
-  claim are_within(result, joined(pieces).size)
+  if bars.is_empty() { return @cuts }
 
-  var runs = List<List<Sound>>(), size: Size = 0
-  for at, piece in pieces {
-    invariant size == joined(pieces[..at]).size
+  in_core = @letters_in_cores(typed, alphabet, fixed_sounds, clusters)
+  @cuts.filter(cut => bars.all(place => in_core[min(cut, place)..max(cut, place)].has(true)))
+}
 
-    prove joined(pieces) == joined(pieces[..at]) + piece + joined(pieces[at + 1..])
-    placed = fixed?.in_part(size, piece.size)
-    runs.push(alphabet.read_spoken(piece, placed, clusters))
-    size += piece.size
-  }
+// Whether each of a word's letters is in a core, when it's cut at just this entry's boundaries. The
+// whole word is read, since letters after the entry can decide that.
+fn Beginning.letters_in_cores(
+  self,
+  typed: [Part],
+  alphabet: Alphabet,
+  fixed_sounds: FixedSounds,
+  clusters: Clusters,
+) -> List<Bool> {
+  proved require fixed_sounds.fit(alphabet), letters_of(typed).size > 0
 
-  var cuts = List<Cut>(), after: Size = 0
-  for at in 1..pieces.size {
-    invariant after == joined(pieces[..at - 1]).size and are_within(cuts, size)
+  whole = typed.flat_map(part => part.letters)
+  var parts: List<Part> = [Part { letters: whole, at: 0 }]
+  for cut in @cuts { cut_after(edit parts, cut) }
 
-    after += pieces[at - 1].size
-    earliest = after - letters_before_core(runs[at - 1].reversed())
-    latest = after + letters_before_core(runs[at])
-    var rivals = List<Size>()
-    for place in 1..size {
-      if earliest <= place <= latest and place != after { rivals.push(place) }
+  // A fixed sound only counts if neither a bar nor a described boundary wins over it.
+  fixed_in_word = if fixed_sounds.find(typed) is none { none } else { fixed_sounds.find(parts) }
+  var in_core = List<Bool>(), before: Size = 0
+  for at, part in parts {
+    invariant before == letters_of(parts[..at]).size
+
+    fixed = fixed_in_word?.in_part(before, part.letters.size)
+    proof if fixed is not none {
+      sound_fits_its_part(fixed_sounds, alphabet, parts, at, fixed)
     }
 
-    cuts.push(Cut { after, rivals })
+    before += part.letters.size
+    for sound in alphabet.read_spoken(part.letters, fixed, clusters) {
+      in_core.grow_by(letters.count(sound.text), sound.kind.is_core)
+    }
   }
 
-  cuts
+  in_core
 }
 
-fn letters_before_core(run: [Sound]) -> Int {
-  core = run.find_where(sound => sound.kind.is_core) else run.size
-  run[..core].sum(sound => letters.count(sound.text))
-}
-
-// The cuts of the longest entry that these keys begin with.
-spec fn Boundaries.longest_entry(self, keys: [Text]) -> Cuts? {
+// The longest entry that these keys begin with.
+spec fn Boundaries.longest_entry(self, keys: [Text]) -> Beginning? {
   if keys.size == 0 { return none }
-  @cuts.get(keys) else @longest_entry(keys[..keys.size - 1])
-}
-
-spec fn Boundaries.cuts_for(self, typed: [Part], fixed_sounds: FixedSounds) -> [Cut] {
-  cuts = @longest_entry(letters_of(typed).map(letter => letter.key)) else return []
-  cuts.given(fixed_sounds.sound_in(typed))
-}
-
-// Whether one of `cuts` comes after `count` letters, and no bar is typed at any of its rivals.
-spec fn keeps_cut(cuts: [Cut], typed: [Part], count: Int) -> Bool {
-  any cut in cuts {
-    cut.after == count and every rival in cut.rivals { not are_cut_after(typed, rival) }
-  }
+  @beginnings.get(keys) else @longest_entry(keys[..keys.size - 1])
 }
 
 // Whether `parts` are `typed`, cut where `cuts` says too, and nowhere else.
-spec fn adds_cuts(typed: [Part], cuts: [Cut], parts: [Part]) -> Bool {
+spec fn adds_cuts(typed: [Part], cuts: [Size], parts: [Part]) -> Bool {
   letters_of(parts) == letters_of(typed)
     and (every part in parts { part.letters.size > 0 })
     and every count in 0..=letters_of(typed).size {
-      are_cut_after(parts, count) == (are_cut_after(typed, count) or keeps_cut(cuts, typed, count))
+      are_cut_after(parts, count)
+        == (are_cut_after(typed, count) or any cut in cuts { cut == count })
     }
+}
+
+// Whether `cuts` are those of a word's longest entry that no bar has moved.
+spec fn Boundaries.keeps(
+  self,
+  typed: List<Part>,
+  alphabet: Alphabet,
+  fixed_sounds: FixedSounds,
+  clusters: Clusters,
+  cuts: [Size],
+) -> Bool {
+  entry = @longest_entry(letters_of(typed).map(letter => letter.key)) else return cuts.size == 0
+  fixed_sounds.fit(alphabet)
+    and entry.kept_cuts(typed, alphabet, fixed_sounds, clusters) returns _
+    and entry.kept_cuts(typed, alphabet, fixed_sounds, clusters) == cuts
 }
 
 // Whether a word is cut at each fixed boundary, typed or described, and nowhere else.
 pub spec fn Boundaries.are_parts(
   self,
   written: [u8],
-  casing: Casing,
+  alphabet: Alphabet,
   fixed_sounds: FixedSounds,
+  clusters: Clusters,
   parts: [Part],
 ) -> Bool {
   any typed: List<Part> {
-    are_typed(written, casing, typed) and adds_cuts(typed, @cuts_for(typed, fixed_sounds), parts)
+    are_typed(written, alphabet.casing, typed) and any cuts: List<Size> {
+      @keeps(typed, alphabet, fixed_sounds, clusters, cuts) and adds_cuts(typed, cuts, parts)
+    }
   }
 }
 
 pub proof fn each_bar_is_a_cut(
   boundaries: Boundaries,
   written: [u8],
-  casing: Casing,
+  alphabet: Alphabet,
   fixed_sounds: FixedSounds,
+  clusters: Clusters,
   parts: [Part],
   at: Int,
 ) {
-  require boundaries.are_parts(written, casing, fixed_sounds, parts),
+  require boundaries.are_parts(written, alphabet, fixed_sounds, clusters, parts),
     0 <= at < written.size,
     written[at] == bar
   claim has_cut_after(parts, without_bars(written[..at]))
 
-  prove every typed: List<Part> {
-    if are_typed(written, casing, typed)
-        and adds_cuts(typed, boundaries.cuts_for(typed, fixed_sounds), parts) {
+  prove every typed: List<Part>, cuts: List<Size> {
+    if are_typed(written, alphabet.casing, typed) and adds_cuts(typed, cuts, parts) {
       has_cut_after(parts, without_bars(written[..at]))
     }
   } by {
-    cuts = boundaries.cuts_for(typed, fixed_sounds)
-    if are_typed(written, casing, typed) and adds_cuts(typed, cuts, parts) {
-      bar_ends_typed_parts(written, casing, typed, at)
+    if are_typed(written, alphabet.casing, typed) and adds_cuts(typed, cuts, parts) {
+      bar_ends_typed_parts(written, alphabet.casing, typed, at)
       adding_cuts_loses_none(typed, cuts, parts, between_bars(written[..at]).size)
     }
   }
 }
 
-proof fn adding_cuts_loses_none(typed: [Part], cuts: [Cut], parts: [Part], whole: Int) {
+proof fn adding_cuts_loses_none(typed: [Part], cuts: [Size], parts: [Part], whole: Int) {
   require adds_cuts(typed, cuts, parts), 0 <= whole <= typed.size
   claim has_cut_after(parts, bytes_of(typed[..whole]))
 
@@ -213,21 +204,23 @@ proof fn adding_cuts_loses_none(typed: [Part], cuts: [Cut], parts: [Part], whole
 pub fn Boundaries.parts(
   self,
   written: Str,
-  casing: Casing,
+  alphabet: Alphabet,
   fixed_sounds: FixedSounds,
+  clusters: Clusters,
 ) -> List<Part> {
+  proved require fixed_sounds.fit(alphabet)
   claim bytes_of(result) == without_bars(written)
-  claim @are_parts(written, casing, fixed_sounds, result)
+  claim @are_parts(written, alphabet, fixed_sounds, clusters, result)
 
-  typed = cut_at_bars(written, casing)
-  cuts = @described_cuts(typed, fixed_sounds)
+  typed = cut_at_bars(written, alphabet.casing)
+  cuts = @find(typed)?.kept_cuts(typed, alphabet, fixed_sounds, clusters) else []
   if cuts.is_empty() { return typed }
 
   var parts = copy typed
   for at, cut in cuts {
     invariant adds_cuts(typed, cuts[..at], parts)
 
-    if not cut.rivals.any(rival => is_cut(typed, rival)) { cut_after(edit parts, cut.after) }
+    cut_after(edit parts, cut)
   }
 
   proof letters_spell_the_parts(typed)
@@ -236,8 +229,8 @@ pub fn Boundaries.parts(
 }
 
 // The longest beginning that fits wins, so that "su|blim" can be an exception to "sub|l".
-fn Boundaries.described_cuts(self, typed: [Part], fixed_sounds: FixedSounds) -> List<Cut> {
-  claim result == @cuts_for(typed, fixed_sounds)
+fn Boundaries.find(self, typed: [Part]) -> Beginning? {
+  claim result == @longest_entry(letters_of(typed).map(letter => letter.key))
 
   keys = typed.flat_map(part => letters.keys(part.letters))
   prove keys == letters_of(typed).map(letter => letter.key)
@@ -245,10 +238,10 @@ fn Boundaries.described_cuts(self, typed: [Part], fixed_sounds: FixedSounds) -> 
   for size in reverse 1..=min(@longest, keys.size) {
     invariant @longest_entry(keys) == @longest_entry(keys[..size])
 
-    if @cuts.get(keys[..size]) is some(found) { return found.given(fixed_sounds.find(typed)) }
+    if @beginnings.get(keys[..size]) is some(found) { return found }
   }
 
-  []
+  none
 }
 
 proof fn no_entry_is_longer(boundaries: Boundaries, keys: [Text]) {

@@ -55,20 +55,6 @@ pub fn FixedSounds.groups(self) -> List<Text> {
   groups.keys()
 }
 
-// The sounds that may be fixed among these letters, in some word that begins with them.
-pub fn FixedSounds.possible_in(self, beginning: [Text]) -> List<FixedSound> {
-  claim every alphabet: Alphabet {
-    if @fit(alphabet) {
-      every sound in result { alphabet.can_fix(beginning, sound) }
-    }
-  }
-
-  @sounds.filter_map((keys, sound) => {
-    shared = min(keys.size, beginning.size)
-    if sound.end <= shared and keys[..shared] == beginning[..shared] { sound } else { none }
-  })
-}
-
 // The sound of the longest entry that these keys begin with.
 spec fn FixedSounds.sound_for(self, keys: [Text]) -> FixedSound? {
   claim result is none or any size in 0..=keys.size { @sounds.get(keys[..size]) == result }

@@ -39,7 +39,7 @@ pub fn Language.new(described: Description) -> Language fails DescriptionError {
     alphabet,
     fixed_sounds,
     clusters,
-    boundaries: Boundaries(described, alphabet, fixed_sounds, clusters),
+    boundaries: Boundaries(described, alphabet),
     stress: Stress(described, alphabet),
     endings: Endings(described, alphabet),
     verse: Verse(described, alphabet),
@@ -70,7 +70,7 @@ pub fn Language.divide(self, written: Str) -> Word fails Undivided {
   // No syllable reaches across a typed bar.
   claim if succeeds { keeps_each_bar(written, result) }
 
-  parts = @boundaries.parts(written, @alphabet.casing, @fixed_sounds)
+  parts = @boundaries.parts(written, @alphabet, @fixed_sounds, @clusters)
   fixed_in_word = @fixed_sounds.find(parts)
   var word = List<Shape>(), found = List<Problem>(), before: Size = 0
   spec var done = List<Reading>()

@@ -11,7 +11,7 @@ spec fn shapes_of(readings: [Reading]) -> [Shape] { readings.flat_map(reading =>
 // Whether a word is cut at just its fixed boundaries, and each part is rightly read as sounds, and
 // shared out so that its syllables take the longest permitted openings.
 spec fn Language.reads_as(self, written: [u8], readings: [Reading]) -> Bool {
-  @boundaries.are_parts(written, @alphabet.casing, @fixed_sounds, parts_of(readings))
+  @boundaries.are_parts(written, @alphabet, @fixed_sounds, @clusters, parts_of(readings))
     and (every at, reading in readings {
       @fixed_sounds.is_in_part(parts_of(readings), at, reading.fixed)
     })
@@ -116,7 +116,8 @@ proof fn bars_are_kept(language: Language, written: [u8], readings: [Reading], w
     if written[at] == bar { word.has_boundary_after(without_bars(written[..at])) }
   } by {
     boundaries.each_bar_is_a_cut(
-      language.boundaries, written, language.alphabet.casing, language.fixed_sounds, parts, at,
+      language.boundaries, written, language.alphabet, language.fixed_sounds, language.clusters,
+      parts, at,
     )
   }
 }

@@ -138,4 +138,5 @@ fn with_syllabic_l(fixed_boundaries: Str) -> Language {
 test "the letters after an entry help to decide whether a consonant in it is a core" {
   expect with_syllabic_l(each("za|lh", "za|lha")).mark("zalhat zal|hat") == "ˈza·lhat ˈzal·hat"
   expect with_syllabic_l("za|lh").mark("zalhta zal|hta") == "ˈza·lh·ta ˈza·l·hta"
+  expect with_syllabic_l(each("zat|lh", "zat|lha")).mark("zatl|hat") == "ˈza·tl·hat"
 }
