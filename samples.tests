@@ -201,3 +201,33 @@ test "the i of a Spanish prefix joins any diphthong that begins with a or e" {
   word = Language(spanish).divide("{each("anti", "semi")}{diphthong}to")
   expect word.syllables[1..].map(syllable => syllable.core) == ["i{diphthong}", "o"]
 }
+
+// Each syllable's opening, core and closing, and its weight.
+fn spanish_shapes(word: Str) -> List<Text> {
+  Language(spanish)
+    .divide(word).syllables
+    .map(it => "{it.opening}/{it.core}/{it.closing} {if it.is_heavy { "heavy" } else { "light" }}")
+}
+
+test "Spanish gu is one consonant before e or i" {
+  expect spanish_shapes("guerra")[0] == "gu/e/ light"
+  expect spanish_shapes("guitarra")[0] == "gu/i/ light"
+  expect spanish_shapes("guía")[0] == "gu/í/ light"
+  expect spanish_shapes("sigue").last() == "gu/e/ light"
+  expect spanish_shapes("PAGUÉ").last() == "GU/É/ light"
+  expect spanish_shapes("PAGUE\u{301}").last() == "GU/E\u{301}/ light"
+  expect spanish_shapes("siguió").last() == "gu/ió/ heavy"
+  expect spanish_shapes("paguéis").last() == "gu/éi/s heavy"
+  expect spanish_shapes("guerreguerre").count(shape => shape == "gu/e/ light") == 2
+
+  first = Language(spanish).divide("guía").syllables[0]
+  expect first.is_accented and first.is_stressed
+}
+
+test "any other Spanish u after g is a vowel, and so is one beside a bar" {
+  expect spanish_shapes("agua").last() == "g/ua/ heavy"
+  expect spanish_shapes("desagüe").last() == "g/üe/ heavy"
+  expect spanish_shapes("gusto")[0] == "g/u/s heavy"
+  expect Language(spanish).mark("guerra seguía siguiente guion maguey según sigu|e sig|ue")
+    == "ˈgue·rra se·ˈguí·a si·ˈguien·te ˈguion ma·ˈguey se·ˈgún si·ˈgu·e ˈsig·ue"
+}
