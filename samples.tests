@@ -1,7 +1,7 @@
 // The expected answers are the ones that dictionaries and school grammars give.
 
 import unicode
-import ./syllables { Language, Marks, ScanMarks }
+import ./syllables { Language, Marks, ScanMarks, Syllable }
 
 fn expect_marked(described: Description, words: Str) {
   language = Language(described)
@@ -230,4 +230,19 @@ test "any other Spanish u after g is a vowel, and so is one beside a bar" {
   expect spanish_shapes("gusto")[0] == "g/u/s heavy"
   expect Language(spanish).mark("guerra seguía siguiente guion maguey según sigu|e sig|ue")
     == "ˈgue·rra se·ˈguí·a si·ˈguien·te ˈguion ma·ˈguey se·ˈgún si·ˈgu·e ˈsig·ue"
+}
+
+test "wherever it is, Spanish gu is read like qu before e or i, and otherwise like bu" {
+  language = Language(spanish)
+  vowels = "a e i o u á é í ó ú e\u{301} I".words().list()
+  for start in ["", "a", "al", "an|", "rey", "pro|si"] {
+    for next in vowels + ["", "s", "y", "he", "|e", "|í"] {
+      like = if next is "e" | "i" | "é" | "í" | "e\u{301}" | "I" { "q" } else { "b" }
+      for end in if next == "" { [""] } else { vowels + ["", "rra", "ais", "éis", "mente"] } {
+        expected = language.divide("{start}{like}u{next}{end}").syllables
+          .map(it => Syllable { ..it, opening: it.opening.replace(like, "g") })
+        expect language.divide("{start}gu{next}{end}").syllables == expected
+      }
+    }
+  }
 }
