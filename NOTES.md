@@ -53,14 +53,17 @@
   whatever bars are typed. A bar inside those letters moves one of its boundaries if there's no core
   between the two. So with `sub|ray`, `su|brayar` is su·bra·yar, and `subra|yar` is sub·ra·yar.
   Those cores are the ones that the whole word has without its bars. Its fixed sound counts in
-  finding them, unless a bar or one of the entry's boundaries would win over it.
+  finding them, unless a bar or one of the entry's boundaries would win over it. A bar just after a
+  conditional group makes a core of any vowel in it.
 - A bar at either end of a word fixes nothing, and two in a row count as one. In a text, a bar that
   isn't between letters is kept, as punctuation.
 - A fixed boundary wins over a fixed sound if it's inside the brackets or just after a bracketed
   group. No shorter entry of `fixed_sounds` applies then. A boundary at the word's end doesn't win,
   and nor does a described one that a bar has moved away.
 - An entry of `fixed_sounds` may have a letter that the description only has in a letter group.
-- Where there's an unknown letter, it's reported, and the clusters of that part of the word aren't.
+- The letter after a conditional group may be the first of a fixed sound. A group that's only
+  conditional can't be one of `silent_letters`.
+, it's reported, and the clusters of that part of the word aren't.
 - In a text, a word is a run of letters of any script, and of any signs that the description uses,
   with or without accents. The � that a wrong encoding leaves counts as an unknown letter.
 - A hyphen, a digit or a zero-width space ends a word. A joining sign between letters doesn't, so

@@ -112,6 +112,7 @@ Case doesn't matter, and nor does whether an accent is typed as part of its lett
 | `consonants` | Single letters. Each may open a syllable. |
 | `syllabic_consonants` | Consonants that are a core when no other is next to them, as in the Czech *vlk*. To keep the r of *rty* from being one, list `rt` as an opening. |
 | `letter_groups` | Two or more letters that make one consonant, such as `ch` or `qu`. |
+| `conditional_groups` | Letter groups that are only one consonant before some letter. Each is in square brackets, followed by that letter, such as `[gu]e`. `[gu]é` needs its own entry. |
 | `opening_clusters` | The clusters that may open a syllable. |
 | `closing_only` | Consonants that can't open a syllable alone, such as the Latin `x`. |
 | `word_openings` | What may only open a word, or follow a fixed boundary, such as `ps`. |
@@ -132,6 +133,11 @@ Case doesn't matter, and nor does whether an accent is typed as part of its lett
 Letters are read from the left, taking the longest pair or group each time. Words are divided one
 by one, and only a scan joins vowels that are sung together across two words.
 
+A conditional group applies anywhere in a word, unless a fixed boundary is inside it or just after
+it. So with `[gu]e`, *sigue* ends in the opening gu and the core e, while the u is a vowel in
+*agua*, `sig|ue` and `sigu|e`. As with any group, a cluster names all of it: *Nguema* needs the
+opening `ngu`, and not `ng`.
+
 An invisible character, such as a soft hyphen or U+200C, is a consonant if you list it as one. If you
 don't describe it, it's punctuation at either end of a word in a text, and is reported between
 letters. The exception is a zero-width space, which then ends a word.
@@ -143,9 +149,9 @@ ending places instead of `stress_rules` or `default_stress`. In a scan, a weak w
 
 A fixed sound is a vowel pair if its first letter is a vowel, and otherwise a letter group. It's
 weighed and accented as a listed one would be, and no other pair or group reaches into its brackets.
-A group that isn't also listed may open a syllable alone, and is in no cluster or closing. Only the
-longest entry that a word begins with applies. A fixed boundary wins if it's inside the brackets or
-just after a bracketed group, so `lingu|a` has three syllables.
+A group that no other field lists may open a syllable alone, and is in no cluster or closing. Only
+the longest entry that a word begins with applies. A fixed boundary wins if it's inside the brackets
+or just after a bracketed group, so `lingu|a` has three syllables.
 
 ## Limits
 - A poet's hiatus needs a bar. A scan joins every two words that it may, so *río de oro* has four
@@ -198,7 +204,8 @@ Proved of what `divide` returns:
 - The bracketed letters of the longest entry of `fixed_sounds` that fits are one sound, unless a
   fixed boundary is inside them or just after a bracketed group. Then the word has no fixed sound.
 - Between fixed boundaries, and on each side of a fixed sound, letters are read from the left as the
-  longest pair or group.
+  longest pair or group. A conditional group counts just where its letter comes next, with no fixed
+  boundary between them.
 - A syllabic consonant is a core just when no other core is next to it in its part of the word. The
   exception is when all the consonants before the part's first vowel make a permitted opening, and
   then none of them is.

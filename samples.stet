@@ -17,6 +17,7 @@ pub const spanish: Description = Description {
   consonants: "b c d f g h j k l m n ñ p q r s t v w x z",
   syllabic_consonants: "y",
   letter_groups: "ch ll rr qu",
+  conditional_groups: "[gu]e [gu]é [gu]i [gu]í",
   opening_clusters: "bl br cl cr dr fl fr gl gr kl kr pl pr tr",
   word_openings: "gn mn pn ps pt tl",
   closings: "b c ch d f g h j k l m n p r s t x y z bs ck cs ds ls ms nc ngs ns ps rs st ts",

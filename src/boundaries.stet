@@ -75,8 +75,8 @@ fn Beginning.kept_cuts(
   @cuts.filter(cut => bars.all(place => in_core[min(cut, place)..max(cut, place)].has(true)))
 }
 
-// Whether each of a word's letters is in a core, when it's cut at just this entry's boundaries. The
-// whole word is read, since letters after the entry can decide that.
+// Whether each of the entry's letters is in a core, when a word is cut at just the entry's
+// boundaries. The whole word is read, since later letters can decide that.
 fn Beginning.letters_in_cores(
   self,
   typed: [Part],
@@ -103,7 +103,14 @@ fn Beginning.letters_in_cores(
 
     before += part.letters.size
     for sound in alphabet.read_spoken(part.letters, fixed, clusters) {
-      in_core.grow_by(letters.count(sound.text), sound.kind.is_core)
+      if in_core.size >= @size { return in_core }
+
+      // A bar just after a conditional group undoes it, so the u of sigu|e is a core.
+      written = letters.of(sound.text, alphabet.casing)
+      is_cut_off = sound.kind == :consonant and is_cut(typed, in_core.size + written.size)
+      for piece in if is_cut_off { alphabet.read(written) } else { [sound] } {
+        in_core.grow_by(letters.count(piece.text), piece.kind.is_core)
+      }
     }
   }
 

@@ -17,8 +17,9 @@ pub type Clusters {
 pub fn Clusters.new(described: Description, alphabet: Alphabet, fixed_groups: [Text]) -> Clusters {
   var openings = read_clusters("opening_clusters", described.opening_clusters, alphabet)
   closing_only = entries("closing_only", described.closing_only).map(entry => {
-    [consonant] = read_cluster(entry, alphabet) else fail entry.error(:not_one_consonant)
-    consonant
+    ways = read_cluster(entry, alphabet)
+    single = ways.first_where(way => way.size == 1) else fail entry.error(:not_one_consonant)
+    single[0]
   })
 
   for consonant in alphabet.consonants() + fixed_groups {
@@ -31,13 +32,17 @@ pub fn Clusters.new(described: Description, alphabet: Alphabet, fixed_groups: [T
 }
 
 fn read_clusters(field: Str, list: Str, alphabet: Alphabet) -> List<Cluster> {
-  entries(field, list).map(entry => read_cluster(entry, alphabet))
+  entries(field, list).flat_map(entry => read_cluster(entry, alphabet))
 }
 
-fn read_cluster(entry: Entry, alphabet: Alphabet) -> Cluster {
-  run = alphabet.read_entry(entry)
-  if run.any(sound => sound.kind.is_core) { fail entry.error(:has_vowel) }
-  run.map(sound => sound.key)
+// Each way that an entry's letters can be just consonants. With "[sc]e", sc is one or two.
+fn read_cluster(entry: Entry, alphabet: Alphabet) -> List<Cluster> {
+  known = alphabet.read_each_way(entry).filter(run => run.all(sound => sound.kind != :unknown))
+  if known.is_empty() { fail entry.error(:unknown_letter) }
+
+  ways = known.filter(run => not run.any(sound => sound.kind.is_core))
+  if ways.is_empty() { fail entry.error(:has_vowel) }
+  Set.of(ways.map(run => run.map(sound => sound.key))).keys()
 }
 
 // Whether a syllable inside a word may open with `run`.

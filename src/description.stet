@@ -30,6 +30,10 @@ pub data Description {
   // Runs of two or more letters that make one consonant, such as "ch" or "qu".
   letter_groups: Text = "",
 
+  // Letter groups that are only one consonant before some letter. Each is in square brackets, and
+  // followed by that letter, such as "[gu]e [gu]i". "[gu]é" needs its own entry.
+  conditional_groups: Text = "",
+
   // The clusters that may open a syllable, such as "pr bl chr". Single consonants and letter groups
   // needn't be listed.
   opening_clusters: Text = "",
@@ -120,6 +124,7 @@ pub table Mistake     | message: Str {
   two_ways            | "divides the same letters as an earlier entry, but differently"
   no_sound            | "needs exactly one pair of brackets, around two or more letters"
   two_sounds          | "brackets the same letters as an earlier entry, but differently"
+  no_condition        | "needs two or more letters in brackets, and then exactly one letter"
   weak_with_accent    | "has an accented vowel, and a written accent is always stressed"
 }
 

@@ -5,8 +5,6 @@ import ./description { Description, Entry, entries }
 import ./letters
 import ./sounds { Alphabet, FixedSound }
 
-const brackets = ascii_set("[]")
-
 // `sounds` finds an entry by the keys of its letters. `longest` is the most letters that one has.
 pub type FixedSounds { sounds: Map<List<Text>, FixedSound> = Map(), longest: Size = 0 }
   claim every keys, sound in @sounds { sound.end <= keys.size <= @longest }
@@ -27,12 +25,9 @@ pub fn FixedSounds.new(described: Description, alphabet: Alphabet) -> FixedSound
 fn FixedSounds.add(edit self, entry: Entry, alphabet: Alphabet) {
   claim if (old self).fit(alphabet) { @fit(alphabet) }
 
-  pieces =
-    entry.text.split_in(brackets).map(piece => letters.keys(letters.of(piece, alphabet.casing)))
-  [before, inside, after] = pieces else fail entry.error(:no_sound)
-  if entry.text.bytes.filter(byte => brackets.has(byte)) != "[]" or inside.size < 2 {
-    fail entry.error(:no_sound)
-  }
+  (before, inside, after) =
+    letters.cut_at_brackets(entry.text, alphabet.casing) else fail entry.error(:no_sound)
+  if inside.size < 2 { fail entry.error(:no_sound) }
 
   beginning = before + inside + after
   if not beginning.all(key => alphabet.has_letter(key)) { fail entry.error(:unknown_letter) }

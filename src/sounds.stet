@@ -47,11 +47,15 @@ pub fn spelled(sounds: [Sound]) -> Text {
   text
 }
 
+// The letters with these keys are one consonant if the letter after them has the key `next`.
+data ConditionalGroup { keys: List<Text>, next: Text }
+
 // `kinds` finds a sound by its letters' keys, and `longest` is the most letters that any one has.
 // The sets hold letters' keys, and `letters` has those of all the sounds.
 pub type Alphabet {
   pub readonly casing: Casing,
   kinds: Map<List<Text>, Kind> = Map(),
+  conditional: List<ConditionalGroup> = [],
   longest: Size = 1,
   letters: Set<Text> = Set(),
   long: Set<Text> = Set(),
@@ -59,6 +63,7 @@ pub type Alphabet {
   syllabic: Set<Text> = Set(),
 }
   claim every keys, kind in @kinds { keys.size <= @longest and kind is not :syllabic | :unknown }
+  claim every group in @conditional { group.keys.size <= @longest }
 
   // No consonant or letter group hides an accent.
   claim every key in @accented { @kinds.get([key]) == :vowel }
@@ -66,10 +71,23 @@ pub type Alphabet {
     kind != :consonant or every key in keys { not @accented.has(key) }
   }
 
+  claim every group in @conditional {
+    every key in group.keys { not @accented.has(key) }
+  }
+
 pub spec fn Alphabet.is_accented(self, letter: Letter) -> Bool { @accented.has(letter.key) }
 
-spec fn Alphabet.kind_of(self, written: [Letter]) -> Kind {
-  @kinds.get(written.map(letter => letter.key)) else :unknown
+// Here and below, `next` is the key of the letter that follows `written`. It's empty at the end of
+// a word, and at a fixed boundary.
+spec fn Alphabet.kind_of(self, written: [Letter], next: Str) -> Kind {
+  keys = written.map(letter => letter.key)
+  is_group = any group in @conditional { group.keys == keys and group.next == next }
+  @kinds.get(keys) else if is_group { :consonant } else { :unknown }
+}
+
+// The key of the letter that follows the first `count`.
+spec fn key_after(written: [Letter], next: Str, count: Int) -> Str {
+  if 0 <= count < written.size { written[count].key } else { next }
 }
 
 // Whether all that a sound says of itself, apart from its kind, is true of its letters.
@@ -82,17 +100,19 @@ pub spec fn Alphabet.describes(self, sound: Sound) -> Bool {
 }
 
 // Whether the first `size` letters are the longest sound that fits, or else a single letter.
-spec fn Alphabet.is_first_sound(self, written: [Letter], size: Int) -> Bool {
+spec fn Alphabet.is_first_sound(self, written: [Letter], next: Str, size: Int) -> Bool {
   1 <= size <= written.size
-    and (size == 1 or @kind_of(written[..size]) != :unknown)
-    and every longer in size + 1..=written.size { @kind_of(written[..longer]) == :unknown }
+    and (size == 1 or @kind_of(written[..size], key_after(written, next, size)) != :unknown)
+    and every longer in size + 1..=written.size {
+      @kind_of(written[..longer], key_after(written, next, longer)) == :unknown
+    }
 }
 
 // Whether sounds of these sizes take the longest that fits each time, from the left.
-spec fn Alphabet.takes_longest(self, written: [Letter], sizes: [Int]) -> Bool {
+spec fn Alphabet.takes_longest(self, written: [Letter], next: Str, sizes: [Int]) -> Bool {
   every at, size in sizes {
     start = sizes[..at].sum()
-    0 <= start <= written.size and @is_first_sound(written[start..], size)
+    0 <= start <= written.size and @is_first_sound(written[start..], next, size)
   }
 }
 
@@ -102,10 +122,11 @@ spec fn was_read_as(sound: Sound, kind: Kind) -> Bool {
 }
 
 // Whether `run` reads some letters by the description's lists alone.
-spec fn Alphabet.follows_lists(self, written: [Letter], run: [Sound]) -> Bool {
-  letters_of(run) == written
-    and @takes_longest(written, run.map(sound => sound.letters.size))
-    and every sound in run { was_read_as(sound, @kind_of(sound.letters)) }
+spec fn Alphabet.follows_lists(self, written: [Letter], next: Str, run: [Sound]) -> Bool {
+  sizes = run.map(sound => sound.letters.size)
+  letters_of(run) == written and @takes_longest(written, next, sizes) and every at, sound in run {
+    was_read_as(sound, @kind_of(sound.letters, key_after(written, next, sizes[..at + 1].sum())))
+  }
 }
 
 // Whether `run[at]` is the fixed sound, and the letters on each side of it are read on their own.
@@ -120,8 +141,8 @@ spec fn Alphabet.is_fixed_at(
     and fixed.end <= written.size
     and run[at].letters == written[fixed.start..fixed.end]
     and was_read_as(run[at], if fixed.is_pair { :vowel_pair } else { :consonant })
-    and @follows_lists(written[..fixed.start], run[..at])
-    and @follows_lists(written[fixed.end..], run[at + 1..])
+    and @follows_lists(written[..fixed.start], written[fixed.start].key, run[..at])
+    and @follows_lists(written[fixed.end..], "", run[at + 1..])
 }
 
 // Whether the letters with these keys have room for a fixed sound, and it hides no accent there.
@@ -159,7 +180,7 @@ pub spec fn Alphabet.is_reading(
     and (if fixed is some(sound) {
       any at in 0..run.size { @is_fixed_at(written, sound, run, at) }
     } else {
-      @follows_lists(written, run)
+      @follows_lists(written, "", run)
     })
     and every at, sound in run {
       (sound.kind == :syllabic) == @is_syllabic_at(run, whole_opening(run, clusters), at)
@@ -200,6 +221,10 @@ pub fn Alphabet.new(described: Description) -> Alphabet {
 
   for entry in entries("vowel_pairs", described.vowel_pairs) { alphabet.add_pair(entry) }
   for entry in entries("letter_groups", described.letter_groups) { alphabet.add_group(entry) }
+  for entry in entries("conditional_groups", described.conditional_groups) {
+    alphabet.add_conditional_group(entry)
+  }
+
   alphabet
 }
 
@@ -229,6 +254,18 @@ fn Alphabet.add_group(edit self, entry: Entry) {
   @add(entry, keys, :consonant)
 }
 
+fn Alphabet.add_conditional_group(edit self, entry: Entry) {
+  (before, keys, after) =
+    letters.cut_at_brackets(entry.text, @casing) else fail entry.error(:no_condition)
+  if before.size > 0 or keys.size < 2 or after.size != 1 { fail entry.error(:no_condition) }
+  if not @has_letter(after[0]) { fail entry.error(:unknown_letter) }
+  if @has_accent(keys) { fail entry.error(:hides_accent) }
+  if @kinds.get(keys) == :vowel_pair { fail entry.error(:vowel_and_consonant) }
+  @longest = max(@longest, keys.size)
+  @letters.extend(keys)
+  @conditional.push(ConditionalGroup { keys, next: after[0] })
+}
+
 fn Alphabet.add(edit self, entry: Entry, keys: [Text], kind: Kind) {
   proved require kind is :vowel | :vowel_pair | :consonant
   proved require kind != :consonant
@@ -255,28 +292,31 @@ pub fn Alphabet.uses_sign(self, sign: Str) -> Bool {
 // The keys of all the consonants, including the letter groups.
 pub fn Alphabet.consonants(self) -> List<Text> {
   @kinds.filter_map((keys, kind) => if kind == :consonant { keys.join("") } else { none })
+    + Set.of(@conditional.map(group => group.keys.join(""))).keys()
 }
 
 // Reads from the left, and each time takes the longest sound that fits.
-pub fn Alphabet.read(self, written: [Letter]) -> List<Sound> {
+pub fn Alphabet.read(self, written: [Letter], next: Str = "") -> List<Sound> {
   claim bytes_of(result) == letters.bytes_of(written)
-  claim @follows_lists(written, result) and every sound in result { @describes(sound) }
+  claim @follows_lists(written, next, result) and every sound in result { @describes(sound) }
   claim every sound in result { sound.kind != :syllabic }
 
   keys = letters.keys(written)
   var sounds = List<Sound>(), start = 0
   while start < written.size {
+    spec sizes = sounds.map(sound => sound.letters.size)
+
     invariant start <= written.size and bytes_of(sounds) == letters.bytes_of(written[..start])
     invariant letters_of(sounds) == written[..start] and every sound in sounds { @describes(sound) }
-    invariant sounds.map(sound => sound.letters.size).sum() == start
-    invariant @takes_longest(written, sounds.map(sound => sound.letters.size))
-    invariant every sound in sounds {
-      sound.kind == @kind_of(sound.letters) and sound.kind != :syllabic
+    invariant sizes.sum() == start and @takes_longest(written, next, sizes)
+    invariant every at, sound in sounds {
+      sound.kind == @kind_of(sound.letters, key_after(written, next, sizes[..at + 1].sum()))
+        and sound.kind != :syllabic
     }
 
-    end = start + @first_sound_size(keys[start..])
-    prove @is_first_sound(written[start..], end - start)
-    kind = @kinds.get(keys[start..end]) else :unknown
+    end = start + @first_sound_size(keys[start..], next)
+    prove @is_first_sound(written[start..], next, end - start)
+    kind = @kind_of_first(keys[start..], next, end - start)
     sounds.push(@sound(written[start..end], keys[start..end], kind))
     start = end
   }
@@ -293,7 +333,7 @@ fn Alphabet.read_around(self, written: [Letter], fixed: FixedSound) -> List<Soun
   claim any at in 0..result.size { @is_fixed_at(written, fixed, result, at) }
 
   inside = written[fixed.start..fixed.end]
-  var sounds = @read(written[..fixed.start])
+  var sounds = @read(written[..fixed.start], inside[0].key)
   kind: Kind = if fixed.is_pair { :vowel_pair } else { :consonant }
   sounds.push(@sound(inside, letters.keys(inside), kind))
   sounds.append(@read(written[fixed.end..]))
@@ -349,11 +389,12 @@ spec fn only_adds_syllabics(plain: [Sound], run: [Sound]) -> Bool {
 proof fn syllabics_follow_lists(
   alphabet: Alphabet,
   written: [Letter],
+  next: Str,
   plain: [Sound],
   run: [Sound],
 ) {
-  require only_adds_syllabics(plain, run), alphabet.follows_lists(written, plain)
-  claim alphabet.follows_lists(written, run)
+  require only_adds_syllabics(plain, run), alphabet.follows_lists(written, next, plain)
+  claim alphabet.follows_lists(written, next, run)
 
   prove run.map(sound => sound.letters.size) == plain.map(sound => sound.letters.size)
   prove letters_of(run) == letters_of(plain)
@@ -374,8 +415,9 @@ proof fn syllabics_leave_it_fixed(
   } by {
     if alphabet.is_fixed_at(written, fixed, plain, at) {
       // Each side of the fixed sound is still read by the lists.
-      syllabics_follow_lists(alphabet, written[..fixed.start], plain[..at], run[..at])
-      syllabics_follow_lists(alphabet, written[fixed.end..], plain[at + 1..], run[at + 1..])
+      next = written[fixed.start].key
+      syllabics_follow_lists(alphabet, written[..fixed.start], next, plain[..at], run[..at])
+      syllabics_follow_lists(alphabet, written[fixed.end..], "", plain[at + 1..], run[at + 1..])
     }
   }
 }
@@ -387,15 +429,35 @@ pub fn Alphabet.read_entry(self, entry: Entry) -> List<Sound> {
   run
 }
 
-fn Alphabet.first_sound_size(self, keys: [Text]) -> Size {
-  claim result == 1 or (1 < result <= keys.size and @kinds.has(keys[..result]))
-  claim every size in result + 1..=keys.size { not @kinds.has(keys[..size]) }
+// Reads an entry alone, and before each letter that could make a conditional group of its end.
+pub fn Alphabet.read_each_way(self, entry: Entry) -> List<List<Sound>> {
+  written = letters.of(entry.text, @casing)
+  var runs: List<List<Sound>> = [@read(written)]
+  for group in @conditional { runs.push(@read(written, group.next)) }
+  runs
+}
+
+fn Alphabet.first_sound_size(self, keys: [Text], next: Str) -> Size {
+  claim result == 1 or (1 < result <= keys.size and @kind_of_first(keys, next, result) != :unknown)
+  claim every size in result + 1..=keys.size { @kind_of_first(keys, next, size) == :unknown }
 
   for size in reverse 2..=min(@longest, keys.size) {
-    if @kinds.has(keys[..size]) { return size }
+    if @kind_of_first(keys, next, size) != :unknown { return size }
   }
 
   1
+}
+
+// What the first `size` letters make, if they're taken as one sound.
+fn Alphabet.kind_of_first(self, keys: [Text], next: Str, size: Size) -> Kind {
+  require size <= keys.size
+
+  if @kinds.get(keys[..size]) is some(kind) { return kind }
+  following: Str = if size < keys.size { keys[size] } else { next }
+  is_group = @conditional.any(
+    group => group.keys.size == size and group.next == following and group.keys == keys[..size]
+  )
+  if is_group { :consonant } else { :unknown }
 }
 
 fn Alphabet.sound(self, written: [Letter], keys: [Text], kind: Kind) -> Sound {

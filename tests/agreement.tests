@@ -63,6 +63,12 @@ test "Spanish and Latin words agree with the model, with made-up fixed sounds" {
   )
 }
 
+test "words agree with the model in a language with conditional groups" (made: Made, seed: Int) {
+  var rng = random.new(seed)
+  described = made_up.with_conditional_groups(edit rng, made)
+  expect_words_to_agree(made_up.with_fixed_sounds(edit rng, described), seed)
+}
+
 test "words agree with the model in a language with stressed endings" (made: Made, seed: Int) {
   var rng = random.new(seed)
   described = made_up.with_fixed_sounds(edit rng, made.described())

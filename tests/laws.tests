@@ -150,6 +150,7 @@ fn with_each_list(described: Description, list: Text) -> List<(Text, Description
     ("consonants", Description { ..described, consonants: list }),
     ("syllabic_consonants", Description { ..described, syllabic_consonants: list }),
     ("letter_groups", Description { ..described, letter_groups: list }),
+    ("conditional_groups", Description { ..described, conditional_groups: list }),
     ("opening_clusters", Description { ..described, opening_clusters: list }),
     ("closing_only", Description { ..described, closing_only: list }),
     ("word_openings", Description { ..described, word_openings: list }),

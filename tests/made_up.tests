@@ -135,9 +135,11 @@ pub fn word(edit rng: Rng, described: Description) -> Text {
   }
 
   if rng.chance(0.2) { plain.add(one_of(edit rng, described.word_openings)) }
+  conditional = without_brackets(described.conditional_groups)
   for _ in 0..rng.between(1, 4) {
     for (chance, list) in [
       (0.2, described.opening_clusters[..]),
+      (0.2, conditional[..]),
       (0.4, described.vowels[..]),
       (0.4, described.vowel_pairs[..]),
       (0.2, described.long_vowels[..]),
@@ -204,6 +206,16 @@ pub fn with_fixed_sounds(edit rng: Rng, described: Description) -> Description {
   }
 
   Description { ..described, fixed_sounds: by_letters.values().join(" ") }
+}
+
+// There are few letters, so these often overlap a listed pair, group or cluster, or each other.
+pub fn with_conditional_groups(edit rng: Rng, made: Made) -> Description {
+  groups = List.filled_by(rng.between(1, 8), _ => {
+    inside = one_of(edit rng, "h r s") + one_of(edit rng, "a i h r s hi ia")
+    "[{inside}]{one_of(edit rng, "a i ā á h r")}"
+  })
+
+  Description { ..made.described(), conditional_groups: groups.join(" ") }
 }
 
 // Words, with any separators and joiners around them.
@@ -294,6 +306,7 @@ pub fn retyped(described: Description) -> Description {
     consonants: shouted(described.consonants),
     syllabic_consonants: shouted(described.syllabic_consonants),
     letter_groups: shouted(described.letter_groups),
+    conditional_groups: shouted(described.conditional_groups),
     opening_clusters: shouted(described.opening_clusters),
     closing_only: shouted(described.closing_only),
     word_openings: shouted(described.word_openings),

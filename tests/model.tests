@@ -9,7 +9,7 @@ pub data Typed { plain: Char, text: Text, at: Size }
 pub fn text_of(letters: [Typed]) -> Text { letters.map(letter => letter.text).join("") }
 fn plain_of(letters: [Typed]) -> Text { letters.map(letter => "{letter.plain}").join("") }
 
-data Sound { letters: List<Typed>, is_core: Bool, is_fixed: Bool = false }
+data Sound { letters: List<Typed>, is_core: Bool }
 data Shape { opening: List<Sound>, core: Sound, closing: List<Sound> }
 
 fn letters_of(run: [Sound]) -> List<Typed> { run.flat_map(sound => sound.letters) }
@@ -30,6 +30,10 @@ fn is_consonant(described: Description, letters: [Typed]) -> Bool {
 
 fn is_known(described: Description, letters: [Typed]) -> Bool {
   is_vowel(described, letters) or is_consonant(described, letters)
+}
+
+fn is_group_before(described: Description, letters: [Typed], next: Char?) -> Bool {
+  next is some(c) and described.conditional_groups.words().has("[{plain_of(letters)}]{c}")
 }
 
 // A word's letters without its bars, and the number of them that comes before each bar.
@@ -55,6 +59,14 @@ fn parts(described: Description, word: [Typed]) -> List<List<Typed>> {
   one_sound = bracketed(described, letters, typed + fixed)
   in_core = cut_at(letters, fixed)
     .flat_map(piece => sounds(described, piece, one_sound))
+    .flat_map(sound => {
+      is_before_bar = typed.any(at => at > 0 and sound.letters.last() == letters[at - 1])
+      if is_before_bar and not sound.is_core {
+        split(described, sound.letters, [], none)
+      } else {
+        [sound]
+      }
+    })
     .flat_map(sound => sound.letters.map(_ => sound.is_core))
 
   kept = fixed.filter(cut => not typed.any(other => {
@@ -100,24 +112,35 @@ fn runs(described: Description, word: [Typed]) -> List<List<Sound>> {
   all.map(part => sounds(described, part, fixed))
 }
 
-// `fixed` are the letters of the word that are bracketed, which may be in another part.
-fn sounds(described: Description, part: [Typed], fixed: [Typed]) -> List<Sound> {
-  listed = "{described.vowel_pairs} {described.letter_groups}"
+// `fixed` are the letters of the word that are bracketed, which may be in another part. `after` is
+// a letter to suppose after the last one.
+fn split(described: Description, part: [Typed], fixed: [Typed], after: Char?) -> List<Sound> {
+  listed = "{described.vowel_pairs} {described.letter_groups} {described.conditional_groups}"
   longest = listed.words().map(entry => entry.char_count()).max() else 1
   var run = List<Sound>(), rest = part
   while not rest.is_empty() {
     if fixed.has(rest[0]) {
-      run.push(Sound { letters: fixed, is_core: is_vowel(described, fixed[..1]), is_fixed: true })
+      run.push(Sound { letters: fixed, is_core: is_vowel(described, fixed[..1]) })
       rest = rest[fixed.size..]
       continue
     }
 
     var size = min(longest, rest.find_where(letter => fixed.has(letter)) else rest.size)
-    while size > 1 and not is_known(described, rest[..size]) { size -= 1 }
+    while size > 1
+        and not is_known(described, rest[..size])
+        and not is_group_before(described, rest[..size], rest.get(size)?.plain else after) {
+      size -= 1
+    }
+
     run.push(Sound { letters: rest[..size], is_core: is_vowel(described, rest[..size]) })
     rest = rest[size..]
   }
 
+  run
+}
+
+fn sounds(described: Description, part: [Typed], fixed: [Typed]) -> List<Sound> {
+  var run = split(described, part, fixed, none)
   before_vowel = copy run[..run.find_where(sound => sound.is_core) else 0]
   for at in 0..run.size {
     if at < before_vowel.size and may_open_word(described, before_vowel) { continue }
@@ -130,10 +153,12 @@ fn sounds(described: Description, part: [Typed], fixed: [Typed]) -> List<Sound> 
   run
 }
 
-// A bracketed group is only in a list if it's a listed group too.
+// A fixed sound is only in a cluster whose letters could be read that way without it.
 fn lists_cluster(described: Description, list: Str, run: [Sound]) -> Bool {
-  lists(list, letters_of(run))
-    and run.all(sound => not sound.is_fixed or lists(described.letter_groups, sound.letters))
+  lists(list, letters_of(run)) and " {described.conditional_groups}".chars.any(after => {
+    unfixed = split(described, letters_of(run), [], after)
+    unfixed.map(sound => sound.letters) == run.map(sound => sound.letters)
+  })
 }
 
 fn may_open(described: Description, run: [Sound]) -> Bool {
@@ -175,7 +200,7 @@ fn problem(run: [Sound], reason: Reason) -> Problem {
 }
 
 fn problems_in_part(described: Description, run: [Sound]) -> List<Problem> {
-  unknown = run.filter(sound => not sound.is_fixed and not is_known(described, sound.letters))
+  unknown = run.filter(sound => sound.letters.size == 1 and not is_known(described, sound.letters))
   if not unknown.is_empty() {
     return unknown.map(sound => problem([sound], :unknown_letter))
   }
