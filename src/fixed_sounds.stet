@@ -6,8 +6,15 @@ import ./letters
 import ./sounds { Alphabet, FixedSound }
 
 // `sounds` finds an entry by the keys of its letters. `longest` is the most letters that one has.
-pub type FixedSounds { sounds: Map<List<Text>, FixedSound> = Map(), longest: Size = 0 }
-  claim every keys, sound in @sounds { sound.end <= keys.size <= @longest }
+// `initials` has the key of each one's first letter.
+pub type FixedSounds {
+  sounds: Map<List<Text>, FixedSound> = Map(),
+  longest: Size = 0,
+  initials: Set<Text> = Set(),
+}
+  claim every keys, sound in @sounds {
+    sound.end <= keys.size <= @longest and @initials.has(keys[0])
+  }
 
 // Whether no bracketed group hides an accent.
 pub spec fn FixedSounds.fit(self, alphabet: Alphabet) -> Bool {
@@ -37,6 +44,7 @@ fn FixedSounds.add(edit self, entry: Entry, alphabet: Alphabet) {
 
   sound = FixedSound { start: before.size, end: before.size + inside.size, is_pair }
   @longest = max(@longest, beginning.size)
+  _ = @initials.add(beginning[0])
   if @sounds.get_or_insert(beginning, sound) != sound { fail entry.error(:two_sounds) }
 }
 
@@ -74,7 +82,10 @@ pub spec fn FixedSounds.sound_in(self, parts: [Part]) -> FixedSound? {
 pub fn FixedSounds.find(self, parts: [Part]) -> FixedSound? {
   claim result == @sound_in(parts)
 
-  if @sounds.is_empty() { return none }
+  // Most words are ruled out by their first letter, so their keys needn't be copied.
+  if parts is [first, ..] and first.letters is [initial, ..] and not @initials.has(initial.key) {
+    return none
+  }
 
   keys = parts.flat_map(part => letters.keys(part.letters))
   prove keys == letters_of(parts).map(letter => letter.key)
