@@ -2,7 +2,7 @@
 
 ## Open questions about the spec
 - Should every Spanish strong vowel between two weak ones make a triphthong? For now only those that
-  the sample lists do, since other answers were to stay as they were. So the rare iou, ueu, uoi, uou,
+  the sample lists do, since no others were asked for. So the rare iou, ueu, uoi, uou,
   iói, uáu, uéu and uói are each two cores, and guáu is ˈguá·u.
 - Should a bar move a described boundary across a consonant that only the move makes a core? For now
   it does. With a syllabic l, the opening "lh" and the entry `zat|lh`, `zatl|hat` is za·tl·hat.
@@ -61,6 +61,7 @@
   group. No shorter entry of `fixed_sounds` applies then. A boundary at the word's end doesn't win,
   and nor does a described one that a bar has moved away.
 - An entry of `fixed_sounds` may have a letter that the description only has in a letter group.
+- The vowels after a Spanish gu pair up as they do after qu, so Guiu is one syllable.
 - The letter after a conditional group may be the first of a fixed sound. A group that's only
   conditional can't be one of `silent_letters`.
 , it's reported, and the clusters of that part of the word aren't.

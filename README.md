@@ -160,6 +160,7 @@ or just after a bracketed group, so `lingu|a` has three syllables.
   So are *como*, *sobre*, *bajo* and *nuestro* where speech would stress them.
 - A word with no written accent has one stress, so *lentamente* is len·ta·ˈmen·te, though speech may
   stress *len* too.
+- A scan reads a Roman numeral, such as II, as a word, and doesn't count a sign such as &.
 - A scan holds a whole line's words at once, which takes over a hundred times the line's size.
 - In a text, a bar between letters is always a fixed boundary, so a table's `uno|dos` is marked as
   one word and loses its bar. A hyphen ends a word, so each piece of *ca-mi-no* is a word.
@@ -168,9 +169,13 @@ or just after a bracketed group, so `lingu|a` has three syllables.
 - A sign that's in a letter group is a letter everywhere. With the Breton `c'h`, the quoted *'mor'*
   is reported.
 - The Spanish sample needs a bar in *construía*, as `constru|ía`. Without one it gives cons·ˈtruí·a,
-  and no report.
-- In the Spanish sample, an h parts the vowels on each side of it, as in pro·hi·ˈbi·do and a·hu·ˈmar.
+  and no report. Other imperfects, such as *huía* and *fluía*, need one too. So does a poet's ü, as
+  in `rü|ido`.
+- A Spanish word that ends in a consonant and y, such as *rugby*, is stressed on the y.
+- A Spanish h parts the vowels on each side of it, as in pro·hi·ˈbi·do and a·hu·ˈmar.
   The three are one core only in a word that begins with *desahuci*, *desáhuci* or *truhan*.
+- The Latin sample needs macrons, j and v, so *amicus* is ˈa·mi·cus and *iam* is ˈi·am. It reads
+  every oe as one core, so *coeunt* is ˈcoe·unt.
 - The Latin sample only knows that gu, su, ui or eu is one sound in *anguis*, *lingua*, *pinguis*,
   *sanguis*, *unguentum*, *persuādeō*, *suāvis*, *cui*, *huic*, *Eurōpa*, *heu* and *seu*, in their
   inflected forms, and in words that begin the same way. Elsewhere it reads two sounds, with no
@@ -223,8 +228,9 @@ Proved of marks and of running text:
   same goes for a whole text that has no bars, and a text's pieces always spell it.
 - There's a mark between each two syllables of a word and before each stressed one, and no other.
 - No visible letter of any script is left in a gap between words.
-- A word is never cut in two between letters, even where a bar, an apostrophe, a middle dot, a loose
-  accent such as ´ or an invisible character parts them. A zero-width space is the exception.
+- A word is never cut in two between visible letters, even where a bar, an apostrophe, a middle dot,
+  a loose accent such as ´ or an invisible character parts them. A zero-width space is the
+  exception.
 - Each word of a text gets the answer that `divide` gives it. `mark_and_report` marks those that are
   divided and lists all the others, in order, and it only refuses a text that has one of the marks.
   `mark` fails at the first undivided word.
@@ -259,4 +265,6 @@ running text and poems (tests/agreement.tests):
 - That a typed bar overrides a described boundary just when there's no core between them.
 - That a word in a text does end at a space, a digit or punctuation, and that it keeps a stray
   accent, a sign that the description uses, or one that another script writes inside words.
+- That an invisible character is never part of the letter beside it, and is punctuation at a word's
+  ends unless it's described.
 - Which clusters, offsets and reasons a report gives for a word.

@@ -246,3 +246,12 @@ test "wherever it is, Spanish gu is read like qu before e or i, and otherwise li
     }
   }
 }
+
+test "the samples' other limits are as README.md says" {
+  expect_marked(spanish, "ˈhuí·a ˈfluí·a ˈrüi·do rug·ˈby")
+  expect_marked(latin, "ˈa·mi·cus ˈi·am ˈcoe·unt")
+
+  language = Language(spanish)
+  expect language.mark("hu|ía flu|ía rü|ido") == "hu·ˈí·a flu·ˈí·a rü·ˈi·do"
+  expect language.scan("Felipe II\ntú & yo").map(line => line.count) == [4, 2]
+}
