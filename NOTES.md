@@ -2,8 +2,8 @@
 
 ## Open questions about the spec
 - Should every Spanish strong vowel between two weak ones make a triphthong? For now only those that
-  the sample lists do, since no others were asked for. So the rare iou, ueu, uoi, uou,
-  iói, uáu, uéu and uói are each two cores, and guáu is ˈguá·u.
+  the sample lists do, since no others were asked for. So the rare iou, ueu, uoi, uou, iói, uáu,
+  uéu and uói are each two cores, and guáu is ˈguá·u.
 - Should a bar move a described boundary across a consonant that only the move makes a core? For now
   it does. With a syllabic l, the opening "lh" and the entry `zat|lh`, `zatl|hat` is za·tl·hat.
 

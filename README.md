@@ -138,8 +138,8 @@ it. So with `[gu]e`, *sigue* ends in the opening gu and the core e, while the u 
 *agua*, `sig|ue` and `sigu|e`. As with any group, a cluster names all of it: *Nguema* needs the
 opening `ngu`, and not `ng`.
 
-An invisible character, such as a soft hyphen or U+200C, is a consonant if you list it as one. If you
-don't describe it, it's punctuation at either end of a word in a text, and is reported between
+An invisible character, such as a soft hyphen or U+200C, is a consonant if you list it as one. If
+you don't describe it, it's punctuation at either end of a word in a text, and is reported between
 letters. The exception is a zero-width space, which then ends a word.
 
 A stressed ending is matched by letters, whatever the word's case or bars, so `mente` doesn't match
