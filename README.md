@@ -171,6 +171,8 @@ or just after a bracketed group, so `lingu|a` has three syllables.
 - The Spanish sample needs a bar in *construía*, as `constru|ía`. Without one it gives cons·ˈtruí·a,
   and no report. Other imperfects, such as *huía* and *fluía*, need one too. So does a poet's ü, as
   in `rü|ido`.
+- Only the triphthongs that the Spanish sample lists are one core. The rare iou, ueu, uoi, uou, iói,
+  uáu, uéu and uói are each two, so *guáu* is ˈguá·u.
 - A Spanish word that ends in a consonant and y, such as *rugby*, is stressed on the y.
 - A Spanish h parts the vowels on each side of it, as in pro·hi·ˈbi·do and a·hu·ˈmar.
   The three are one core only in a word that begins with *desahuci*, *desáhuci* or *truhan*.
