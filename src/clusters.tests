@@ -1,3 +1,4 @@
+import ../tests/helpers { mistake_in }
 import ./letters
 
 const sample = Description {
@@ -34,11 +35,6 @@ test "some clusters only open a word" {
   expect longest("ps") == 1
   expect clusters_of(sample).may_open_word(run_of(each("", "ch", "pr", "PS")))
   expect not clusters_of(sample).may_open_word(run_of(each("x", "tr", "spr")))
-}
-
-fn mistake_in(described: Description) -> description.Mistake? {
-  _ = clusters_of(described) catch e { return e.mistake }
-  none
 }
 
 test "mistakes in clusters" {

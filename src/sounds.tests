@@ -1,3 +1,4 @@
+import ../tests/helpers { mistake_in }
 import ./description { DescriptionError }
 
 const sample = Description {
@@ -39,11 +40,6 @@ test "a mistake is reported with its field and entry" {
     entry: "eiu",
     mistake: :not_one_letter,
   }
-}
-
-fn mistake_in(described: Description) -> description.Mistake? {
-  _ = Alphabet(described) catch e { return e.mistake }
-  none
 }
 
 test "mistakes in an alphabet" {

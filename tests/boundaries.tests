@@ -1,4 +1,5 @@
-import syllables { Description, DescriptionError, Language, Mistake, Problem, Undivided }
+import syllables { Description, Language, Problem, Undivided }
+import ./helpers { mistake_in }
 
 const sample = Description {
   vowels: "a e i o u",
@@ -12,8 +13,12 @@ const sample = Description {
   default_stress: :from_end(3),
 }
 
+fn with_boundaries(fixed_boundaries: Str) -> Description {
+  Description { ..sample, fixed_boundaries }
+}
+
 fn marked(word: Str, fixed_boundaries: Str = "") -> Text {
-  Language(Description { ..sample, fixed_boundaries }).divide(word).marked()
+  Language(with_boundaries(fixed_boundaries)).divide(word).marked()
 }
 
 test "a bar divides a cluster, a letter group or a vowel pair" {
@@ -99,16 +104,11 @@ test "a bar that's typed at another boundary leaves a described one where it is"
   expect marked("subli|me", "sub|l su|blim") == "ˈsu·bli·me"
 }
 
-fn mistake_in(fixed_boundaries: Str) -> Mistake? {
-  _ = Language(Description { ..sample, fixed_boundaries }) catch e { return e.mistake }
-  none
-}
-
 test "mistakes in fixed boundaries" {
-  expect mistake_in(each("sub", "|sub", "sub||l")) == :no_boundary
-  expect mistake_in("sub|x") == :unknown_letter
-  expect mistake_in("sub|l SU|BL") == :two_ways
-  expect mistake_in("sub|l SUB|L") is none
+  expect mistake_in(with_boundaries(each("sub", "|sub", "sub||l"))) == :no_boundary
+  expect mistake_in(with_boundaries("sub|x")) == :unknown_letter
+  expect mistake_in(with_boundaries("sub|l SU|BL")) == :two_ways
+  expect mistake_in(with_boundaries("sub|l SUB|L")) is none
 }
 
 test "an entry doesn't match a word whose characters make up different letters" {

@@ -1,14 +1,17 @@
-import syllables { Description, DescriptionError, Language, Mistake }
+import syllables { Description, Language, Mistake }
 import ../samples { spanish }
+import ./helpers { expect_refused, openings }
 
-fn openings(described: Description, word: Str) -> List<Text> {
-  Language(described).divide(word).syllables.map(syllable => syllable.opening)
+fn with_boundaries(fixed_boundaries: Str) -> Language {
+  Language(Description { ..spanish, fixed_boundaries })
 }
 
+fn with_sounds(fixed_sounds: Str) -> Language { Language(Description { ..spanish, fixed_sounds }) }
+
 test "a described boundary inside a group or just after it undoes it, and one before it doesn't" {
-  expect openings(Description { ..spanish, fixed_boundaries: "sig|ue" }, "sigue") == ["s", ""]
-  expect openings(Description { ..spanish, fixed_boundaries: "sigu|" }, "sigue") == ["s", "g", ""]
-  expect openings(Description { ..spanish, fixed_boundaries: "si|g" }, "sigue") == ["s", "gu"]
+  expect openings(with_boundaries("sig|ue"), "sigue") == ["s", ""]
+  expect openings(with_boundaries("sigu|"), "sigue") == ["s", "g", ""]
+  expect openings(with_boundaries("si|g"), "sigue") == ["s", "gu"]
 }
 
 test "a vowel that a bar takes out of a group stands between that bar and a described boundary" {
@@ -22,15 +25,16 @@ test "a vowel that a bar takes out of a group stands between that bar and a desc
 }
 
 test "the letter after a group may begin a fixed sound, but the group can't reach into one" {
-  expect openings(Description { ..spanish, fixed_sounds: "pagu[ea]" }, "paguea") == ["p", "gu"]
-  expect openings(Description { ..spanish, fixed_sounds: "pag[ue]" }, "pague") == ["p", "g"]
+  expect openings(with_sounds("pagu[ea]"), "paguea") == ["p", "gu"]
+  expect openings(with_sounds("pag[ue]"), "pague") == ["p", "g"]
 }
 
 test "a cluster may end in a group, and its letters are still a cluster where they aren't one" {
-  expect openings(Description { ..spanish, word_openings: "ngu" }, "Nguema") == ["Ngu", "m"]
+  described = Description { ..spanish, word_openings: "ngu" }
+  expect openings(Language(described), "Nguema") == ["Ngu", "m"]
 
   italian = Description { ..spanish, conditional_groups: "[sc]e [sci]a", opening_clusters: "sc" }
-  expect openings(italian, "ascescascia") == ["", "sc", "sc", "sci"]
+  expect openings(Language(italian), "ascescascia") == ["", "sc", "sc", "sci"]
 }
 
 test "a group may be kept from opening a syllable" {
@@ -38,18 +42,17 @@ test "a group may be kept from opening a syllable" {
   expect Language(described).mark("sigue agua") == "ˈsigu·e ˈa·gua"
 }
 
-fn expect_refused(entries: Str, mistake: Mistake) {
-  for entry in entries.words() {
-    expect Language(Description { ..spanish, conditional_groups: entry }) fails DescriptionError(
-      error
-    ) and error == DescriptionError { field: "conditional_groups", entry, mistake }
-  }
-}
-
 test "mistakes in conditional groups" {
-  expect_refused("gue [gu] [g]e [gu]ei a[gu]e [gue ]gu[e [gu][e]", :no_condition)
-  expect_refused("[gu]ж", :unknown_letter)
-  expect_refused("[gú]e", :hides_accent)
-  expect_refused("[ui]a", :vowel_and_consonant)
-  expect_refused("[gu]|e", :has_bar)
+  (entries, mistake) = each(
+    ("gue [gu] [g]e [gu]ei a[gu]e [gue ]gu[e [gu][e]", Mistake.no_condition),
+    ("[gu]ж", Mistake.unknown_letter),
+    ("[gú]e", Mistake.hides_accent),
+    ("[ui]a", Mistake.vowel_and_consonant),
+    ("[gu]|e", Mistake.has_bar),
+  )
+
+  for entry in entries.words() {
+    described = Description { ..spanish, conditional_groups: entry }
+    expect_refused(described, "conditional_groups", entry, mistake)
+  }
 }

@@ -1,19 +1,14 @@
-import syllables { Description, DescriptionError, Language, Line, Marks, Mistake }
+import syllables { Description, Language, Marks, Mistake }
 import ../samples { latin, spanish }
+import ./helpers { expect_refused, scanned, stresses }
 
 fn with_endings(list: Str, described: Description = spanish) -> Language {
   Language(Description { ..described, stressed_endings: list })
 }
 
-// The positions of the stressed sung syllables, counting from 1.
-fn stresses(line: Line) -> List<Int> {
-  List.filled_by(line.sung.size, at => at + 1).filter(nth => line.sung[nth - 1].is_stressed())
-}
-
 fn expect_scan(text: Str, marked: Str, size: Int, stressed: [Int]) {
-  language = Language(spanish)
-  expect language.mark_scan(text).marked == marked
-  [line] = language.scan(text) else panic("the text is one line")
+  expect Language(spanish).mark_scan(text).marked == marked
+  line = scanned(text)
   expect line.count == size and line.measure == size and stresses(line) == stressed
 }
 
@@ -95,7 +90,7 @@ test "an ending is matched by whole letters" {
 }
 
 test "an ending with no vowel, an unknown letter, a bar or a comma is a mistake" {
-  (list, entry, mistake) = each(
+  (stressed_endings, entry, mistake) = each(
     ("nt", "nt", Mistake.no_vowel),
     ("mente y", "y", Mistake.no_vowel),
     ("mençe", "mençe", Mistake.unknown_letter),
@@ -103,6 +98,5 @@ test "an ending with no vowel, an unknown letter, a bar or a comma is a mistake"
     ("mente, ito", "mente,", Mistake.has_comma),
   )
 
-  expect with_endings(list) fails DescriptionError(error)
-    and error == DescriptionError { field: "stressed_endings", entry, mistake }
+  expect_refused(Description { ..spanish, stressed_endings }, "stressed_endings", entry, mistake)
 }

@@ -1,5 +1,6 @@
-import syllables { Description, DescriptionError, Language, Mistake, Problem, Syllable, Undivided }
+import syllables { Description, Language, Mistake, Problem, Syllable, Undivided }
 import ../samples { latin }
+import ./helpers { expect_refused }
 
 fn marked(fixed_sounds: Str, text: Str, described: Description = latin) -> Text {
   Language(Description { ..described, fixed_sounds }).mark(text)
@@ -111,23 +112,20 @@ test "brackets in a text are punctuation" {
   expect marked("lin[gu]a", "[lingua] lin[gu]a") == "[ˈlin·gua] ˈlin[ˈgu]ˈa"
 }
 
-fn expect_refused(entry: Text, mistake: Mistake) {
-  expect Language(Description {
-    ..accented,
-    fixed_sounds: "lin[gu]a {entry}",
-  }) fails DescriptionError(error)
-    and error == DescriptionError { field: "fixed_sounds", entry, mistake }
-}
-
 test "mistakes in fixed sounds" {
-  for entry in "lingua lin[g]ua lin[gua lingu]a [li]n[gu]a lin]gu[a l[[in]] l[in[a [] [a\u{304}]".words() {
-    expect_refused(entry, :no_sound)
-  }
+  (entries, mistake) = each(
+    ("lingua lin[gua lingu]a [li]n[gu]a lin]gu[a l[[in]] l[in[a", Mistake.no_sound),
+    ("lin[g]ua [] [a\u{304}]", Mistake.no_sound),
+    ("lin|[gu]a", Mistake.has_bar),
+    ("[wu]a w[ua] [ua]w", Mistake.unknown_letter),
+    ("lin[gú]a lin[GU\u{301}]a", Mistake.hides_accent),
+    ("ling[ua] LIN[GUA]", Mistake.two_sounds),
+  )
 
-  expect_refused("lin|[gu]a", :has_bar)
-  for entry in ["[wu]a", "w[ua]", "[ua]w"] { expect_refused(entry, :unknown_letter) }
-  for entry in ["lin[gú]a", "lin[GU\u{301}]a"] { expect_refused(entry, :hides_accent) }
-  for entry in ["ling[ua]", "LIN[GUA]"] { expect_refused(entry, :two_sounds) }
+  for entry in entries.words() {
+    described = Description { ..accented, fixed_sounds: "lin[gu]a {entry}" }
+    expect_refused(described, "fixed_sounds", entry, mistake)
+  }
 }
 
 test "an entry may be repeated, and may have a letter that's only in a group" {

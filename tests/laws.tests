@@ -4,11 +4,8 @@ import random
 import syllables { Description, DescriptionError, Language, ScanMarks, Syllable, Undivided }
 import unicode
 import ../samples
+import ./helpers { openings }
 import ./made_up { Made, Vowel }
-
-fn openings(language: Language, word: Str) -> List<Text> {
-  language.divide(word).syllables.map(syllable => syllable.opening)
-}
 
 test "a listed opening is kept whole, at a word's start or after a bar" (made: Made, core: Vowel) {
   described = Made { ..made, beginnings: [] }.described()

@@ -172,13 +172,13 @@ pub fn known_letters(edit rng: Rng, described: Description) -> List<Text> {
 // Lists the ends of some made-up words, so that they often start inside a pair or a group, and one
 // is often the end of another.
 pub fn with_endings(edit rng: Rng, described: Description) -> Description {
-  vowels = "{described.vowels} {described.long_vowels} {described.accented_vowels}".char_list()
+  vowels = "{described.vowels} {described.long_vowels} {described.accented_vowels}"
   var endings = List<Text>()
   for _ in 0..4 {
-    letters = word(edit rng, described).char_list().filter(c => c is not '|' | 'ж')
+    letters = known_letters(edit rng, described)
     for _ in 0..2 {
       ending = letters.last_items(rng.between(1, 6))
-      if ending.any(c => vowels.has(c)) { endings.push(ending.map(c => "{c}").join("")) }
+      if ending.any(letter => vowels.contains(letter)) { endings.push(ending.join("")) }
     }
   }
 

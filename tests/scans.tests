@@ -1,26 +1,12 @@
-import syllables { Description, DescriptionError, Language, Line, Mistake }
+import syllables { Description, Language, Line, Mistake }
 import ../samples { latin, spanish }
-
-fn scanned(text: Str, described: Description = spanish) -> Line {
-  [line] = Language(described).scan(text) else panic("the text is one line")
-  line
-}
+import ./helpers { expect_refused, scanned, stresses }
 
 fn lines_of(text: Str) -> List<Text> { Language(spanish).scan(text).map(line => line.written) }
 
 // Each sung syllable, with a + between the written ones that make it.
 fn sung(line: Line) -> Text {
   line.sung.map(note => note.syllables.map(syllable => syllable.text()).join("+")).join(" ")
-}
-
-// The positions of the stressed sung syllables, counting from 1.
-fn stresses(line: Line) -> List<Int> {
-  List.filled_by(line.sung.size, at => at + 1).filter(nth => line.sung[nth - 1].is_stressed())
-}
-
-fn expect_refused(described: Description, field: Text, entry: Text, mistake: Mistake) {
-  expect Language(described) fails DescriptionError(error)
-    and error == DescriptionError { field, entry, mistake }
 }
 
 test "a line ends at a line feed, a carriage return or the pair of them" {
