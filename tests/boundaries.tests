@@ -66,6 +66,19 @@ test "the longest entry wins, in whichever order they're listed" {
   expect marked("sublime", each("sub|l su|blim", "su|blim sub|l")) == "ˈsu·bli·me"
 }
 
+test "an entry doesn't match a word whose characters make up different letters" {
+  described = Description {
+    ..sample,
+    consonants: "b c h l p r s \u{301}",
+    fixed_boundaries: "b|\u{301}|",
+  }
+
+  expect Language(described).divide("b\u{301}") fails Undivided {
+    problems: [Problem { reason: :unknown_letter, .. }],
+    ..,
+  }
+}
+
 test "a typed bar moves a described boundary only if it's among the same consonants" {
   expect marked("su|blunar", "sub|l") == "ˈsu·blu·nar"
   expect marked("sublun|ar", "sub|l") == "sub·ˈlun·ar"
@@ -84,6 +97,13 @@ test "a typed bar moves a described boundary only if it's among the same consona
   expect marked("mach|le", "ma|chle") == "ˈmach·le"
 }
 
+test "a bar that's typed at another boundary leaves a described one where it is" {
+  expect marked("sublu|nar", "sub|lun") == "ˈsub·lu·nar"
+  expect marked("des|abrir", "des|ab|r") == "des·ˈab·rir"
+  expect marked("in|sublune", "insub|l") == "in·ˈsub·lu·ne"
+  expect marked("subli|me", "sub|l su|blim") == "ˈsu·bli·me"
+}
+
 test "a syllabic consonant stands between two boundaries only where it's a core" {
   czech = Language(Description {
     vowels: "a e o",
@@ -95,33 +115,6 @@ test "a syllabic consonant stands between two boundaries only where it's a core"
   })
 
   expect czech.mark("roztr|hat po|le") == "ˈroz·tr·hat ˈpo·le"
-}
-
-test "a bar that's typed at another boundary leaves a described one where it is" {
-  expect marked("sublu|nar", "sub|lun") == "ˈsub·lu·nar"
-  expect marked("des|abrir", "des|ab|r") == "des·ˈab·rir"
-  expect marked("in|sublune", "insub|l") == "in·ˈsub·lu·ne"
-  expect marked("subli|me", "sub|l su|blim") == "ˈsu·bli·me"
-}
-
-test "mistakes in fixed boundaries" {
-  expect mistake_in(with_boundaries(each("sub", "|sub", "sub||l"))) == :no_boundary
-  expect mistake_in(with_boundaries("sub|x")) == :unknown_letter
-  expect mistake_in(with_boundaries("sub|l SU|BL")) == :two_ways
-  expect mistake_in(with_boundaries("sub|l SUB|L")) is none
-}
-
-test "an entry doesn't match a word whose characters make up different letters" {
-  described = Description {
-    ..sample,
-    consonants: "b c h l p r s \u{301}",
-    fixed_boundaries: "b|\u{301}|",
-  }
-
-  expect Language(described).divide("b\u{301}") fails Undivided {
-    problems: [Problem { reason: :unknown_letter, .. }],
-    ..,
-  }
 }
 
 fn with_syllabic_l(fixed_boundaries: Str) -> Language {
@@ -139,4 +132,11 @@ test "the letters after an entry help to decide whether a consonant in it is a c
   expect with_syllabic_l(each("za|lh", "za|lha")).mark("zalhat zal|hat") == "ˈza·lhat ˈzal·hat"
   expect with_syllabic_l("za|lh").mark("zalhta zal|hta") == "ˈza·lh·ta ˈza·l·hta"
   expect with_syllabic_l(each("zat|lh", "zat|lha")).mark("zatl|hat") == "ˈza·tl·hat"
+}
+
+test "mistakes in fixed boundaries" {
+  expect mistake_in(with_boundaries(each("sub", "|sub", "sub||l"))) == :no_boundary
+  expect mistake_in(with_boundaries("sub|x")) == :unknown_letter
+  expect mistake_in(with_boundaries("sub|l SU|BL")) == :two_ways
+  expect mistake_in(with_boundaries("sub|l SUB|L")) is none
 }

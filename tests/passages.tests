@@ -10,10 +10,32 @@ const sample = Description {
   default_stress: :from_end(2),
 }
 
+fn pieces_of(language: Language, text: Str) -> List<Text> {
+  language.divide_text(text).map(piece => Text(piece.written()))
+}
+
+fn chars_with(property: Str) -> List<Char> {
+  ranges = unicode.property_ranges(property) else panic("Unicode has no such property")
+  var chars = List<Char>()
+  for range in ranges.chunks(2) {
+    for code in range[0]..=range[1] {
+      if Char.of(u32(code)) is some(c) { chars.push(c) }
+    }
+  }
+
+  chars
+}
+
+// Marking a text.
+
 test "what's between the words is kept" {
   expect Language(sample).mark("¿Mirélo?  'Luna', 12\r\nsobre-mesa 🌙")
     == "¿Mi·ˈré·lo?  'ˈLu·na', 12\r\nˈso·bre-ˈme·sa 🌙"
   expect Language(sample).mark("") == ""
+}
+
+test "the pieces spell the text" (text: Text) {
+  expect pieces_of(Language(sample), text).join("") == text
 }
 
 test "a bar fixes a boundary only between letters" {
@@ -33,25 +55,12 @@ test "every word that can't be divided is listed, each time that it's used" {
   expect report.undivided.map(word => word.written) == words
 }
 
-fn chars_with(property: Str) -> List<Char> {
-  ranges = unicode.property_ranges(property) else panic("Unicode has no such property")
-  var chars = List<Char>()
-  for range in ranges.chunks(2) {
-    for code in range[0]..=range[1] {
-      if Char.of(u32(code)) is some(c) { chars.push(c) }
-    }
-  }
-
-  chars
+test "a text that has a mark anywhere can only be marked with others" {
+  expect Language(sample).mark("luna · sol") fails MarkInText { mark: '·' }
+  expect Language(sample).mark("luna · sol", Marks { boundary: '-' }) == "ˈlu-na · ˈsol"
 }
 
-fn invisibles() -> List<Char> {
-  chars_with("Default_Ignorable_Code_Point").filter(c => c != '\u{200b}')
-}
-
-fn pieces_of(language: Language, text: Str) -> List<Text> {
-  language.divide_text(text).map(piece => Text(piece.written()))
-}
+// Where a word ends.
 
 test "no letter of any script cuts a word in two" {
   language = Language(sample)
@@ -63,11 +72,10 @@ test "no letter of any script cuts a word in two" {
   }
 }
 
-test "no invisible character cuts a word in two, apart from a zero-width space" {
-  language = Language(sample)
-  for c in invisibles() {
-    expect language.mark_and_report("sa{c}ma").undivided.map(word => word.written) == ["sa{c}ma"]
-  }
+test "a word in which a letter was lost to a wrong encoding is reported" {
+  word = each("ma\u{fffd}ana", "mam\u{fffd}", "\u{fffd}nimo")
+  expect Language(sample).mark("la {word}.") fails Undivided { problems: [_], .. }
+  expect pieces_of(Language(sample), "{word}.") == [word, "."]
 }
 
 // Case_Ignorable has the signs that Unicode keeps inside a word, less five of Armenian and Hebrew
@@ -80,14 +88,6 @@ fn signs_inside_words() -> List<Char> {
 test "no sign that Unicode keeps inside a word cuts one in two" {
   language = Language(sample)
   expect signs_inside_words().filter(c => pieces_of(language, "sa{c}ma") != ["sa{c}ma"]) == []
-}
-
-test "no accent cuts a word in two, whether it's alone or on a described sign" {
-  language = Language(Description { ..sample, vowels: "a @" })
-  before = each("sa", "s@")
-  for c in chars_with(each("Mark", "Modifier_Symbol")) {
-    expect pieces_of(language, "{before}{c}ma") == ["{before}{c}ma"]
-  }
 }
 
 test "a space, a digit or any other punctuation ends a word" {
@@ -112,10 +112,12 @@ test "a sign that's written inside a word doesn't cut it in two" {
   expect Language(sample).mark(word, Marks { boundary: '-' }) fails Undivided { problems: [_], .. }
 }
 
-test "a word in which a letter was lost to a wrong encoding is reported" {
-  word = each("ma\u{fffd}ana", "mam\u{fffd}", "\u{fffd}nimo")
-  expect Language(sample).mark("la {word}.") fails Undivided { problems: [_], .. }
-  expect pieces_of(Language(sample), "{word}.") == [word, "."]
+test "no accent cuts a word in two, whether it's alone or on a described sign" {
+  language = Language(Description { ..sample, vowels: "a @" })
+  before = each("sa", "s@")
+  for c in chars_with(each("Mark", "Modifier_Symbol")) {
+    expect pieces_of(language, "{before}{c}ma") == ["{before}{c}ma"]
+  }
 }
 
 test "an accent that's parted from its letter is reported, and neither cuts its word nor is lost" {
@@ -137,27 +139,10 @@ test "a described sign with an accent that isn't described is reported" {
   expect language.mark("sam@\u{301}la") fails Undivided { written: "sam@\u{301}la", .. }
 }
 
-test "a text that has a mark anywhere can only be marked with others" {
-  expect Language(sample).mark("luna · sol") fails MarkInText { mark: '·' }
-  expect Language(sample).mark("luna · sol", Marks { boundary: '-' }) == "ˈlu-na · ˈsol"
-}
+// Invisible characters.
 
-test "the pieces spell the text" (text: Text) {
-  expect pieces_of(Language(sample), text).join("") == text
-}
-
-test "a long text, a long word and a long cluster" {
-  language = Language(sample)
-  expect language.mark("sobre ".repeat(20_000)) == "ˈso·bre ".repeat(20_000)
-  expect language.divide("bra".repeat(20_000)).syllables.size == 20_000
-  expect language.mark("a{"b".repeat(50_000)}ra") == "ˈa{"b".repeat(49_999)}·bra"
-}
-
-test "a long run of accents is one letter, unless invisible characters part them" {
-  language = Language(sample)
-  expect language.mark("a{"\u{301}".repeat(50_000)}") fails Undivided { problems: [_], .. }
-  expect language.mark("a{"\u{200d}\u{301}".repeat(50_000)}") fails Undivided(word)
-    and word.problems.size == 100_000
+fn invisibles() -> List<Char> {
+  chars_with("Default_Ignorable_Code_Point").filter(c => c != '\u{200b}')
 }
 
 test "an invisible character doesn't spoil the letter before it" {
@@ -185,8 +170,11 @@ test "every invisible character is punctuation around a word, and is reported in
   for x in invisibles() {
     expect language.mark("{x}sal{x} {x} {x}{x}mire\u{301}{x}{x}")
       == "{x}ˈsal{x} {x} {x}{x}mi·ˈre\u{301}{x}{x}"
-    expect language.mark("sa{x}ma") fails Undivided(word)
-      and word.problems == [Problem { cluster: "{x}", at: 2, reason: :unknown_letter }]
+
+    problem = Problem { cluster: "{x}", at: 2, reason: :unknown_letter }
+    whole = Undivided { written: "sa{x}ma", problems: [problem] }
+    expect language.mark("sa{x}ma") fails Undivided(word) and word == whole
+    expect language.mark_and_report("sa{x}ma").undivided == [whole]
   }
 }
 
@@ -216,4 +204,20 @@ test "whatever is beside an invisible character, it's treated as a soft hyphen i
       }
     }
   }
+}
+
+// Large inputs.
+
+test "a long text, a long word and a long cluster" {
+  language = Language(sample)
+  expect language.mark("sobre ".repeat(20_000)) == "ˈso·bre ".repeat(20_000)
+  expect language.divide("bra".repeat(20_000)).syllables.size == 20_000
+  expect language.mark("a{"b".repeat(50_000)}ra") == "ˈa{"b".repeat(49_999)}·bra"
+}
+
+test "a long run of accents is one letter, unless invisible characters part them" {
+  language = Language(sample)
+  expect language.mark("a{"\u{301}".repeat(50_000)}") fails Undivided { problems: [_], .. }
+  expect language.mark("a{"\u{200d}\u{301}".repeat(50_000)}") fails Undivided(word)
+    and word.problems.size == 100_000
 }
