@@ -105,6 +105,12 @@ test "Spanish ieu, iéu and iáu are each one core, as iau is" {
   expect_marked(spanish, "an·tieu·ro·ˈpe·o ha·ˈliéu·ti·ca se·ˈmiáu·re·o se·miau·to·ˈmá·ti·co")
 }
 
+test "only the triphthongs that the Spanish sample lists are one core" {
+  expect_marked(spanish, "ˈGuiu ˈguau ˈguá·u")
+  unlisted = each("iou", "ueu", "uoi", "uou", "iói", "uáu", "uéu", "uói")
+  expect Language(spanish).divide("t{unlisted}").syllables.size == 2
+}
+
 test "the i of a Spanish prefix joins any diphthong that begins with a or e" {
   diphthong = "{each("a", "á", "e", "é")}{each("i", "u")}"
   word = Language(spanish).divide("{each("anti", "semi")}{diphthong}to")
@@ -198,6 +204,12 @@ test "oh Híades is joined, and la hiena isn't" {
   expect language.mark_scan("oh Híades\nla hiena").marked == "ˈoh‿ ˈHí·a·des\nla ˈhie·na"
   expect language.scan("oh Híades\nla hiena").map(line => (line.count, line.measure))
     == [(3, 2), (3, 3)]
+}
+
+test "Spanish gu is one consonant in a scan too" {
+  language = Language(spanish)
+  expect language.mark_scan("sigue el águila").marked == "ˈsi·gue‿ el ˈá·gui·la"
+  expect language.scan("sigue el águila").map(line => (line.count, line.measure)) == [(5, 4)]
 }
 
 test "the ahu of desahucio and the iéu of haliéutica each count once in a line" {

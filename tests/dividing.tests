@@ -1,4 +1,5 @@
 import syllables { Description, Language, Problem, Syllable }
+import ../samples { spanish }
 
 const sample = Description {
   vowels: "a e i o u é",
@@ -101,6 +102,13 @@ test "an unknown letter is reported, and not the cluster that it seems to make" 
   expect problems("müll2") == [
     Problem { cluster: "ü", at: 1, reason: :unknown_letter },
     Problem { cluster: "2", at: 5, reason: :unknown_letter },
+  ]
+}
+
+test "an unknown letter only hides the clusters of its own part of the word" {
+  expect problems("mbaç|mba", spanish) == [
+    Problem { cluster: "ç", at: 3, reason: :unknown_letter },
+    Problem { cluster: "mb", at: 6, reason: :cannot_open },
   ]
 }
 

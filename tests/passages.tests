@@ -40,6 +40,7 @@ test "the pieces spell the text" (text: Text) {
 
 test "a bar fixes a boundary only between letters" {
   expect Language(sample).mark("|sob|re | luna|") == "|ˈsob·re | ˈlu·na|"
+  expect Language(samples.spanish).mark("Guiu guau guáu uno|dos") == "ˈGuiu ˈguau ˈguá·u u·ˈno·dos"
 }
 
 test "a word that can't be divided is left as it was, and the rest are marked" {
