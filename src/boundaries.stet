@@ -3,11 +3,11 @@
 
 part cutting
 
+import ./alphabet { Alphabet }
 import ./clusters { Clusters }
 import ./description { Description, Entry, bar, entries }
 import ./fixed_sounds { FixedSounds, sound_fits_its_part }
 import ./letters { Casing, Letter }
-import ./sounds { Alphabet }
 
 // An entry of `size` letters. Each of its `cuts` is how many of them come before a boundary.
 data Beginning { size: Size, cuts: List<Size> }

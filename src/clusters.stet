@@ -1,7 +1,8 @@
 // Which runs of consonants a language permits, and where.
 
+import ./alphabet { Alphabet }
 import ./description { Description, Entry, entries }
-import ./sounds { Alphabet, Sound }
+import ./sounds { Sound }
 
 // The keys of a run of consonants. A letter group is one of them, so a cluster never splits it.
 pub type Cluster = List<Text>

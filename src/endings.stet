@@ -1,10 +1,11 @@
 // Finds the syllable that a word's ending stresses, such as the "men" of fácilmente.
 
+import ./alphabet { Alphabet }
 import ./boundaries { Part, letters_of }
 import ./description { Description, Entry, entries }
 import ./letters { Letter }
 import ./shapes { Shape, sounds_of }
-import ./sounds { Alphabet, Sound }
+import ./sounds { Sound }
 
 // `listed` has the keys of each ending's letters.
 pub type Endings { listed: List<List<Text>> }

@@ -1,9 +1,23 @@
 // Finds the letters of a word that the user has bracketed as one sound.
 
+import ./alphabet { Alphabet }
 import ./boundaries { Part, letters_of }
 import ./description { Description, Entry, entries }
 import ./letters
-import ./sounds { Alphabet, FixedSound }
+
+// The letters from `start` up to `end` make a vowel pair or else a letter group, listed or not.
+pub data FixedSound { start: Size, end: Size, is_pair: Bool } where start < end
+
+// Whether a boundary after `count` letters wins over the sound.
+pub fn FixedSound.gives_way_to(self, count: Int) -> Bool {
+  @start < count < @end or (count == @end and not @is_pair)
+}
+
+// Where the sound is in a part of `size` letters that has `before` others before it, if it's there.
+pub fn FixedSound.in_part(self, before: Size, size: Size) -> FixedSound? {
+  if @start < before or @end > before + size { return none }
+  FixedSound { ..self, start: @start - before, end: @end - before }
+}
 
 // `sounds` finds an entry by the keys of its letters. `longest` is the most letters that one has.
 // `initials` has the key of each one's first letter.

@@ -3,18 +3,19 @@
 
 part readings
 
+import ./alphabet { Alphabet }
 import ./boundaries { Boundaries, Part, without_bars }
 import ./clusters { Clusters }
 import ./description { Description, DescriptionError, bar }
 import ./endings { Endings }
-import ./fixed_sounds { FixedSounds, sound_fits_its_part }
+import ./fixed_sounds { FixedSound, FixedSounds, sound_fits_its_part }
 import ./marked_scans
 import ./marks { MarkInText, Marks, ScanMarks }
 import ./passages { Piece, Report }
 import ./problems { Problem, Undivided }
 import ./scans { Line }
 import ./shapes { Shape, sounds_of }
-import ./sounds { Alphabet, FixedSound, Sound }
+import ./sounds { Sound }
 import ./stress { Stress }
 import ./verse { Verse }
 import ./words { Word }

@@ -1,6 +1,7 @@
+import ./alphabet { Alphabet }
 import ./description { Description }
 import ./letters
-import ./sounds { Alphabet, spelled }
+import ./sounds { spelled }
 
 // Writes each syllable as opening(core)closing.
 fn shared_out(word: Str) -> Text {

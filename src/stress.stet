@@ -1,8 +1,9 @@
 // Weighs syllables, and chooses the one that's stressed.
 
+import ./alphabet { Alphabet }
 import ./description { Description, Place, StressRule, Weight, entries }
 import ./shapes { Shape, sounds_of }
-import ./sounds { Alphabet, Sound }
+import ./sounds { Sound }
 
 // A StressRule whose endings have been checked, and turned into keys.
 type Rule = if_heavy(Place) | if_word_ends_in(List<Text>, Place) | first_heavy | last_heavy

@@ -1,8 +1,8 @@
 // How a language's words are sung in a line of verse.
 
+import ./alphabet { Alphabet }
 import ./description { Description, Entry, bar, entries }
 import ./letters { Casing }
-import ./sounds { Alphabet }
 import ./words { Word }
 
 // The keys of some letters, which don't depend on their case or on how their accents are typed.
