@@ -11,7 +11,7 @@ spec fn only_adds_syllabics(plain: [Sound], run: [Sound]) -> Bool {
 proof fn syllabics_follow_lists(
   alphabet: Alphabet,
   written: [Letter],
-  next: Str,
+  next: Str?,
   plain: [Sound],
   run: [Sound],
 ) {

@@ -58,8 +58,10 @@ fn Alphabet.read_around(self, written: [Letter], fixed: FixedSound) -> List<Soun
   sounds
 }
 
-// Reads from the left, and each time takes the longest sound that fits.
-pub fn Alphabet.read(self, written: [Letter], next: Str = "") -> List<Sound> {
+// Reads from the left, and each time takes the longest sound that fits. `next` is the key of the
+// letter after `written`, which may make a conditional group of their end. There's none at the end
+// of a word, or at a fixed boundary.
+pub fn Alphabet.read(self, written: [Letter], next: Str? = none) -> List<Sound> {
   claim bytes_of(result) == letters.bytes_of(written)
   claim @follows_lists(written, next, result) and every sound in result { @describes(sound) }
   claim every sound in result { sound.kind != :syllabic }
@@ -87,7 +89,7 @@ pub fn Alphabet.read(self, written: [Letter], next: Str = "") -> List<Sound> {
   sounds
 }
 
-fn Alphabet.first_sound_size(self, keys: [Text], next: Str) -> Size {
+fn Alphabet.first_sound_size(self, keys: [Text], next: Str?) -> Size {
   claim result == 1 or (1 < result <= keys.size and @kind_of_first(keys, next, result) != :unknown)
   claim every size in result + 1..=keys.size { @kind_of_first(keys, next, size) == :unknown }
 
@@ -99,15 +101,18 @@ fn Alphabet.first_sound_size(self, keys: [Text], next: Str) -> Size {
 }
 
 // What the first `size` letters make, if they're taken as one sound.
-fn Alphabet.kind_of_first(self, keys: [Text], next: Str, size: Size) -> Kind {
+fn Alphabet.kind_of_first(self, keys: [Text], next: Str?, size: Size) -> Kind {
   require size <= keys.size
 
   if @kinds.get(keys[..size]) is some(kind) { return kind }
-  following: Str = if size < keys.size { keys[size] } else { next }
-  is_group = @conditional.any(
-    group => group.keys.size == size and group.next == following and group.keys == keys[..size]
+  following: Str = if size < keys.size { keys[size] } else { next else return :unknown }
+  if @is_group_before(keys[..size], following) { :consonant } else { :unknown }
+}
+
+fn Alphabet.is_group_before(self, keys: [Text], next: Str) -> Bool {
+  @conditional.any(
+    group => group.keys.size == keys.size and group.next == next and group.keys == keys
   )
-  if is_group { :consonant } else { :unknown }
 }
 
 fn Alphabet.sound(self, written: [Letter], keys: [Text], kind: Kind) -> Sound {

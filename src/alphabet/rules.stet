@@ -14,21 +14,21 @@ pub spec fn Alphabet.describes(self, sound: Sound) -> Bool {
     and not (sound.is_accented and sound.kind == :consonant)
 }
 
-// Here and below, `next` is the key of the letter that follows `written`. It's empty at the end of
-// a word, and at a fixed boundary.
-spec fn Alphabet.kind_of(self, written: [Letter], next: Str) -> Kind {
+// What some letters make as one sound. `next` is the key of the letter after them, if there is one.
+spec fn Alphabet.kind_of(self, written: [Letter], next: Str?) -> Kind {
   keys = written.map(letter => letter.key)
-  is_group = any group in @conditional { group.keys == keys and group.next == next }
+  is_group = next is some(following)
+    and any group in @conditional { group.keys == keys and group.next == following }
   @kinds.get(keys) else if is_group { :consonant } else { :unknown }
 }
 
 // The key of the letter that follows the first `count`.
-spec fn key_after(written: [Letter], next: Str, count: Int) -> Str {
+spec fn key_after(written: [Letter], next: Str?, count: Int) -> Str? {
   if 0 <= count < written.size { written[count].key } else { next }
 }
 
 // Whether the first `size` letters are the longest sound that fits, or else a single letter.
-spec fn Alphabet.is_first_sound(self, written: [Letter], next: Str, size: Int) -> Bool {
+spec fn Alphabet.is_first_sound(self, written: [Letter], next: Str?, size: Int) -> Bool {
   1 <= size <= written.size
     and (size == 1 or @kind_of(written[..size], key_after(written, next, size)) != :unknown)
     and every longer in size + 1..=written.size {
@@ -37,7 +37,7 @@ spec fn Alphabet.is_first_sound(self, written: [Letter], next: Str, size: Int) -
 }
 
 // Whether sounds of these sizes take the longest that fits each time, from the left.
-spec fn Alphabet.takes_longest(self, written: [Letter], next: Str, sizes: [Int]) -> Bool {
+spec fn Alphabet.takes_longest(self, written: [Letter], next: Str?, sizes: [Int]) -> Bool {
   every at, size in sizes {
     start = sizes[..at].sum()
     0 <= start <= written.size and @is_first_sound(written[start..], next, size)
@@ -50,7 +50,7 @@ spec fn was_read_as(sound: Sound, kind: Kind) -> Bool {
 }
 
 // Whether `run` reads some letters by the description's lists alone.
-spec fn Alphabet.follows_lists(self, written: [Letter], next: Str, run: [Sound]) -> Bool {
+spec fn Alphabet.follows_lists(self, written: [Letter], next: Str?, run: [Sound]) -> Bool {
   sizes = run.map(sound => sound.letters.size)
   letters_of(run) == written and @takes_longest(written, next, sizes) and every at, sound in run {
     was_read_as(sound, @kind_of(sound.letters, key_after(written, next, sizes[..at + 1].sum())))
@@ -70,7 +70,7 @@ spec fn Alphabet.is_fixed_at(
     and run[at].letters == written[fixed.start..fixed.end]
     and was_read_as(run[at], if fixed.is_pair { :vowel_pair } else { :consonant })
     and @follows_lists(written[..fixed.start], written[fixed.start].key, run[..at])
-    and @follows_lists(written[fixed.end..], "", run[at + 1..])
+    and @follows_lists(written[fixed.end..], none, run[at + 1..])
 }
 
 // Whether the letters with these keys have room for a fixed sound, and it hides no accent there.
@@ -108,7 +108,7 @@ pub spec fn Alphabet.is_reading(
     and (if fixed is some(sound) {
       any at in 0..run.size { @is_fixed_at(written, sound, run, at) }
     } else {
-      @follows_lists(written, "", run)
+      @follows_lists(written, none, run)
     })
     and every at, sound in run {
       (sound.kind == :syllabic) == @is_syllabic_at(run, whole_opening(run, clusters), at)
