@@ -5,7 +5,7 @@ import ./boundaries { Part, letters_of }
 import ./description { Description, Entry, entries }
 import ./letters { Letter }
 import ./shapes { Shape, sounds_of }
-import ./sounds { Sound }
+import ./sounds { byte_size }
 
 // `listed` has the keys of each ending's letters.
 pub type Endings { listed: List<List<Text>> }
@@ -123,15 +123,9 @@ fn syllable_with_byte(word: [Shape], count: Size) -> Size {
   for at, shape in word {
     invariant end == bytes_in(word[..at]) and end <= count
 
-    end += size_of(shape.opening) + shape.core.text.size + size_of(shape.closing)
+    end += byte_size(shape.opening) + shape.core.text.size + byte_size(shape.closing)
     if count < end { return at }
   }
 
   panic("the syllables spell the word")
-}
-
-fn size_of(run: [Sound]) -> Int {
-  claim result == sounds.bytes_of(run).size
-
-  run.sum(sound => sound.text.size)
 }

@@ -2,7 +2,7 @@
 
 import ./clusters { Clusters }
 import ./shapes { Shape }
-import ./sounds { Sound, spelled }
+import ./sounds { Sound, byte_size, spelled }
 
 pub table Reason | message: Str {
   unknown_letter | "isn't a letter of the language"
@@ -82,5 +82,3 @@ fn closing_problem(shape: Shape, next: read Shape?, at: Size) -> Problem {
     else return Problem { cluster: spelled(shape.closing), at, reason: :cannot_close }
   Problem { cluster: spelled(shape.closing + following.opening), at, reason: :cannot_divide }
 }
-
-fn byte_size(run: [Sound]) -> Int { run.sum(sound => sound.text.size) }

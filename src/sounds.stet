@@ -30,3 +30,9 @@ pub fn spelled(sounds: [Sound]) -> Text {
   for sound in sounds { text.add(sound.text) }
   text
 }
+
+pub fn byte_size(sounds: [Sound]) -> Int {
+  claim result == bytes_of(sounds).size
+
+  sounds.sum(sound => sound.text.size)
+}
