@@ -1,12 +1,12 @@
 // A language's letters, and the vowel pairs and letter groups that they make.
 
-part alphabet/building, alphabet/reading, alphabet/rules, alphabet/lemmas
+part alphabet/building, alphabet/entries, alphabet/reading, alphabet/rules, alphabet/lemmas
 
 import ./clusters { Clusters }
 import ./description { Description, Entry, entries }
 import ./fixed_sounds { FixedSound }
 import ./letters { Casing, Letter }
-import ./sounds { Kind, Sound, bytes_of, letters_of }
+import ./sounds { Kind, Sound, bytes_of, has_unknown, letters_of }
 
 // The letters with these keys are one consonant if the letter after them has the key `next`.
 data ConditionalGroup { keys: List<Text>, next: Text }
@@ -36,7 +36,6 @@ pub type Alphabet {
     every key in group.keys { not @accented.has(key) }
   }
 
-pub fn Alphabet.has_letter(self, key: Text) -> Bool { @letters.has(key) }
 pub fn Alphabet.is_vowel(self, key: Text) -> Bool { @kinds.get([key]) == :vowel }
 pub fn Alphabet.has_accent(self, keys: [Text]) -> Bool { keys.any(key => @accented.has(key)) }
 

@@ -3,7 +3,7 @@
 
 part cutting
 
-import ./alphabet { Alphabet }
+import ./alphabet { Alphabet, require_whole_sounds }
 import ./clusters { Clusters }
 import ./description { Description, Entry, bar, entries }
 import ./fixed_sounds { FixedSounds, sound_fits_its_part }
@@ -33,9 +33,7 @@ fn Boundaries.add(edit self, entry: Entry, alphabet: Alphabet) {
     fail entry.error(:no_boundary)
   }
 
-  if pieces.any(piece => alphabet.read(piece).any(sound => sound.kind == :unknown)) {
-    fail entry.error(:unknown_letter)
-  }
+  for piece in pieces { require_whole_sounds(entry, alphabet.read(piece)) }
 
   var keys = letters.keys(pieces[0]), cuts = List<Size>()
   for piece in pieces[1..] {

@@ -38,10 +38,8 @@ fn read_clusters(field: Str, list: Str, alphabet: Alphabet) -> List<Cluster> {
 
 // Each way that an entry's letters can be just consonants. With "[sc]e", sc is one or two.
 fn read_cluster(entry: Entry, alphabet: Alphabet) -> List<Cluster> {
-  known = alphabet.read_each_way(entry).filter(run => run.all(sound => sound.kind != :unknown))
-  if known.is_empty() { fail entry.error(:unknown_letter) }
-
-  ways = known.filter(run => not run.any(sound => sound.kind.is_core))
+  runs = alphabet.entry_as_sounds_each_way(entry)
+  ways = runs.filter(run => not run.any(sound => sound.kind.is_core))
   if ways.is_empty() { fail entry.error(:has_vowel) }
   Set.of(ways.map(run => run.map(sound => sound.key))).keys()
 }

@@ -16,8 +16,7 @@ pub fn Endings.new(described: Description, alphabet: Alphabet) -> Endings {
 }
 
 fn read_ending(entry: Entry, alphabet: Alphabet) -> List<Text> {
-  keys = letters.keys(letters.of(entry.text, alphabet.casing))
-  if not keys.all(key => alphabet.has_letter(key)) { fail entry.error(:unknown_letter) }
+  keys = alphabet.entry_as_letters(entry)
   if not keys.any(key => alphabet.is_vowel(key)) { fail entry.error(:no_vowel) }
   keys
 }

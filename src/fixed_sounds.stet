@@ -51,7 +51,7 @@ fn FixedSounds.add(edit self, entry: Entry, alphabet: Alphabet) {
   if inside.size < 2 { fail entry.error(:no_sound) }
 
   beginning = before + inside + after
-  if not beginning.all(key => alphabet.has_letter(key)) { fail entry.error(:unknown_letter) }
+  alphabet.require_used_letters(entry, beginning)
 
   is_pair = alphabet.is_vowel(inside[0])
   if not is_pair and alphabet.has_accent(inside) { fail entry.error(:hides_accent) }

@@ -114,13 +114,14 @@ fn without_case(c: Char, casing: Casing) -> Char {
 }
 
 pub fn keys(letters: [Letter]) -> List<Text> { letters.map(letter => letter.key) }
+pub fn keys_in(text: Str, casing: Casing) -> List<Text> { keys(of(text, casing)) }
 
 const brackets = ascii_set("[]")
 
 // The keys of the letters before, inside and after a pair of square brackets, if there's just one.
 pub fn cut_at_brackets(text: Str, casing: Casing) -> (List<Text>, List<Text>, List<Text>)? {
   if text.bytes.filter(byte => brackets.has(byte)) != "[]" { return none }
-  pieces = text.split_in(brackets).map(piece => keys(of(piece, casing)))
+  pieces = text.split_in(brackets).map(piece => keys_in(piece, casing))
   (pieces[0], pieces[1], pieces[2])
 }
 

@@ -1,4 +1,4 @@
-fn key(text: Str, casing: Casing = :usual) -> Text { keys(of(text, casing)).join("") }
+fn key(text: Str, casing: Casing = :usual) -> Text { keys_in(text, casing).join("") }
 
 test "a letter keeps its combining accent" {
   expect of("ca\u{301}s", :usual).map(letter => letter.text) == ["c", "a\u{301}", "s"]

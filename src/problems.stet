@@ -2,7 +2,7 @@
 
 import ./clusters { Clusters }
 import ./shapes { Shape }
-import ./sounds { Sound, byte_size, spelled }
+import ./sounds { Sound, byte_size, has_unknown, spelled }
 
 pub table Reason | message: Str {
   unknown_letter | "isn't a letter of the language"
@@ -41,7 +41,7 @@ pub fn find(run: [Sound], shapes: [Shape], clusters: Clusters, start: Size) -> L
   claim (result.size == 0) == is_accounted_for(run, shapes, clusters)
 
   // An unknown letter may be a vowel, so it's too soon to say what the clusters are.
-  if run.any(sound => sound.kind == :unknown) { return unknown_letters(run, start) }
+  if has_unknown(run) { return unknown_letters(run, start) }
   if shapes.is_empty() {
     return [Problem { cluster: spelled(run), at: start, reason: :no_core }]
   }

@@ -23,6 +23,8 @@ pub data Sound {
 pub spec fn letters_of(sounds: [Sound]) -> [Letter] { sounds.flat_map(sound => sound.letters) }
 pub spec fn bytes_of(sounds: [Sound]) -> [u8] { sounds.flat_map(sound => sound.text.bytes) }
 
+pub fn has_unknown(sounds: [Sound]) -> Bool { sounds.any(sound => sound.kind == :unknown) }
+
 pub fn spelled(sounds: [Sound]) -> Text {
   claim result.bytes == bytes_of(sounds)
 

@@ -1,7 +1,7 @@
 // Weighs syllables, and chooses the one that's stressed.
 
 import ./alphabet { Alphabet }
-import ./description { Description, Place, StressRule, Weight, entries }
+import ./description { Description, Entry, Place, StressRule, Weight, entries }
 import ./shapes { Shape, sounds_of }
 import ./sounds { Sound }
 
@@ -19,7 +19,7 @@ fn read_rule(rule: StressRule, alphabet: Alphabet) -> Rule {
   match rule {
     :if_heavy(place) => :if_heavy(place)
     :if_word_ends_in(list, place) => {
-      endings = entries("stress_rules", list).map(entry => key_of(alphabet.read_entry(entry)))
+      endings = entries("stress_rules", list).map(entry => key_of_ending(entry, alphabet))
       :if_word_ends_in(endings, place)
     }
     :first_heavy => :first_heavy
@@ -27,7 +27,9 @@ fn read_rule(rule: StressRule, alphabet: Alphabet) -> Rule {
   }
 }
 
-fn key_of(run: [Sound]) -> Text { run.map(sound => sound.key).join("") }
+fn key_of_ending(entry: Entry, alphabet: Alphabet) -> Text {
+  alphabet.entry_as_sounds(entry).map(sound => sound.key).join("")
+}
 
 spec fn key_bytes(run: [Sound]) -> [u8] { run.flat_map(sound => sound.key.bytes) }
 

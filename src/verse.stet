@@ -27,34 +27,28 @@ pub fn Verse.new(described: Description, alphabet: Alphabet) -> Verse {
     casing: alphabet.casing,
     joins_words: described.joins_words,
     silent: Set.of(silent.map(entry => read_silent(entry, alphabet))),
-    unjoined: unjoined.map(entry => read_letters(entry, alphabet)),
-    linking: Set.of(linking.map(entry => read_letters(entry, alphabet))),
+    unjoined: unjoined.map(entry => alphabet.entry_as_letters(entry)),
+    linking: Set.of(linking.map(entry => alphabet.entry_as_letters(entry))),
     weak: Set.of(weak.map(entry => read_weak(entry, alphabet))),
     count_past_stress: described.count_past_stress,
   }
 }
 
 fn read_silent(entry: Entry, alphabet: Alphabet) -> Spelling {
-  [sound] = alphabet.read_entry(entry) else fail entry.error(:not_one_consonant)
+  [sound] = alphabet.entry_as_sounds(entry) else fail entry.error(:not_one_consonant)
   if sound.kind != :consonant { fail entry.error(:not_one_consonant) }
-  spelling_of(entry.text, alphabet.casing)
+  letters.keys_in(entry.text, alphabet.casing)
 }
 
 fn read_weak(entry: Entry, alphabet: Alphabet) -> Spelling {
-  spelling = read_letters(entry, alphabet)
+  spelling = alphabet.entry_as_letters(entry)
   if alphabet.has_accent(spelling) { fail entry.error(:weak_with_accent) }
-  spelling
-}
-
-fn read_letters(entry: Entry, alphabet: Alphabet) -> Spelling {
-  spelling = spelling_of(entry.text, alphabet.casing)
-  if not spelling.all(key => alphabet.has_letter(key)) { fail entry.error(:unknown_letter) }
   spelling
 }
 
 // Leaves out any bars.
 fn spelling_of(written: Str, casing: Casing) -> Spelling {
-  written.split(bar).list().flat_map(part => letters.keys(letters.of(part, casing)))
+  written.split(bar).list().flat_map(part => letters.keys_in(part, casing))
 }
 
 spec fn Verse.lists(self, list: Set<Spelling>, written: Str) -> Bool {

@@ -7,31 +7,34 @@ pub fn Alphabet.new(described: Description) -> Alphabet {
     letters.casing_of("{described.vowels} {described.long_vowels} {described.accented_vowels}")
   var alphabet = Alphabet { casing }
   for entry in entries("vowels", described.vowels) {
-    alphabet.add(entry, [key_of(entry, casing)], :vowel)
+    alphabet.add(entry, [single_letter(entry, casing)], :vowel)
   }
 
   for entry in entries("long_vowels", described.long_vowels) {
-    alphabet.add(entry, [key_of(entry, casing)], :vowel)
-    alphabet.long.add(key_of(entry, casing))
+    key = single_letter(entry, casing)
+    alphabet.add(entry, [key], :vowel)
+    alphabet.long.add(key)
   }
 
   for entry in entries("accented_vowels", described.accented_vowels) {
     // The accents come before any consonant, so that each consonant is checked against them all.
     invariant every _, kind in alphabet.kinds { kind == :vowel }
 
-    alphabet.add(entry, [key_of(entry, casing)], :vowel)
-    alphabet.accented.add(key_of(entry, casing))
+    key = single_letter(entry, casing)
+    alphabet.add(entry, [key], :vowel)
+    alphabet.accented.add(key)
   }
 
   if alphabet.kinds.is_empty() { fail Entry { field: "vowels", text: "" }.error(:empty) }
 
   for entry in entries("consonants", described.consonants) {
-    alphabet.add(entry, [key_of(entry, casing)], :consonant)
+    alphabet.add(entry, [single_letter(entry, casing)], :consonant)
   }
 
   for entry in entries("syllabic_consonants", described.syllabic_consonants) {
-    alphabet.add(entry, [key_of(entry, casing)], :consonant)
-    alphabet.syllabic.add(key_of(entry, casing))
+    key = single_letter(entry, casing)
+    alphabet.add(entry, [key], :consonant)
+    alphabet.syllabic.add(key)
   }
 
   for entry in entries("vowel_pairs", described.vowel_pairs) { alphabet.add_pair(entry) }
@@ -43,18 +46,15 @@ pub fn Alphabet.new(described: Description) -> Alphabet {
   alphabet
 }
 
-fn keys_of(entry: Entry, casing: Casing) -> List<Text> {
-  letters.keys(letters.of(entry.text, casing))
-}
-
-fn key_of(entry: Entry, casing: Casing) -> Text {
-  [key] = keys_of(entry, casing) else fail entry.error(:not_one_letter)
+// The key of an entry that has to be one letter.
+fn single_letter(entry: Entry, casing: Casing) -> Text {
+  [key] = letters.keys_in(entry.text, casing) else fail entry.error(:not_one_letter)
   key
 }
 
-// A pair may have consonants in it, as the Dutch "ij" does.
+// A pair may have consonants in it, as the Dutch "ij" does, but each letter has to be listed alone.
 fn Alphabet.add_pair(edit self, entry: Entry) {
-  keys = keys_of(entry, @casing)
+  keys = letters.keys_in(entry.text, @casing)
   if keys.size < 2 { fail entry.error(:only_one_letter) }
   if not keys.all(key => @kinds.has([key])) { fail entry.error(:unknown_letter) }
   if not keys.any(key => @is_vowel(key)) { fail entry.error(:no_vowel) }
@@ -63,7 +63,7 @@ fn Alphabet.add_pair(edit self, entry: Entry) {
 
 // A group may have vowels in it, and letters that never stand alone, as "qu" does.
 fn Alphabet.add_group(edit self, entry: Entry) {
-  keys = keys_of(entry, @casing)
+  keys = letters.keys_in(entry.text, @casing)
   if keys.size < 2 { fail entry.error(:only_one_letter) }
   if @has_accent(keys) { fail entry.error(:hides_accent) }
   @add(entry, keys, :consonant)
@@ -73,7 +73,7 @@ fn Alphabet.add_conditional_group(edit self, entry: Entry) {
   (before, keys, after) =
     letters.cut_at_brackets(entry.text, @casing) else fail entry.error(:no_condition)
   if before.size > 0 or keys.size < 2 or after.size != 1 { fail entry.error(:no_condition) }
-  if not @has_letter(after[0]) { fail entry.error(:unknown_letter) }
+  @require_used_letters(entry, after)
   if @has_accent(keys) { fail entry.error(:hides_accent) }
   if @kinds.get(keys) == :vowel_pair { fail entry.error(:vowel_and_consonant) }
   @longest = max(@longest, keys.size)

@@ -129,18 +129,3 @@ fn Alphabet.sound(self, written: [Letter], keys: [Text], kind: Kind) -> Sound {
     letters: proof_only(written),
   }
 }
-
-// Reads an entry of the description, in which an unknown letter is a mistake.
-pub fn Alphabet.read_entry(self, entry: Entry) -> List<Sound> {
-  run = @read(letters.of(entry.text, @casing))
-  if run.any(sound => sound.kind == :unknown) { fail entry.error(:unknown_letter) }
-  run
-}
-
-// Reads an entry alone, and before each letter that could make a conditional group of its end.
-pub fn Alphabet.read_each_way(self, entry: Entry) -> List<List<Sound>> {
-  written = letters.of(entry.text, @casing)
-  var runs: List<List<Sound>> = [@read(written)]
-  for group in @conditional { runs.push(@read(written, group.next)) }
-  runs
-}
