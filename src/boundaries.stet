@@ -4,19 +4,17 @@
 part cutting
 
 import ./alphabet { Alphabet, require_whole_sounds }
+import ./beginnings { Beginnings }
 import ./clusters { Clusters }
 import ./description { Description, Entry, bar, entries }
 import ./fixed_sounds { FixedSounds, sound_fits_its_part }
 import ./letters { Casing, Letter }
 
 // An entry of `size` letters. Each of its `cuts` is how many of them come before a boundary.
-data Beginning { size: Size, cuts: List<Size> }
+data BoundaryEntry { size: Size, cuts: List<Size> }
 
-// `beginnings` finds an entry by the keys of its letters. `longest` is the most that any one has.
-pub type Boundaries { beginnings: Map<List<Text>, Beginning> = Map(), longest: Size = 0 }
-  claim every keys, beginning in @beginnings {
-    beginning.size == keys.size and keys.size <= @longest
-  }
+pub type Boundaries { listed: Beginnings<BoundaryEntry> = Beginnings() }
+  claim every keys, entry in @listed.entries { entry.size == keys.size }
 
 pub fn Boundaries.new(described: Description, alphabet: Alphabet) -> Boundaries {
   var boundaries = Boundaries {}
@@ -41,14 +39,12 @@ fn Boundaries.add(edit self, entry: Entry, alphabet: Alphabet) {
     keys.append(letters.keys(piece))
   }
 
-  beginning = Beginning { size: keys.size, cuts }
-  @longest = max(@longest, keys.size)
-  if @beginnings.get_or_insert(keys, beginning) != beginning { fail entry.error(:two_ways) }
+  if not @listed.add(keys, BoundaryEntry { size: keys.size, cuts }) { fail entry.error(:two_ways) }
 }
 
 // Leaves out each cut that a bar has moved. One that's typed among the entry's letters does that if
 // there's no core between the two.
-fn Beginning.kept_cuts(
+fn BoundaryEntry.kept_cuts(
   self,
   typed: [Part],
   alphabet: Alphabet,
@@ -75,7 +71,7 @@ fn Beginning.kept_cuts(
 
 // Whether each of the entry's letters is in a core, when a word is cut at just the entry's
 // boundaries. The whole word is read, since later letters can decide that.
-fn Beginning.letters_in_cores(
+fn BoundaryEntry.letters_in_cores(
   self,
   typed: [Part],
   alphabet: Alphabet,
@@ -115,12 +111,6 @@ fn Beginning.letters_in_cores(
   in_core
 }
 
-// The longest entry that these keys begin with.
-spec fn Boundaries.longest_entry(self, keys: [Text]) -> Beginning? {
-  if keys.size == 0 { return none }
-  @beginnings.get(keys) else @longest_entry(keys[..keys.size - 1])
-}
-
 // Whether `parts` are `typed`, cut where `cuts` says too, and nowhere else.
 spec fn adds_cuts(typed: [Part], cuts: [Size], parts: [Part]) -> Bool {
   letters_of(parts) == letters_of(typed)
@@ -140,7 +130,8 @@ spec fn Boundaries.keeps(
   clusters: Clusters,
   cuts: [Size],
 ) -> Bool {
-  entry = @longest_entry(letters_of(typed).map(letter => letter.key)) else return cuts.size == 0
+  entry =
+    @listed.longest_entry(letters_of(typed).map(letter => letter.key)) else return cuts.size == 0
   fixed_sounds.fit(alphabet)
     and entry.kept_cuts(typed, alphabet, fixed_sounds, clusters) returns _
     and entry.kept_cuts(typed, alphabet, fixed_sounds, clusters) == cuts
@@ -218,7 +209,7 @@ pub fn Boundaries.parts(
   claim @are_parts(written, alphabet, fixed_sounds, clusters, result)
 
   typed = cut_at_bars(written, alphabet.casing)
-  cuts = @find(typed)?.kept_cuts(typed, alphabet, fixed_sounds, clusters) else []
+  cuts = @listed.find(typed)?.kept_cuts(typed, alphabet, fixed_sounds, clusters) else []
   if cuts.is_empty() { return typed }
 
   var parts = copy typed
@@ -231,28 +222,4 @@ pub fn Boundaries.parts(
   proof letters_spell_the_parts(typed)
   proof letters_spell_the_parts(parts)
   parts
-}
-
-// The longest beginning that fits wins, so that "su|blim" can be an exception to "sub|l".
-fn Boundaries.find(self, typed: [Part]) -> Beginning? {
-  claim result == @longest_entry(letters_of(typed).map(letter => letter.key))
-
-  keys = typed.flat_map(part => letters.keys(part.letters))
-  prove keys == letters_of(typed).map(letter => letter.key)
-  proof no_entry_is_longer(self, keys)
-  for size in reverse 1..=min(@longest, keys.size) {
-    invariant @longest_entry(keys) == @longest_entry(keys[..size])
-
-    if @beginnings.get(keys[..size]) is some(found) { return found }
-  }
-
-  none
-}
-
-proof fn no_entry_is_longer(boundaries: Boundaries, keys: [Text]) {
-  claim boundaries.longest_entry(keys)
-    == boundaries.longest_entry(keys[..min(keys.size, boundaries.longest)])
-  decreases keys.size
-
-  if keys.size > boundaries.longest { no_entry_is_longer(boundaries, keys[..keys.size - 1]) }
 }

@@ -1,6 +1,7 @@
 // Finds the letters of a word that the user has bracketed as one sound.
 
 import ./alphabet { Alphabet }
+import ./beginnings { Beginnings }
 import ./boundaries { Part, letters_of }
 import ./description { Description, Entry, entries }
 import ./letters
@@ -19,20 +20,12 @@ pub fn FixedSound.in_part(self, before: Size, size: Size) -> FixedSound? {
   FixedSound { ..self, start: @start - before, end: @end - before }
 }
 
-// `sounds` finds an entry by the keys of its letters. `longest` is the most letters that one has.
-// `initials` has the key of each one's first letter.
-pub type FixedSounds {
-  sounds: Map<List<Text>, FixedSound> = Map(),
-  longest: Size = 0,
-  initials: Set<Text> = Set(),
-}
-  claim every keys, sound in @sounds {
-    sound.end <= keys.size <= @longest and @initials.has(keys[0])
-  }
+pub type FixedSounds { listed: Beginnings<FixedSound> = Beginnings() }
+  claim every keys, sound in @listed.entries { sound.end <= keys.size }
 
 // Whether no bracketed group hides an accent.
 pub spec fn FixedSounds.fit(self, alphabet: Alphabet) -> Bool {
-  every keys, sound in @sounds { alphabet.can_fix(keys, sound) }
+  every keys, sound in @listed.entries { alphabet.can_fix(keys, sound) }
 }
 
 pub fn FixedSounds.new(described: Description, alphabet: Alphabet) -> FixedSounds {
@@ -57,27 +50,17 @@ fn FixedSounds.add(edit self, entry: Entry, alphabet: Alphabet) {
   if not is_pair and alphabet.has_accent(inside) { fail entry.error(:hides_accent) }
 
   sound = FixedSound { start: before.size, end: before.size + inside.size, is_pair }
-  @longest = max(@longest, beginning.size)
-  _ = @initials.add(beginning[0])
-  if @sounds.get_or_insert(beginning, sound) != sound { fail entry.error(:two_sounds) }
+  if not @listed.add(beginning, sound) { fail entry.error(:two_sounds) }
 }
 
 // The keys of the letter groups that are bracketed, each one once.
 pub fn FixedSounds.groups(self) -> List<Text> {
   var groups = Set<Text>()
-  for keys, sound in @sounds {
+  for keys, sound in @listed.entries {
     if not sound.is_pair { _ = groups.add(keys[sound.start..sound.end].join("")) }
   }
 
   groups.keys()
-}
-
-// The sound of the longest entry that these keys begin with.
-spec fn FixedSounds.sound_for(self, keys: [Text]) -> FixedSound? {
-  claim result is none or any size in 0..=keys.size { @sounds.get(keys[..size]) == result }
-
-  if keys.size == 0 { return none }
-  @sounds.get(keys) else @sound_for(keys[..keys.size - 1])
 }
 
 // Whether a boundary after `count` letters is inside the brackets, or just after a bracketed group.
@@ -87,7 +70,7 @@ spec fn wins_over(sound: FixedSound, count: Int) -> Bool {
 
 // A word's fixed sound. Each part starts at a boundary, so one at the word's end doesn't count.
 pub spec fn FixedSounds.sound_in(self, parts: [Part]) -> FixedSound? {
-  sound = try @sound_for(letters_of(parts).map(letter => letter.key))
+  sound = try @listed.longest_entry(letters_of(parts).map(letter => letter.key))
   is_overridden = any at in 0..parts.size { wins_over(sound, letters_of(parts[..at]).size) }
   if is_overridden { none } else { sound }
 }
@@ -96,14 +79,7 @@ pub spec fn FixedSounds.sound_in(self, parts: [Part]) -> FixedSound? {
 pub fn FixedSounds.find(self, parts: [Part]) -> FixedSound? {
   claim result == @sound_in(parts)
 
-  // Most words are ruled out by their first letter, so their keys needn't be copied.
-  if parts is [first, ..] and first.letters is [initial, ..] and not @initials.has(initial.key) {
-    return none
-  }
-
-  keys = parts.flat_map(part => letters.keys(part.letters))
-  prove keys == letters_of(parts).map(letter => letter.key)
-  sound = try @longest_entry(keys)
+  sound = try @listed.find(parts)
   var before = 0
   for at, part in parts {
     invariant before == letters_of(parts[..at]).size
@@ -114,26 +90,6 @@ pub fn FixedSounds.find(self, parts: [Part]) -> FixedSound? {
   }
 
   sound
-}
-
-fn FixedSounds.longest_entry(self, keys: [Text]) -> FixedSound? {
-  claim result == @sound_for(keys)
-
-  proof no_entry_is_longer(self, keys)
-  for size in reverse 1..=min(@longest, keys.size) {
-    invariant @sound_for(keys) == @sound_for(keys[..size])
-
-    if @sounds.get(keys[..size]) is some(found) { return found }
-  }
-
-  none
-}
-
-proof fn no_entry_is_longer(fixed: FixedSounds, keys: [Text]) {
-  claim fixed.sound_for(keys) == fixed.sound_for(keys[..min(keys.size, fixed.longest)])
-  decreases keys.size
-
-  if keys.size > fixed.longest { no_entry_is_longer(fixed, keys[..keys.size - 1]) }
 }
 
 // Whether `found` is the fixed sound's place in the part at `at`, or none if it isn't in that part.
