@@ -5,10 +5,9 @@ part cutting
 
 import ./alphabet { Alphabet, require_whole_sounds }
 import ./beginnings { Beginnings }
-import ./clusters { Clusters }
 import ./description { Description, Entry, bar, entries }
-import ./fixed_sounds { FixedSounds, sound_fits_its_part }
 import ./letters { Casing, Letter }
+import ./phonics { Phonics }
 
 // An entry of `size` letters. Each of its `cuts` is how many of them come before a boundary.
 data BoundaryEntry { size: Size, cuts: List<Size> }
@@ -44,14 +43,7 @@ fn Boundaries.add(edit self, entry: Entry, alphabet: Alphabet) {
 
 // Leaves out each cut that a bar has moved. One that's typed among the entry's letters does that if
 // there's no core between the two.
-fn BoundaryEntry.kept_cuts(
-  self,
-  typed: [Part],
-  alphabet: Alphabet,
-  fixed_sounds: FixedSounds,
-  clusters: Clusters,
-) -> List<Size> {
-  proved require fixed_sounds.fit(alphabet)
+fn BoundaryEntry.kept_cuts(self, typed: [Part], phonics: Phonics) -> List<Size> {
   claim terminates
   claim every cut in result { @cuts.has(cut) }
 
@@ -65,44 +57,31 @@ fn BoundaryEntry.kept_cuts(
 
   if bars.is_empty() { return @cuts }
 
-  in_core = @letters_in_cores(typed, alphabet, fixed_sounds, clusters)
+  in_core = @letters_in_cores(typed, phonics)
   @cuts.filter(cut => bars.all(place => in_core[min(cut, place)..max(cut, place)].has(true)))
 }
 
 // Whether each of the entry's letters is in a core, when a word is cut at just the entry's
 // boundaries. The whole word is read, since later letters can decide that.
-fn BoundaryEntry.letters_in_cores(
-  self,
-  typed: [Part],
-  alphabet: Alphabet,
-  fixed_sounds: FixedSounds,
-  clusters: Clusters,
-) -> List<Bool> {
-  proved require fixed_sounds.fit(alphabet), letters_of(typed).size > 0
+fn BoundaryEntry.letters_in_cores(self, typed: [Part], phonics: Phonics) -> List<Bool> {
+  proved require letters_of(typed).size > 0
 
   whole = typed.flat_map(part => part.letters)
   var parts: List<Part> = [Part { letters: whole, at: 0 }]
   for cut in @cuts { cut_after(edit parts, cut) }
 
   // A fixed sound only counts if neither a bar nor a described boundary wins over it.
-  fixed_in_word = if fixed_sounds.find(typed) is none { none } else { fixed_sounds.find(parts) }
-  var in_core = List<Bool>(), before: Size = 0
-  for at, part in parts {
-    invariant before == letters_of(parts[..at]).size
-
-    fixed = fixed_in_word?.in_part(before, part.letters.size)
-    proof if fixed is not none {
-      sound_fits_its_part(fixed_sounds, alphabet, parts, at, fixed)
-    }
-
-    before += part.letters.size
-    for sound in alphabet.read_spoken(part.letters, fixed, clusters) {
+  survives_bars = phonics.fixed_sounds.find(typed) is not none
+  fixed = if survives_bars { phonics.fixed_sounds.find(parts) } else { none }
+  var in_core = List<Bool>()
+  for run in phonics.read(parts, fixed) {
+    for sound in run {
       if in_core.size >= @size { return in_core }
 
       // A bar just after a conditional group undoes it, so the u of sigu|e is a core.
-      written = letters.of(sound.text, alphabet.casing)
+      written = letters.of(sound.text, phonics.alphabet.casing)
       is_cut_off = sound.kind == :consonant and is_cut(typed, in_core.size + written.size)
-      for piece in if is_cut_off { alphabet.read(written) } else { [sound] } {
+      for piece in if is_cut_off { phonics.alphabet.read(written) } else { [sound] } {
         in_core.grow_by(letters.count(piece.text), piece.kind.is_core)
       }
     }
@@ -122,33 +101,17 @@ spec fn adds_cuts(typed: [Part], cuts: [Size], parts: [Part]) -> Bool {
 }
 
 // Whether `cuts` are those of a word's longest entry that no bar has moved.
-spec fn Boundaries.keeps(
-  self,
-  typed: List<Part>,
-  alphabet: Alphabet,
-  fixed_sounds: FixedSounds,
-  clusters: Clusters,
-  cuts: [Size],
-) -> Bool {
+spec fn Boundaries.keeps(self, typed: List<Part>, phonics: Phonics, cuts: [Size]) -> Bool {
   entry =
     @listed.longest_entry(letters_of(typed).map(letter => letter.key)) else return cuts.size == 0
-  fixed_sounds.fit(alphabet)
-    and entry.kept_cuts(typed, alphabet, fixed_sounds, clusters) returns _
-    and entry.kept_cuts(typed, alphabet, fixed_sounds, clusters) == cuts
+  entry.kept_cuts(typed, phonics) returns _ and entry.kept_cuts(typed, phonics) == cuts
 }
 
 // Whether a word is cut at each fixed boundary, typed or described, and nowhere else.
-pub spec fn Boundaries.are_parts(
-  self,
-  written: [u8],
-  alphabet: Alphabet,
-  fixed_sounds: FixedSounds,
-  clusters: Clusters,
-  parts: [Part],
-) -> Bool {
+pub spec fn Boundaries.are_parts(self, written: [u8], phonics: Phonics, parts: [Part]) -> Bool {
   any typed: List<Part> {
-    are_typed(written, alphabet.casing, typed) and any cuts: List<Size> {
-      @keeps(typed, alphabet, fixed_sounds, clusters, cuts) and adds_cuts(typed, cuts, parts)
+    are_typed(written, phonics.alphabet.casing, typed) and any cuts: List<Size> {
+      @keeps(typed, phonics, cuts) and adds_cuts(typed, cuts, parts)
     }
   }
 }
@@ -156,24 +119,20 @@ pub spec fn Boundaries.are_parts(
 pub proof fn each_bar_is_a_cut(
   boundaries: Boundaries,
   written: [u8],
-  alphabet: Alphabet,
-  fixed_sounds: FixedSounds,
-  clusters: Clusters,
+  phonics: Phonics,
   parts: [Part],
   at: Int,
 ) {
-  require boundaries.are_parts(written, alphabet, fixed_sounds, clusters, parts),
-    0 <= at < written.size,
-    written[at] == bar
+  require boundaries.are_parts(written, phonics, parts), 0 <= at < written.size, written[at] == bar
   claim has_cut_after(parts, without_bars(written[..at]))
 
   prove every typed: List<Part>, cuts: List<Size> {
-    if are_typed(written, alphabet.casing, typed) and adds_cuts(typed, cuts, parts) {
+    if are_typed(written, phonics.alphabet.casing, typed) and adds_cuts(typed, cuts, parts) {
       has_cut_after(parts, without_bars(written[..at]))
     }
   } by {
-    if are_typed(written, alphabet.casing, typed) and adds_cuts(typed, cuts, parts) {
-      bar_ends_typed_parts(written, alphabet.casing, typed, at)
+    if are_typed(written, phonics.alphabet.casing, typed) and adds_cuts(typed, cuts, parts) {
+      bar_ends_typed_parts(written, phonics.alphabet.casing, typed, at)
       adding_cuts_loses_none(typed, cuts, parts, between_bars(written[..at]).size)
     }
   }
@@ -197,19 +156,12 @@ proof fn adding_cuts_loses_none(typed: [Part], cuts: [Size], parts: [Part], whol
 }
 
 // Leaves out the bars, and any part that would be empty.
-pub fn Boundaries.parts(
-  self,
-  written: Str,
-  alphabet: Alphabet,
-  fixed_sounds: FixedSounds,
-  clusters: Clusters,
-) -> List<Part> {
-  proved require fixed_sounds.fit(alphabet)
+pub fn Boundaries.parts(self, written: Str, phonics: Phonics) -> List<Part> {
   claim bytes_of(result) == without_bars(written)
-  claim @are_parts(written, alphabet, fixed_sounds, clusters, result)
+  claim @are_parts(written, phonics, result)
 
-  typed = cut_at_bars(written, alphabet.casing)
-  cuts = @listed.find(typed)?.kept_cuts(typed, alphabet, fixed_sounds, clusters) else []
+  typed = cut_at_bars(written, phonics.alphabet.casing)
+  cuts = @listed.find(typed)?.kept_cuts(typed, phonics) else []
   if cuts.is_empty() { return typed }
 
   var parts = copy typed

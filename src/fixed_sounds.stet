@@ -92,28 +92,18 @@ pub fn FixedSounds.find(self, parts: [Part]) -> FixedSound? {
   sound
 }
 
-// Whether `found` is the fixed sound's place in the part at `at`, or none if it isn't in that part.
-pub spec fn FixedSounds.is_in_part(self, parts: [Part], at: Int, found: FixedSound?) -> Bool {
-  part = parts.get(at) else return false
+// The place of a word's fixed sound in the part at `at`, or none if it isn't in that part.
+pub spec fn place_in_part(fixed: FixedSound?, parts: [Part], at: Int) -> FixedSound? {
+  part = try parts.get(at)
+  sound = try fixed
   before = letters_of(parts[..at]).size
-  sound = @sound_in(parts) else return found is none
-  if sound.start < before or sound.end > before + part.letters.size { return found is none }
-
-  found is some(placed)
-    and placed.is_pair == sound.is_pair
-    and before + placed.start == sound.start
-    and before + placed.end == sound.end
+  if sound.start < before or sound.end > before + part.letters.size { return none }
+  FixedSound { start: sound.start - before, end: sound.end - before, is_pair: sound.is_pair }
 }
 
-pub proof fn sound_fits_its_part(
-  fixed: FixedSounds,
-  alphabet: Alphabet,
-  parts: [Part],
-  at: Int,
-  found: FixedSound?,
-) {
-  require fixed.fit(alphabet), fixed.is_in_part(parts, at, found)
-  claim if found is some(sound) {
+pub proof fn sound_fits_its_part(fixed: FixedSounds, alphabet: Alphabet, parts: [Part], at: Int) {
+  require fixed.fit(alphabet), 0 <= at < parts.size
+  claim if place_in_part(fixed.sound_in(parts), parts, at) is some(sound) {
     alphabet.can_fix(parts[at].letters.map(letter => letter.key), sound)
   }
 

@@ -3,15 +3,14 @@
 
 part readings
 
-import ./alphabet { Alphabet }
 import ./boundaries { Boundaries, Part, without_bars }
-import ./clusters { Clusters }
 import ./description { Description, DescriptionError, bar }
 import ./endings { Endings }
-import ./fixed_sounds { FixedSound, FixedSounds, sound_fits_its_part }
+import ./fixed_sounds { FixedSound, place_in_part }
 import ./marked_scans
 import ./marks { MarkInText, Marks, ScanMarks }
 import ./passages { Piece, Report }
+import ./phonics { Phonics }
 import ./problems { Problem, Undivided }
 import ./scans { Line }
 import ./shapes { Shape, sounds_of }
@@ -22,29 +21,20 @@ import ./words { Word }
 
 // A description that has been checked. Make it once, and use it for any number of words.
 pub type Language {
-  alphabet: Alphabet,
-  fixed_sounds: FixedSounds,
-  clusters: Clusters,
+  phonics: Phonics,
   boundaries: Boundaries,
   stress: Stress,
   endings: Endings,
   internal verse: Verse,
 }
-  claim @fixed_sounds.fit(@alphabet)
 
 pub fn Language.new(described: Description) -> Language fails DescriptionError {
-  alphabet = Alphabet(described)
-  fixed_sounds = FixedSounds(described, alphabet)
-  clusters = Clusters(described, alphabet, fixed_sounds.groups())
-  Language {
-    alphabet,
-    fixed_sounds,
-    clusters,
-    boundaries: Boundaries(described, alphabet),
-    stress: Stress(described, alphabet),
-    endings: Endings(described, alphabet),
-    verse: Verse(described, alphabet),
-  }
+  phonics = Phonics(described)
+  boundaries = Boundaries(described, phonics.alphabet)
+  stress = Stress(described, phonics.alphabet)
+  endings = Endings(described, phonics.alphabet)
+  verse = Verse(described, phonics.alphabet)
+  Language { phonics, boundaries, stress, endings, verse }
 }
 
 // Divides one word, or fails with all that the description can't account for in it. A bar in the
@@ -71,9 +61,10 @@ pub fn Language.divide(self, written: Str) -> Word fails Undivided {
   // No syllable reaches across a typed bar.
   claim if succeeds { keeps_each_bar(written, result) }
 
-  parts = @boundaries.parts(written, @alphabet, @fixed_sounds, @clusters)
-  fixed_in_word = @fixed_sounds.find(parts)
-  var word = List<Shape>(), found = List<Problem>(), before: Size = 0
+  parts = @boundaries.parts(written, @phonics)
+  fixed = @phonics.fixed_sounds.find(parts)
+  runs = @phonics.read(parts, fixed)
+  var word = List<Shape>(), found = List<Problem>()
   spec var done = List<Reading>()
   for at, part in parts {
     invariant found.size > 0 or sounds.bytes_of(sounds_of(word)) == boundaries.bytes_of(parts[..at])
@@ -81,18 +72,14 @@ pub fn Language.divide(self, written: Str) -> Word fails Undivided {
 
     // Each part is read on its own, so a later one can't undo this.
     invariant every reading in done { @is_right(reading) }
-    invariant before == boundaries.letters_of(parts[..at]).size
-    invariant every i, reading in done { @fixed_sounds.is_in_part(parts, i, reading.fixed) }
+    invariant every i, reading in done { reading.fixed == place_in_part(fixed, parts, i) }
     invariant (found.size == 0) == @accounts_for(done)
     invariant found.size > 0 or every shape in word { @has_accent(shape) == shape.core.is_accented }
 
-    fixed = fixed_in_word?.in_part(before, part.letters.size)
-    proof sound_fits_its_part(@fixed_sounds, @alphabet, parts, at, fixed)
-    before += part.letters.size
-    run = @alphabet.read_spoken(part.letters, fixed, @clusters)
-    shared = shapes.share_out(run, @clusters)
-    spec done += [Reading { part, fixed, run, shapes: shared }]
-    found.append(problems.find(run, shared, @clusters, part.at))
+    run = runs[at]
+    shared = shapes.share_out(run, @phonics.clusters)
+    spec done += [Reading { part, fixed: place_in_part(fixed, parts, at), run, shapes: shared }]
+    found.append(problems.find(run, shared, @phonics.clusters, part.at))
     proof if found.size == 0 { accents_are_in_cores(self, done[at]) }
     word.append(shared)
   }
@@ -105,7 +92,7 @@ pub fn Language.divide(self, written: Str) -> Word fails Undivided {
   }
 
   if not found.is_empty() { fail Undivided { written, problems: found } }
-  divided = Word(written, word, @stress, @endings.find(parts, word, @alphabet))
+  divided = Word(written, word, @stress, @endings.find(parts, word, @phonics.alphabet))
   proof fixed_sound_is_kept(self, written, done)
   proof bars_are_kept(self, written, done, divided)
   divided
@@ -137,4 +124,4 @@ pub fn Language.mark_scan(self, text: Str, marks: ScanMarks = ScanMarks {}) -> R
   marked_scans.mark(self, text, marks)
 }
 
-internal fn Language.uses_sign(self, sign: Str) -> Bool { @alphabet.uses_sign(sign) }
+internal fn Language.uses_sign(self, sign: Str) -> Bool { @phonics.alphabet.uses_sign(sign) }

@@ -11,21 +11,21 @@ spec fn shapes_of(readings: [Reading]) -> [Shape] { readings.flat_map(reading =>
 // Whether a word is cut at just its fixed boundaries, and each part is rightly read as sounds, and
 // shared out so that its syllables take the longest permitted openings.
 spec fn Language.reads_as(self, written: [u8], readings: [Reading]) -> Bool {
-  @boundaries.are_parts(written, @alphabet, @fixed_sounds, @clusters, parts_of(readings))
-    and (every at, reading in readings {
-      @fixed_sounds.is_in_part(parts_of(readings), at, reading.fixed)
-    })
+  parts = parts_of(readings)
+  fixed = @phonics.fixed_sounds.sound_in(parts)
+  @boundaries.are_parts(written, @phonics, parts)
+    and (every at, reading in readings { reading.fixed == place_in_part(fixed, parts, at) })
     and every reading in readings { @is_right(reading) }
 }
 
 spec fn Language.is_right(self, reading: Reading) -> Bool {
-  @alphabet.is_reading(reading.part.letters, reading.fixed, reading.run, @clusters)
-    and shapes.is_shared_out(reading.run, reading.shapes, @clusters)
+  @phonics.alphabet.is_reading(reading.part.letters, reading.fixed, reading.run, @phonics.clusters)
+    and shapes.is_shared_out(reading.run, reading.shapes, @phonics.clusters)
 }
 
 spec fn Language.accounts_for(self, readings: [Reading]) -> Bool {
   every reading in readings {
-    problems.is_accounted_for(reading.run, reading.shapes, @clusters)
+    problems.is_accounted_for(reading.run, reading.shapes, @phonics.clusters)
   }
 }
 
@@ -33,7 +33,7 @@ spec fn Language.accounts_for(self, readings: [Reading]) -> Bool {
 spec fn Language.is_rightly_stressed(self, readings: [Reading], word: Word) -> Bool {
   written = boundaries.letters_of(parts_of(readings))
   any by_ending: Size? {
-    @endings.choose(written, shapes_of(readings), @alphabet, by_ending)
+    @endings.choose(written, shapes_of(readings), @phonics.alphabet, by_ending)
       and word.is_stressed_by(shapes_of(readings), @stress, by_ending)
   }
 }
@@ -41,7 +41,7 @@ spec fn Language.is_rightly_stressed(self, readings: [Reading], word: Word) -> B
 // Whether any of a syllable's letters has a written accent, in its core or not.
 spec fn Language.has_accent(self, shape: Shape) -> Bool {
   any sound in shape.opening + [shape.core] + shape.closing {
-    any letter in sound.letters { @alphabet.is_accented(letter) }
+    any letter in sound.letters { @phonics.alphabet.is_accented(letter) }
   }
 }
 
@@ -60,7 +60,7 @@ proof fn accents_are_in_cores(language: Language, reading: Reading) {
 // Whether the word's bracketed letters, if it has any, are exactly one of its sounds.
 spec fn Language.keeps_fixed_sound(self, readings: [Reading]) -> Bool {
   parts = parts_of(readings)
-  fixed = @fixed_sounds.sound_in(parts) else return true
+  fixed = @phonics.fixed_sounds.sound_in(parts) else return true
   any at, reading in readings {
     has_sound(reading.run, boundaries.letters_of(parts[..at]).size, fixed)
   }
@@ -80,7 +80,7 @@ proof fn fixed_sound_is_kept(language: Language, written: [u8], readings: [Readi
   claim language.keeps_fixed_sound(readings)
 
   parts = parts_of(readings)
-  fixed = language.fixed_sounds.sound_in(parts) else return
+  fixed = language.phonics.fixed_sounds.sound_in(parts) else return
 
   // No part starts inside the brackets, so the one with their first letter has them all.
   at = boundaries.part_with_letter(parts, fixed.start)
@@ -115,10 +115,7 @@ proof fn bars_are_kept(language: Language, written: [u8], readings: [Reading], w
   prove every at in 0..written.size {
     if written[at] == bar { word.has_boundary_after(without_bars(written[..at])) }
   } by {
-    boundaries.each_bar_is_a_cut(
-      language.boundaries, written, language.alphabet, language.fixed_sounds, language.clusters,
-      parts, at,
-    )
+    boundaries.each_bar_is_a_cut(language.boundaries, written, language.phonics, parts, at)
   }
 }
 
