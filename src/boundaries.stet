@@ -8,6 +8,7 @@ import ./beginnings { Beginnings }
 import ./description { Description, Entry, bar, entries }
 import ./letters { Casing, Letter }
 import ./phonics { Phonics }
+import ./sounds { Sound }
 
 // An entry of `size` letters. Each of its `cuts` is how many of them come before a boundary.
 data BoundaryEntry { size: Size, cuts: List<Size> }
@@ -41,6 +42,21 @@ fn Boundaries.add(edit self, entry: Entry, alphabet: Alphabet) {
   if not @listed.add(keys, BoundaryEntry { size: keys.size, cuts }) { fail entry.error(:two_ways) }
 }
 
+// Leaves out the bars, and any part that would be empty.
+pub fn Boundaries.parts(self, written: Str, phonics: Phonics) -> List<Part> {
+  claim bytes_of(result) == without_bars(written)
+  claim @are_parts(written, phonics, result)
+
+  typed = cut_at_bars(written, phonics.alphabet.casing)
+  cuts = @listed.find(typed)?.kept_cuts(typed, phonics) else []
+  if cuts.is_empty() { return typed }
+
+  proof letters_spell_the_parts(typed)
+  parts = cut_after_each(typed, cuts)
+  proof letters_spell_the_parts(parts)
+  parts
+}
+
 // Leaves out each cut that a bar has moved. One that's typed among the entry's letters does that if
 // there's no core between the two.
 fn BoundaryEntry.kept_cuts(self, typed: [Part], phonics: Phonics) -> List<Size> {
@@ -66,38 +82,39 @@ fn BoundaryEntry.kept_cuts(self, typed: [Part], phonics: Phonics) -> List<Size> 
 fn BoundaryEntry.letters_in_cores(self, typed: [Part], phonics: Phonics) -> List<Bool> {
   proved require letters_of(typed).size > 0
 
-  whole = typed.flat_map(part => part.letters)
-  var parts: List<Part> = [Part { letters: whole, at: 0 }]
-  for cut in @cuts { cut_after(edit parts, cut) }
+  whole = Part { letters: typed.flat_map(part => part.letters), at: 0 }
+  described = cut_after_each([whole], @cuts)
 
   // A fixed sound only counts if neither a bar nor a described boundary wins over it.
   survives_bars = phonics.fixed_sounds.find(typed) is not none
-  fixed = if survives_bars { phonics.fixed_sounds.find(parts) } else { none }
-  var in_core = List<Bool>()
-  for run in phonics.read(parts, fixed) {
-    for sound in run {
-      if in_core.size >= @size { return in_core }
+  fixed = if survives_bars { phonics.fixed_sounds.find(described) } else { none }
 
-      // A bar just after a conditional group undoes it, so the u of sigu|e is a core.
-      written = letters.of(sound.text, phonics.alphabet.casing)
-      is_cut_off = sound.kind == :consonant and is_cut(typed, in_core.size + written.size)
-      for piece in if is_cut_off { phonics.alphabet.read(written) } else { [sound] } {
-        in_core.grow_by(letters.count(piece.text), piece.kind.is_core)
-      }
+  var in_core = List<Bool>(), letters_read = 0
+  for at, run in phonics.read(described, fixed) {
+    var rest = described[at].letters[..]
+    for sound in run {
+      if letters_read >= @size { return in_core }
+
+      written = rest[..sound.letter_count]
+      rest = rest[sound.letter_count..]
+      letters_read += sound.letter_count
+      in_core.append(cores_in_sound(sound, written, is_cut(typed, letters_read), phonics.alphabet))
     }
   }
 
   in_core
 }
 
-// Whether `parts` are `typed`, cut where `cuts` says too, and nowhere else.
-spec fn adds_cuts(typed: [Part], cuts: [Size], parts: [Part]) -> Bool {
-  letters_of(parts) == letters_of(typed)
-    and (every part in parts { part.letters.size > 0 })
-    and every count in 0..=letters_of(typed).size {
-      are_cut_after(parts, count)
-        == (are_cut_after(typed, count) or any cut in cuts { cut == count })
-    }
+// Whether each of a sound's `written` letters is in a core. A bar just after a conditional group
+// undoes it, so the u of sigu|e is one.
+fn cores_in_sound(
+  sound: Sound,
+  written: [Letter],
+  is_cut_off: Bool,
+  alphabet: Alphabet,
+) -> List<Bool> {
+  heard = if is_cut_off and sound.kind == :consonant { alphabet.read(written) } else { [sound] }
+  heard.flat_map(piece => List.filled(piece.letter_count, piece.kind.is_core))
 }
 
 // Whether `cuts` are those of a word's longest entry that no bar has moved.
@@ -153,25 +170,4 @@ proof fn adding_cuts_loses_none(typed: [Part], cuts: [Size], parts: [Part], whol
   } by {
     letters_spell_the_parts(parts[..count])
   }
-}
-
-// Leaves out the bars, and any part that would be empty.
-pub fn Boundaries.parts(self, written: Str, phonics: Phonics) -> List<Part> {
-  claim bytes_of(result) == without_bars(written)
-  claim @are_parts(written, phonics, result)
-
-  typed = cut_at_bars(written, phonics.alphabet.casing)
-  cuts = @listed.find(typed)?.kept_cuts(typed, phonics) else []
-  if cuts.is_empty() { return typed }
-
-  var parts = copy typed
-  for at, cut in cuts {
-    invariant adds_cuts(typed, cuts[..at], parts)
-
-    cut_after(edit parts, cut)
-  }
-
-  proof letters_spell_the_parts(typed)
-  proof letters_spell_the_parts(parts)
-  parts
 }

@@ -112,6 +112,30 @@ fn is_cut(parts: [Part], count: Size) -> Bool {
   before == count
 }
 
+// Whether `parts` are `typed`, cut where `cuts` says too, and nowhere else.
+spec fn adds_cuts(typed: [Part], cuts: [Size], parts: [Part]) -> Bool {
+  letters_of(parts) == letters_of(typed)
+    and (every part in parts { part.letters.size > 0 })
+    and every count in 0..=letters_of(typed).size {
+      are_cut_after(parts, count)
+        == (are_cut_after(typed, count) or any cut in cuts { cut == count })
+    }
+}
+
+fn cut_after_each(take uncut: List<Part>, cuts: [Size]) -> List<Part> {
+  proved require every part in uncut { part.letters.size > 0 }
+  claim adds_cuts(old uncut, cuts, result)
+
+  var parts = take uncut
+  for at, cut in cuts {
+    invariant adds_cuts(old uncut, cuts[..at], parts)
+
+    cut_after(edit parts, cut)
+  }
+
+  parts
+}
+
 // Does nothing if there's already a cut after `count` letters.
 fn cut_after(edit parts: List<Part>, count: Size) {
   proved require every part in parts { part.letters.size > 0 }

@@ -66,7 +66,7 @@ pub fn Language.divide(self, written: Str) -> Word fails Undivided {
   runs = @phonics.read(parts, fixed)
   var word = List<Shape>(), found = List<Problem>()
   spec var done = List<Reading>()
-  for at, part in parts {
+  for at, run in take runs {
     invariant found.size > 0 or sounds.bytes_of(sounds_of(word)) == boundaries.bytes_of(parts[..at])
     invariant parts_of(done) == parts[..at] and word == shapes_of(done)
 
@@ -76,7 +76,7 @@ pub fn Language.divide(self, written: Str) -> Word fails Undivided {
     invariant (found.size == 0) == @accounts_for(done)
     invariant found.size > 0 or every shape in word { @has_accent(shape) == shape.core.is_accented }
 
-    run = runs[at]
+    part = parts[at]
     shared = shapes.share_out(run, @phonics.clusters)
     spec done += [Reading { part, fixed: place_in_part(fixed, parts, at), run, shapes: shared }]
     found.append(problems.find(run, shared, @phonics.clusters, part.at))

@@ -14,6 +14,7 @@ pub table Kind | is_core: Bool {
 pub data Sound {
   text: Text,
   key: Text,
+  letter_count: Size,
   kind: Kind,
   is_long: Bool,
   is_accented: Bool,

@@ -68,6 +68,7 @@ pub fn Alphabet.read(self, written: [Letter], next: Str? = none) -> List<Sound> 
 
   keys = letters.keys(written)
   var sounds = List<Sound>(), start = 0
+  sounds.reserve(written.size)
   while start < written.size {
     spec sizes = sounds.map(sound => sound.letters.size)
 
@@ -123,6 +124,7 @@ fn Alphabet.sound(self, written: [Letter], keys: [Text], kind: Kind) -> Sound {
   Sound {
     text: letters.spelled(written),
     key: keys.join(""),
+    letter_count: written.size,
     kind,
     is_long: keys.any(key => @long.has(key)),
     is_accented: @has_accent(keys),

@@ -9,6 +9,7 @@ pub spec fn Alphabet.is_accented(self, letter: Letter) -> Bool { @accented.has(l
 pub spec fn Alphabet.describes(self, sound: Sound) -> Bool {
   sound.text.bytes == letters.bytes_of(sound.letters)
     and sound.key.bytes == sound.letters.map(letter => letter.key).join("")
+    and sound.letter_count == sound.letters.size
     and sound.is_long == (any letter in sound.letters { @long.has(letter.key) })
     and sound.is_accented == (any letter in sound.letters { @is_accented(letter) })
     and not (sound.is_accented and sound.kind == :consonant)
