@@ -1,7 +1,6 @@
 // Finds the longest entry that a word begins with.
 
 import ./boundaries { Part, letters_of }
-import ./letters
 
 // `entries` finds what an entry says by the keys of its letters. `longest` is the most letters that
 // one has, and `initials` has the key of each one's first letter.
@@ -34,9 +33,11 @@ pub spec fn Beginnings.longest_entry(self, keys: [Text]) -> T? {
   @entries.get(keys) else @longest_entry(keys[..keys.size - 1])
 }
 
+spec fn keys_of(word: [Part]) -> [Text] { letters_of(word).map(letter => letter.key) }
+
 // The longest entry that fits wins, so that "su|blim" can be an exception to "sub|l".
 pub fn Beginnings.find(self, word: [Part]) -> read T? {
-  claim result == @longest_entry(letters_of(word).map(letter => letter.key))
+  claim result == @longest_entry(keys_of(word))
 
   // Most words are ruled out by their first letter, so their keys needn't be copied.
   if word is [first, ..] and first.letters is [initial, ..] and not @initials.has(initial.key) {
@@ -45,10 +46,10 @@ pub fn Beginnings.find(self, word: [Part]) -> read T? {
     return none
   }
 
-  keys = keys_of_word(word)
-  proof no_entry_is_longer(self, keys)
-  for size in reverse 1..=min(@longest, keys.size) {
-    invariant @longest_entry(keys) == @longest_entry(keys[..size])
+  keys = first_keys(word, @longest)
+  proof no_entry_is_longer(self, keys_of(word))
+  for size in reverse 1..=keys.size {
+    invariant @longest_entry(keys_of(word)) == @longest_entry(keys[..size])
 
     if @entries.get(keys[..size]) is some(found) { return found }
   }
@@ -56,11 +57,25 @@ pub fn Beginnings.find(self, word: [Part]) -> read T? {
   none
 }
 
-fn keys_of_word(word: [Part]) -> List<Text> {
-  claim result == letters_of(word).map(letter => letter.key)
+// The keys of a word's first `count` letters, or of all of them if it's shorter.
+fn first_keys(word: [Part], count: Size) -> List<Text> {
+  claim result == keys_of(word)[..min(keys_of(word).size, count)]
 
-  if word is [whole] { return letters.keys(whole.letters) }
-  word.flat_map(part => letters.keys(part.letters))
+  var keys = List<Text>()
+  for at, part in word {
+    invariant keys == keys_of(word[..at])[..min(keys_of(word[..at]).size, count)]
+
+    prove keys_of(word[..at + 1]) == keys_of(word[..at]) + part.letters.map(letter => letter.key)
+    spec earlier = keys
+    wanted = part.letters.first_items(count - keys.size)
+    for nth, letter in wanted {
+      invariant keys == earlier + wanted[..nth].map(done => done.key)
+
+      keys.push(letter.key)
+    }
+  }
+
+  keys
 }
 
 proof fn no_entry_is_longer<T: Owned + Equal + Copy>(beginnings: Beginnings<T>, keys: [Text]) {

@@ -123,7 +123,7 @@ fn Alphabet.sound(self, written: [Letter], keys: [Text], kind: Kind) -> Sound {
 
   Sound {
     text: letters.spelled(written),
-    key: keys.join(""),
+    key: if keys is [only] { only } else { keys.join("") },
     letter_count: written.size,
     kind,
     is_long: keys.any(key => @long.has(key)),
