@@ -25,6 +25,21 @@ proof fn splitting_drops_the_bars(written: [u8]) {
   splitting_drops_the_bars(written[at + 1..])
 }
 
+// So a word that has none of some marks still has none without its bars.
+pub proof fn dropping_bars_adds_no_character(written: [u8]) {
+  require is_utf8(written)
+  claim every code in utf8_chars(without_bars(written)) { utf8_chars(written).has(code) }
+  decreases written.size
+
+  at = written.find_where(byte => byte == bar) else return
+  utf8_chars_cut(written, at)
+  utf8_chars_cut(written[at..], 1)
+  dropping_bars_adds_no_character(written[at + 1..])
+  prove written == written[..at] + [bar] + written[at + 1..]
+  prove without_bars(written) == written[..at] + without_bars(written[at + 1..])
+  utf8_chars_join(written[..at], without_bars(written[at + 1..]))
+}
+
 pub spec fn letters_of(parts: [Part]) -> [Letter] { parts.flat_map(part => part.letters) }
 spec fn spellings(parts: [Part]) -> [[u8]] { parts.map(part => letters.bytes_of(part.letters)) }
 spec fn between_bars(written: [u8]) -> [[u8]] { written.parts(bar).filter(piece => piece.size > 0) }

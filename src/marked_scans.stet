@@ -1,10 +1,10 @@
 // Shows a scan as marked text.
 
-import ./boundaries { without_bars }
+import ./boundaries { dropping_bars_adds_no_character, without_bars }
 import ./description { bar }
 import ./language { Language }
 import ./lines { WrittenLine }
-import ./marks { MarkInText, Marks, ScanMarks, nothing_to_remove, unmarking_in_parts }
+import ./marks { MarkInText, ScanMarks, nothing_to_remove, unmarking_in_parts }
 import ./passages { Piece, Report, pieces_of, undivided_in }
 import ./singing { SungPiece, as_sung, sung_pieces }
 import ./words
@@ -114,12 +114,7 @@ fn mark_piece(sung: SungPiece, marks: ScanMarks) -> Text fails MarkInText {
   proof nothing_to_remove(marks, written)
   if sung.piece is not :word(_) { return written }
 
-  proof passages.dropping_bars_adds_no_mark(written, marks.in_words())
-  proof passages.dropping_bars_adds_no_mark(written, Marks {
-    boundary: marks.join,
-    stress: marks.join,
-  })
-
+  proof dropping_bars_adds_no_character(written)
   proof nothing_to_remove(marks, without_bars(written))
   prove words.bytes_of(sung.spoken()) == without_bars(written)
   var marked = words.mark(sung.syllables(), marks.in_words())

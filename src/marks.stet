@@ -17,24 +17,19 @@ pub spec fn Marks.unmarked(self, text: [u8]) -> [Int] {
 
 pub spec fn Marks.are_absent(self, text: [u8]) -> Bool { @unmarked(text) == utf8_chars(text) }
 
+fn Marks.has(self, c: Char) -> Bool { c == @boundary or c == @stress }
+
 // Gives back the text that was marked.
 pub fn Marks.remove(self, marked: Str) -> Text {
   claim utf8_chars(result) == @unmarked(marked)
 
-  var text = ""
-  for c in marked.chars {
-    if c != @boundary and c != @stress { text.push_char(c) }
-  }
-
-  text
+  without_marks(marked, c => @has(c))
 }
 
 internal fn Marks.require_absent(self, text: Str) fails MarkInText {
   claim succeeds == @are_absent(text)
 
-  for c in text.chars {
-    if c == @boundary or c == @stress { fail MarkInText { mark: c } }
-  }
+  refuse_marks(text, c => @has(c))
 }
 
 internal spec fn Marks.before_syllable(self, is_first: Bool, is_stressed: Bool) -> [Int] {
@@ -60,11 +55,11 @@ internal fn ScanMarks.in_words(self) -> Marks { Marks { boundary: @boundary, str
 
 // The characters of a text that aren't marks.
 pub spec fn ScanMarks.unmarked(self, text: [u8]) -> [Int] {
-  @in_words().unmarked(text).filter(c => c != Int(@join))
+  utf8_chars(text).filter(c => c != Int(@boundary) and c != Int(@stress) and c != Int(@join))
 }
 
 pub spec fn ScanMarks.are_absent(self, text: [u8]) -> Bool {
-  @in_words().are_absent(text) and Marks { boundary: @join, stress: @join }.are_absent(text)
+  @in_words().are_absent(text) and not utf8_chars(text).has(Int(@join))
 }
 
 internal proof fn nothing_to_remove(marks: ScanMarks, text: [u8]) {
@@ -77,26 +72,33 @@ internal proof fn unmarking_in_parts(marks: ScanMarks, first: [u8], second: [u8]
   claim marks.unmarked(first + second) == marks.unmarked(first) + marks.unmarked(second)
 }
 
-fn ScanMarks.has(self, c: Char) -> Bool { c == @boundary or c == @stress or c == @join }
+fn ScanMarks.has(self, c: Char) -> Bool { @in_words().has(c) or c == @join }
 
 // Gives back the text whose scan was marked.
 pub fn ScanMarks.remove(self, marked: Str) -> Text {
   claim utf8_chars(result) == @unmarked(marked)
 
-  var text = ""
-  for c in marked.chars {
-    invariant utf8_chars(text) + @unmarked(_rest) == @unmarked(marked)
-
-    if not @has(c) { text.push_char(c) }
-  }
-
-  text
+  without_marks(marked, c => @has(c))
 }
 
 internal fn ScanMarks.require_absent(self, text: Str) fails MarkInText {
   claim succeeds == @are_absent(text)
 
+  refuse_marks(text, c => @has(c))
+}
+
+fn without_marks(marked: Str, is_mark: pure fn(Char) -> Bool) -> Text {
+  var text = ""
+  for c in marked.chars {
+    if not is_mark(c) { text.push_char(c) }
+  }
+
+  text
+}
+
+// Fails with the first of a text's characters that's a mark.
+fn refuse_marks(text: Str, is_mark: pure fn(Char) -> Bool) fails MarkInText {
   for c in text.chars {
-    if @has(c) { fail MarkInText { mark: c } }
+    if is_mark(c) { fail MarkInText { mark: c } }
   }
 }

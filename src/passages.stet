@@ -1,6 +1,6 @@
 // Finds the words in running text, such as a lyric, and divides each of them.
 
-import ./boundaries { without_bars }
+import ./boundaries { dropping_bars_adds_no_character }
 import ./description { bar }
 import ./edges { gap_size, word_size }
 import ./language { Language }
@@ -124,7 +124,7 @@ pub fn mark(language: Language, text: Str, marks: Marks) -> Report fails MarkInT
     spec done += [piece]
     proof utf8_chars_cut(rest, piece.written().size)
     rest = rest[piece.written().size..]
-    proof dropping_bars_adds_no_mark(piece.written(), marks)
+    proof dropping_bars_adds_no_character(piece.written())
     shown = if piece is :word(word) { word.marked(marks) } else { piece.written() }
     prove text.has(bar) or marks.unmarked(shown) == utf8_chars(piece.written())
     marked.add(shown)
@@ -132,20 +132,6 @@ pub fn mark(language: Language, text: Str, marks: Marks) -> Report fails MarkInT
   }
 
   Report { marked, undivided }
-}
-
-pub proof fn dropping_bars_adds_no_mark(written: [u8], marks: Marks) {
-  require is_utf8(written), marks.are_absent(written)
-  claim marks.are_absent(without_bars(written))
-  decreases written.size
-
-  at = written.find_where(byte => byte == bar) else return
-  utf8_chars_cut(written, at)
-  utf8_chars_cut(written[at..], 1)
-  dropping_bars_adds_no_mark(written[at + 1..], marks)
-  prove written == written[..at] + [bar] + written[at + 1..]
-  prove without_bars(written) == written[..at] + without_bars(written[at + 1..])
-  utf8_chars_join(written[..at], without_bars(written[at + 1..]))
 }
 
 fn first_piece(language: Language, text: Str) -> Piece {
