@@ -1,11 +1,23 @@
 # syllables
-Marks syllables and stress in words, for languages whose spelling follows their sound. You describe
-a language's vowels, consonant clusters and stress rules. The package finds each syllable's core,
-shares out the consonants between cores and places the stress, and it reports any cluster that your
-description can't account for. It also [scans verse](#scanning-verse) as it's sung.
+This Stet package divides words into syllables and marks their stress, so that *camino* becomes
+ca·ˈmi·no. It's for programs such as reading tutors and lyric editors, in languages whose spelling
+follows their sound. You [describe a language](#describing-a-language), or use the Spanish or Latin
+sample. The package then marks each word of a text, and reports any that the description can't
+account for. It can also [scan verse](#scanning-verse) as it's sung.
 
-## Using it
-Add it to your program with `stet add PATH/TO/THIS/FOLDER local/syllables`.
+Its main rules are [proved](#whats-proved-and-whats-tested). Reading your description is only
+tested, and so is how well the samples follow their languages.
+
+## Getting started
+Make a program, and add the package to it. Put the path of this folder in the last command.
+
+```sh
+stet new tutor tool empty
+cd tutor
+stet add PATH/TO/THIS/FOLDER local/syllables
+```
+
+Replace the program's src/main.stet with this, which describes a small part of Spanish:
 
 ```stet
 import local/syllables { Description, Language }
@@ -31,9 +43,103 @@ fn main() {
 }
 ```
 
-`import local/syllables/samples` has fuller descriptions, `samples.spanish` and `samples.latin`.
-They misdivide some words whose spelling doesn't show their sound, as [Limits](#limits) says.
-demo/main.stet is a longer program to start from.
+Then run it, and it prints the four lines that its comments show.
+
+```sh
+stet run
+```
+
+The mark · goes between syllables, and ˈ goes before a stressed one. The bar in `sub|rayar` fixes a
+boundary that the rules would put elsewhere. *mbira* is reported and left unmarked, since the
+description doesn't let a syllable begin with mb.
+
+demo/main.stet is a longer example. To see what it prints, run `stet run demo/main.stet` in this
+package's folder.
+
+## How a word is divided
+A syllable has up to three pieces. In *trans*, they're tr, a and ns.
+- Its **core** is the sound at its center, and every syllable has exactly one. That's usually a
+  vowel, or a **vowel pair** such as the ue of *nuestra*.
+- Its **opening** is the consonants before the core, if there are any.
+- Its **closing** is the consonants after the core, if there are any.
+
+A **cluster** is a run of consonants. A **letter group**, such as ch, counts as one consonant.
+
+The package reads a word's letters from the left, taking the longest pair or group each time, and so
+finds its cores. Between two cores, the later syllable takes the longest opening that the language
+permits, and the rest of the cluster closes the earlier one. So if tr may open a syllable and str
+may not, *nuestra* is nues·tra. A **fixed boundary** overrides that. You can fix one by typing a bar
+in a word, or by listing it in the description, and the **parts** on each side are divided alone.
+
+A syllable with a written accent is always stressed. Otherwise the description places the stress.
+Its rules can ask whether a syllable is **heavy**, which by default means that it has a long vowel,
+a vowel pair or a closing.
+
+## Describing a language
+`import local/syllables/samples` gives you two descriptions, `samples.spanish` and `samples.latin`,
+to use as they are or to copy. They misdivide some words whose spelling doesn't show their sound,
+with no report, as [Limits](#limits) says.
+
+A `Description` only requires `vowels`, `consonants` and `default_stress`. Each list is a text with
+spaces between its entries, and a comma or a semicolon in one is refused. Case doesn't matter, and
+nor does whether an accent is typed as part of its letter. The fields for verse are
+[further down](#scanning-verse).
+
+### Letters and sounds
+| Field | What it says |
+|-|-|
+| `vowels`, `long_vowels`, `accented_vowels` | Each entry is a single letter. An accented vowel carries a written stress accent. |
+| `vowel_pairs` | Each entry is two or more letters that make one core. `ái` needs its own entry beside `ai`. |
+| `consonants` | Each entry is a single letter, and may open a syllable. |
+| `syllabic_consonants` | These consonants are a core when no other is next to them, as in the Czech *vlk*. To keep the r of *rty* from being one, list `rt` as an opening. |
+| `letter_groups` | Each entry is two or more letters that make one consonant, such as `ch` or `qu`. |
+| `conditional_groups` | These groups are only one consonant before some letter. Each is in square brackets, followed by that letter, such as `[gu]e`. `[gu]é` needs its own entry. |
+
+A conditional group applies anywhere in a word, unless a fixed boundary is inside it or just after
+it. So with `[gu]e`, *sigue* ends in the opening gu and the core e, while the u is a vowel in
+*agua*, `sig|ue` and `sigu|e`. As with any group, a cluster names all of it: *Nguema* needs the
+opening `ngu`, and not `ng`.
+
+An invisible character, such as a soft hyphen or U+200C, is a consonant if you list it as one. If
+you don't describe it, it's punctuation at either end of a word in a text, and is reported between
+letters. The exception is a zero-width space, which then ends a word.
+
+### Clusters
+| Field | What it says |
+|-|-|
+| `opening_clusters` | These clusters may open a syllable. |
+| `closing_only` | These consonants can't open a syllable alone, as the Latin `x` can't. |
+| `word_openings` | These may only open a word or follow a fixed boundary, as `ps` may in Spanish. |
+| `closings` | Only these may close a syllable, so list single consonants too. If it's left out, anything may. |
+
+### Exceptions for some words
+| Field | What it says |
+|-|-|
+| `fixed_boundaries` | Each entry is the beginning of a word, with a bar at each boundary, such as `sub\|ray`. `sub\|ráy` needs its own entry. |
+| `fixed_sounds` | Each entry is the beginning of a word, with square brackets around two or more letters that make one sound there, such as `lin[gu]a` or `[eu]r`. |
+
+A fixed sound is a vowel pair if its first letter is a vowel, and otherwise a letter group. It's
+weighed and accented as a listed one would be, and no other pair or group reaches into its brackets.
+A group that no other field lists may open a syllable alone, and is in no cluster or closing. Only
+the longest entry that a word begins with applies. A fixed boundary wins if it's inside the brackets
+or just after a bracketed group, so `lingu|a` has three syllables.
+
+### Stress
+| Field | What it says |
+|-|-|
+| `heavy_with` | A syllable is heavy if it has any of these. Choose from `:long_vowel`, `:vowel_pair` and `:closing`. All three count by default. |
+| `stress_rules` | Each rule is `:if_heavy(place)`, `:if_word_ends_in(endings, place)`, `:first_heavy` or `:last_heavy`. The first that applies wins. |
+| `default_stress` | The stress falls at this place if no rule applies. A place is `:from_start(n)` or `:from_end(n)`, counting syllables from 1. |
+| `stressed_endings` | These endings of words, such as `mente`, stress the syllable with their first vowel. Each needs a vowel. There are none by default. |
+
+A stressed ending is matched by letters, whatever the word's case or bars, so `mente` doesn't match
+*lamenté*. It may be the whole word, and only the longest that fits applies. A written accent keeps
+its stress too, as in ˈfá·cil·ˈmen·te. A word without one still has exactly one stress, which the
+ending places instead of `stress_rules` or `default_stress`. In a scan, a weak word stays weak.
+
+## Dividing and marking
+Make a `Language` once, and use it for any number of texts. Words are divided one by one, and only a
+scan joins vowels that are sung together across two words.
 
 | Call | What it does |
 |-|-|
@@ -52,6 +158,9 @@ The calls that mark also take other marks, such as `Marks { boundary: '-', stres
 refuse a text that already has one of the marks, since it couldn't be told from theirs.
 
 ## Scanning verse
+To **scan** a line is to find its syllables and stresses as it's sung. Vowels that meet across two
+words may then be joined in one syllable, and small words such as *de* lose their stress.
+
 ```stet
 import local/syllables { Language }
 import local/syllables/samples { spanish }
@@ -79,15 +188,26 @@ fn main() {
 }
 ```
 
+These fields of a `Description` only matter to a scan. The Spanish sample sets them all.
+
+| Field | What it says |
+|-|-|
+| `joins_words` | If it's true, a scan joins vowels across words. It's false by default. |
+| `silent_letters` | These single consonants or letter groups, such as `h`, don't stop a join. |
+| `unjoined_beginnings` | A word that begins with one of these, such as `hie`, never joins the word before. `hié` needs its own entry. |
+| `linking_words` | These words, such as `y`, don't join the word before when they join the one after. |
+| `weak_words` | These words have no stress in a scan, unless they're the last of their line. None may have an accented vowel. |
+| `count_past_stress` | A line's measure counts this many syllables after its last stress, from 0 up. |
+
 A line ends at a line feed, a carriage return or the pair of them, and a final one starts no line.
 
 | A `Line` has | What it is |
 |-|-|
-| `written` | The line, without its line break. |
-| `sung` | Its sung syllables. Each has the written `syllables` that make it, and `is_stressed()` if any of those is. |
-| `count` | How many sung syllables it has. |
-| `measure` | The position of the last stressed one, counting from 1, plus `count_past_stress`. Without that, it's the count. Both are 0 for a line with no words or digits. |
-| `undivided`, `has_digit` | Its undivided words, and whether it has a digit of any script. With either, `count` and `measure` are `none`, and `sung` has just the divided words. |
+| `written` | This is the line, without its line break. |
+| `sung` | These are its sung syllables. Each has the written `syllables` that make it, and `is_stressed()` if any of those is. |
+| `count` | This is how many sung syllables it has. |
+| `measure` | This is its length as a poet counts it: the position of the last stressed sung syllable, counting from 1, plus `count_past_stress`. Without that, it's the count. Both are 0 for a line with no words or digits. |
+| `undivided`, `has_digit` | These give its undivided words, and say whether it has a digit of any script. With either, `count` and `measure` are `none`, and `sung` has just the divided words. |
 
 With `joins_words`, a word's last syllable and the next word's first are sung as one if:
 - both words are divided, and are on the same line
@@ -99,59 +219,6 @@ With `joins_words`, a word's last syllable and the next word's first are sung as
 Joins chain through words of one syllable, as in Vol·ˈvió‿ a‿ Eu·ˈro·pa. `mark_scan` puts ‿ directly
 after each joined word, and leaves an undivided word as it was written. It takes other marks, such
 as `ScanMarks { join: '_' }`, and refuses a text that has one of the three.
-
-## Describing a language
-Each list is a text with spaces between its entries, and a comma or a semicolon in one is refused.
-Case doesn't matter, and nor does whether an accent is typed as part of its letter. Only `vowels`,
-`consonants` and `default_stress` are required.
-
-| Field | What it lists |
-|-|-|
-| `vowels`, `long_vowels`, `accented_vowels` | Single letters. An accented vowel carries a written stress accent. |
-| `vowel_pairs` | Two or more letters that make one core. `ái` needs its own entry beside `ai`. |
-| `consonants` | Single letters. Each may open a syllable. |
-| `syllabic_consonants` | Consonants that are a core when no other is next to them, as in the Czech *vlk*. To keep the r of *rty* from being one, list `rt` as an opening. |
-| `letter_groups` | Two or more letters that make one consonant, such as `ch` or `qu`. |
-| `conditional_groups` | Letter groups that are only one consonant before some letter. Each is in square brackets, followed by that letter, such as `[gu]e`. `[gu]é` needs its own entry. |
-| `opening_clusters` | The clusters that may open a syllable. |
-| `closing_only` | Consonants that can't open a syllable alone, such as the Latin `x`. |
-| `word_openings` | What may only open a word, or follow a fixed boundary, such as `ps`. |
-| `closings` | All that may close a syllable, single consonants included. If it's left out, anything may. |
-| `fixed_boundaries` | Beginnings of words with a bar at each boundary, such as `sub\|ray`. `sub\|ráy` needs its own entry. A bar can also be typed in a word. |
-| `fixed_sounds` | Beginnings of words with square brackets around two or more letters that make one sound there, such as `lin[gu]a` or `[eu]r`. |
-| `heavy_with` | What makes a syllable heavy: any of `:long_vowel`, `:vowel_pair` and `:closing`. All three, by default. |
-| `stress_rules` | `:if_heavy(place)`, `:if_word_ends_in(endings, place)`, `:first_heavy` and `:last_heavy`. The first that applies wins. |
-| `default_stress` | The place if no rule applies: `:from_start(n)` or `:from_end(n)`, counting from 1. |
-| `stressed_endings` | Endings of words that stress the syllable with their first vowel, such as `mente`. Each needs a vowel. There are none by default. |
-| `joins_words` | Whether a scan joins vowels across words. It's off by default. |
-| `silent_letters` | Single consonants or letter groups that don't stop a join, such as `h`. |
-| `unjoined_beginnings` | Beginnings of words that never join the word before, such as `hie`. `hié` needs its own entry. |
-| `linking_words` | Words that don't join the word before when they join the one after, such as `y`. |
-| `weak_words` | Words that have no stress in a scan, unless they're the last of their line. None may have an accented vowel. |
-| `count_past_stress` | How many syllables a line's measure counts after its last stress, from 0 up. |
-
-Letters are read from the left, taking the longest pair or group each time. Words are divided one
-by one, and only a scan joins vowels that are sung together across two words.
-
-A conditional group applies anywhere in a word, unless a fixed boundary is inside it or just after
-it. So with `[gu]e`, *sigue* ends in the opening gu and the core e, while the u is a vowel in
-*agua*, `sig|ue` and `sigu|e`. As with any group, a cluster names all of it: *Nguema* needs the
-opening `ngu`, and not `ng`.
-
-An invisible character, such as a soft hyphen or U+200C, is a consonant if you list it as one. If
-you don't describe it, it's punctuation at either end of a word in a text, and is reported between
-letters. The exception is a zero-width space, which then ends a word.
-
-A stressed ending is matched by letters, whatever the word's case or bars, so `mente` doesn't match
-*lamenté*. It may be the whole word, and only the longest that fits applies. A written accent keeps
-its stress too, as in ˈfá·cil·ˈmen·te. A word without one still has exactly one stress, which the
-ending places instead of `stress_rules` or `default_stress`. In a scan, a weak word stays weak.
-
-A fixed sound is a vowel pair if its first letter is a vowel, and otherwise a letter group. It's
-weighed and accented as a listed one would be, and no other pair or group reaches into its brackets.
-A group that no other field lists may open a syllable alone, and is in no cluster or closing. Only
-the longest entry that a word begins with applies. A fixed boundary wins if it's inside the brackets
-or just after a bracketed group, so `lingu|a` has three syllables.
 
 ## Limits
 - A poet's hiatus needs a bar. A scan joins every two words that it may, so *río de oro* has four
@@ -202,7 +269,8 @@ The proofs hold for any `Language`, and they all share two gaps:
 - No proof rules out a panic. Some indexes and offsets are checked on every call instead, and so is
   finding an ending's vowel in one of the word's syllables.
 
-Proved of what `divide` returns:
+### What's proved of a divided word
+These hold for every answer that `divide` gives.
 - A word is divided exactly when it has letters, and each part between its fixed boundaries has a
   core, no unknown letter, and only permitted openings and closings. Otherwise it fails, with at
   least one problem.
@@ -225,7 +293,7 @@ Proved of what `divide` returns:
 - A syllable is heavy exactly when it has something that the language counts: a long vowel anywhere
   in its core, a vowel pair or a closing.
 
-Proved of marks and of running text:
+### What's proved of marks and of running text
 - Removing the marks gives back the word, byte for byte, less any bars that were typed in it. The
   same goes for a whole text that has no bars, and a text's pieces always spell it.
 - There's a mark between each two syllables of a word and before each stressed one, and no other.
@@ -238,7 +306,8 @@ Proved of marks and of running text:
   `mark` fails at the first undivided word.
 - Dividing and marking never loop forever.
 
-Proved of a scan, given the words and gaps that `divide_text` finds in each line. Looking things up
+### What's proved of a scan
+These proofs start from the words and gaps that `divide_text` finds in each line. Looking things up
 in `weak_words`, `linking_words`, `unjoined_beginnings` and `silent_letters` is only tested.
 - The lines and their breaks spell the text. Each ends at its first line feed, carriage return or
   pair of them, and a final break starts no line.
@@ -256,17 +325,19 @@ in `weak_words`, `linking_words`, `unjoined_beginnings` and `silent_letters` is 
   inside its divided words.
 - Scanning and marking a scan never loop forever.
 
-Only tested, by examples and mostly against a plain model too, on made-up languages, words,
-running text and poems (tests/agreement.tests):
-- Reading a description, and finding its mistakes. That includes whether a fixed sound is a pair or
-  a group, and that an unlisted group may open a syllable alone and is in no cluster or closing.
-- The two samples. No proof says that they divide or stress a word as Spanish or Latin does.
-- That the fields for verse change no answer but a scan's.
-- That listing an ending changes nothing but stresses. The rules of division that are proved above
-  don't depend on endings, but two descriptions are only compared by tests.
-- That a typed bar overrides a described boundary just when there's no core between them.
-- That a word in a text does end at a space, a digit or punctuation, and that it keeps a stray
-  accent, a sign that the description uses, or one that another script writes inside words.
-- That an invisible character is never part of the letter beside it, and is punctuation at a word's
-  ends unless it's described.
-- Which clusters, offsets and reasons a report gives for a word.
+### What's only tested
+These are tested by examples. Most are also compared with a slow, plain model, on made-up languages,
+words, running text and poems (tests/agreement.tests).
+- A description is read as this page says, and its mistakes are found. That includes whether a fixed
+  sound is a pair or a group, and that an unlisted group may open a syllable alone and is in no
+  cluster or closing.
+- The two samples divide and stress words as Spanish and Latin do, within the limits above.
+- The fields for verse change no answer but a scan's.
+- Listing an ending changes nothing but stresses. The rules of division that are proved above don't
+  depend on endings, but two descriptions are only compared by tests.
+- A typed bar overrides a described boundary just when there's no core between them.
+- A word in a text does end at a space, a digit or punctuation. It keeps a stray accent, a sign that
+  the description uses, or one that another script writes inside words.
+- An invisible character is never part of the letter beside it, and is punctuation at a word's ends
+  unless it's described.
+- A report gives the right clusters, offsets and reasons for a word.
