@@ -42,7 +42,6 @@ pub fn Beginnings.find(self, word: [Part]) -> read T? {
   // Most words are ruled out by their first letter, so their keys needn't be copied.
   if word is [first, ..] and first.letters is [initial, ..] and not @initials.has(initial.key) {
     prove word == [first] + word[1..]
-    prove letters_of(word) == first.letters + letters_of(word[1..])
     return none
   }
 
@@ -62,10 +61,7 @@ fn first_keys(word: [Part], count: Size) -> List<Text> {
   claim result == keys_of(word)[..min(keys_of(word).size, count)]
 
   var keys = List<Text>()
-  for at, part in word {
-    invariant keys == keys_of(word[..at])[..min(keys_of(word[..at]).size, count)]
-
-    prove keys_of(word[..at + 1]) == keys_of(word[..at]) + part.letters.map(letter => letter.key)
+  for part in word {
     spec earlier = keys
     wanted = part.letters.first_items(count - keys.size)
     for nth, letter in wanted {

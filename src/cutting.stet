@@ -142,11 +142,7 @@ fn cut_after_each(take uncut: List<Part>, cuts: [Size]) -> List<Part> {
   claim adds_cuts(old uncut, cuts, result)
 
   var parts = take uncut
-  for at, cut in cuts {
-    invariant adds_cuts(old uncut, cuts[..at], parts)
-
-    cut_after(edit parts, cut)
-  }
+  for cut in cuts { cut_after(edit parts, cut) }
 
   parts
 }

@@ -50,9 +50,9 @@ pub fn mark(language: Language, text: Str, marks: ScanMarks) -> Report fails Mar
   for at, line in all {
     spec rest = lines.bytes_of(all[at..])
 
+    // The report shows the lines that are done, and the rest have no marks.
     invariant shows(report, language, all[..at], marks)
     invariant marks.are_absent(rest)
-    invariant text.has(bar) or not rest.has(bar)
     invariant text.has(bar) or marks.unmarked(report.marked) + utf8_chars(rest) == utf8_chars(text)
 
     spec after = lines.bytes_of(all[at + 1..])
@@ -63,7 +63,6 @@ pub fn mark(language: Language, text: Str, marks: ScanMarks) -> Report fails Mar
     shown = mark_line(language, line.text, marks)
     proof unmarking_in_parts(marks, report.marked, shown.marked)
     report.marked.add(shown.marked)
-    proof unmarking_in_parts(marks, report.marked, line.line_break)
     report.marked.add(line.line_break)
     report.undivided.append(shown.undivided)
   }

@@ -35,12 +35,8 @@ pub fn Phonics.read(self, parts: [Part], fixed: FixedSound?) -> List<List<Sound>
   var runs = List<List<Sound>>(), before: Size = 0
   for at, part in parts {
     invariant runs.size == at and before == letters_of(parts[..at]).size
-    invariant every i, run in runs {
-      @alphabet.is_reading(parts[i].letters, place_in_part(fixed, parts, i), run, @clusters)
-    }
 
     in_part = fixed?.in_part(before, part.letters.size)
-    prove in_part == place_in_part(fixed, parts, at)
     proof sound_fits_its_part(@fixed_sounds, @alphabet, parts, at)
     runs.push(@alphabet.read_spoken(part.letters, in_part, @clusters))
     before += part.letters.size

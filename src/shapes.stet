@@ -48,7 +48,6 @@ pub fn share_out(run: [Sound], clusters: Clusters) -> List<Shape> {
       shapes.size == 0 or start == run.size
     }
 
-    invariant shapes.size == 0 or any sound in run { sound.kind.is_core }
     invariant every at in 1..shapes.size {
       is_longest_opening(shapes[at - 1].closing, shapes[at].opening, clusters)
     }

@@ -36,10 +36,12 @@ proof fn syllabics_leave_it_fixed(
     }
   } by {
     if alphabet.is_fixed_at(written, fixed, plain, at) {
-      // Each side of the fixed sound is still read by the lists.
+      // The letters before the fixed sound are still read by the lists.
       next = written[fixed.start].key
       syllabics_follow_lists(alphabet, written[..fixed.start], next, plain[..at], run[..at])
-      syllabics_follow_lists(alphabet, written[fixed.end..], "", plain[at + 1..], run[at + 1..])
+
+      // So are those after it.
+      syllabics_follow_lists(alphabet, written[fixed.end..], none, plain[at + 1..], run[at + 1..])
     }
   }
 }
